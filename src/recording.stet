@@ -1,0 +1,123 @@
+// Reads a recording, which has a line for each event: `TIME frame`, `TIME end`, `TIME enter NAME`
+// or `TIME exit NAME`.
+import ./frame { Frame, FunctionId, Micros }
+
+pub data Recording {
+  names: List<Text>,  // indexed by FunctionId
+  frames: List<Frame>,
+  is_cut_short: Bool,  // whether it stopped partway through a frame, which is left out
+}
+
+pub type Problem =
+  | not_utf8
+  | bad_time
+  | bad_event
+  | time_goes_back(previous: Int)
+  | exit_without_enter(name: Text)
+  | wrong_exit(name: Text, innermost: Text)
+  | end_without_frame
+
+pub data BadLine { line_number: Int, problem: Problem }
+
+pub fn Problem.message(self) -> Text {
+  match self {
+    :not_utf8 => "the line isn't UTF-8"
+    :bad_time => "expected a time in whole microseconds, of at most 18 digits"
+    :bad_event => "expected `frame`, `end`, `enter NAME` or `exit NAME` after the time"
+    :time_goes_back(previous) => "the time is before {previous}, the time of the last event"
+    :exit_without_enter(name) => "`{name}` exits, but no call is running"
+    :wrong_exit(name, innermost) => "`{name}` exits, but the innermost call is `{innermost}`"
+    :end_without_frame => "`end` has no frame to end"
+  }
+}
+
+pub type Reader {
+  line_number: Int = 0,
+  now: Micros = 0,
+  names: List<Text> = [],
+  ids: Map<Text, FunctionId> = Map(),
+  stack: List<FunctionId> = [],  // the functions that are running, in a frame or between frames
+  frames: List<Frame> = [],
+  open_frame: Frame? = none,
+}
+
+pub fn Reader.new() -> Reader { Reader {} }
+
+pub fn Reader.read_line(edit self, line: [u8]) {
+  @line_number += 1
+  @read_event(line.trim()) catch problem { fail BadLine { line_number: @line_number, problem } }
+}
+
+pub fn Reader.finish(take self) -> Recording {
+  // A last line of `frame` only closes the frame before it, so nothing is lost.
+  is_cut_short = @open_frame is some(open) and (open.duration > 0 or open.calls.size > @stack.size)
+  Recording { names: @names, frames: @frames, is_cut_short }
+}
+
+const blanks = ascii_set(" \t")
+
+fn split_first_word(text: Str) -> (Str, Str) {
+  end = text.find_in(blanks) else text.size
+  (text[..end], text[end..].trim_start())
+}
+
+fn Reader.read_event(edit self, line: [u8]) {
+  if line.is_empty() or line.starts_with("#") { return }
+
+  (digits, event) = split_first_word(line.utf8() else fail Problem.not_utf8)
+  number = digits.parse_digits(10) else fail Problem.bad_time
+  @advance(Micros.of(number) else fail Problem.bad_time)
+
+  (word, name) = split_first_word(event)
+  match (word, name.is_empty()) {
+    ("enter", false) => @enter(name)
+    ("exit", false) => @exit(name)
+    ("frame", true) => @start_frame()
+    ("end", true) => if not @end_frame() { fail Problem.end_without_frame }
+    else => fail Problem.bad_event
+  }
+}
+
+fn Reader.advance(edit self, time: Micros) {
+  if time < @now { fail Problem.time_goes_back(@now) }
+  if edit @open_frame is some(open) { open.advance(open.duration + (time - @now)) }
+  @now = time
+}
+
+fn Reader.id_for(edit self, name: Str) -> FunctionId {
+  if @ids.get(name) is some(known) { return known }
+
+  id = @names.size
+  @names.push(name)
+  @ids[name] = id
+  id
+}
+
+fn Reader.enter(edit self, name: Str) {
+  function = @id_for(name)
+  @stack.push(function)
+  if edit @open_frame is some(open) { open.enter(function) }
+}
+
+fn Reader.exit(edit self, name: Str) {
+  innermost = @stack.pop() else fail Problem.exit_without_enter(name)
+  if @names[innermost] != name { fail Problem.wrong_exit(name, @names[innermost]) }
+  if edit @open_frame is some(open) { open.exit() }
+}
+
+// A call that's running across the boundary, such as the game's main loop, goes on in the new
+// frame.
+fn Reader.start_frame(edit self) {
+  _ = @end_frame()
+  var next = Frame.new()
+  for function in @stack { next.enter(function) }
+  @open_frame = next
+}
+
+// Returns false if no frame was open.
+fn Reader.end_frame(edit self) -> Bool {
+  var ended = @open_frame.take() else return false
+  ended.finish()
+  @frames.push(ended)
+  true
+}

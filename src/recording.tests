@@ -1,0 +1,76 @@
+import ./frame { Call }
+import ./helpers { parse }
+
+fn durations(text: Str) -> List<Int> { parse(text).frames.map(each => Int(each.duration)) }
+
+test "a frame lasts until `end`, or until the next frame" {
+  expect durations("100 frame; 110 frame; 125 end; 200 frame; 200 end") == [10, 15, 0]
+  expect durations("0 frame; 999999999999999999 end") == [999_999_999_999_999_999]
+}
+
+test "comments and blank lines are skipped, and a name is the rest of its line" {
+  recorded = parse("# level 1;; 0\tframe; 1  enter  draw ui.lua:7 ; 4 exit draw ui.lua:7; 9 end")
+  expect recorded.names == ["draw ui.lua:7"]
+  expect recorded.frames[0].calls == [Call { function: 0, depth: 0, start: 1, end: 4, own: 3 }]
+}
+
+test "a call that crosses frames is cut at their edges" {
+  frames =
+    parse("0 enter main; 5 frame; 8 enter load; 10 end; 20 frame; 24 exit load; 30 end").frames
+  expect frames[0].calls == [
+    Call { function: 0, depth: 0, start: 0, end: 5, own: 3 },
+    Call { function: 1, depth: 1, start: 3, end: 5, own: 2 },
+  ]
+  expect frames[1].calls == [
+    Call { function: 0, depth: 0, start: 0, end: 10, own: 6 },
+    Call { function: 1, depth: 1, start: 0, end: 4, own: 4 },
+  ]
+}
+
+test "a call between frames belongs to none" {
+  frames = parse("0 frame; 5 end; 6 enter vsync; 9 exit vsync; 10 frame; 12 end").frames
+  expect frames.all(each => each.calls.is_empty() and each.idle == each.duration)
+}
+
+test "an unfinished last frame is left out" {
+  cut = parse("0 frame; 10 frame; 12 enter a")
+  expect cut.frames.size == 1 and cut.is_cut_short
+  expect not parse("0 enter main; 0 frame; 10 frame").is_cut_short
+}
+
+fn refusal(text: Str) -> (Int, Problem)? {
+  _ = parse(text) catch bad { return (bad.line_number, bad.problem) }
+  none
+}
+
+test "a line that makes no sense is refused" {
+  expect refusal("{each("-1", "1.5", "x", "1000000000000000000", "99999999999999999999")} frame")
+    == (1, :bad_time)
+  expect refusal("#; 1 {each("", "enter", "exit", "frame 3", "end a", "start a")}")
+    == (2, :bad_event)
+  expect refusal("5 frame; 4 end") == (2, :time_goes_back(5))
+  expect refusal("0 frame; 1 exit a") == (2, :exit_without_enter("a"))
+  expect refusal("0 enter a; 0 enter b; 1 exit a") == (3, :wrong_exit("a", "b"))
+  expect refusal("0 frame; 1 end; 2 end") == (3, :end_without_frame)
+
+  var reader = Reader.new()
+  expect reader.read_line([0xff]) fails BadLine { line_number: 1, problem: :not_utf8 }
+}
+
+test "a damaged recording is refused, or has calls that lie within their frames" (
+  position: u16,
+  new_byte: u8?,
+) {
+  var input = copy "0 frame\n1 enter é\n2 enter b\n5 frame\n6 exit b\n7 exit é\n9 end\n".bytes
+  index = Int(position) % input.size
+  if new_byte is some(byte) { input[index] = byte } else { input.truncate(index) }
+
+  var reader = Reader.new()
+  for line in input.split('\n') {
+    reader.read_line(line) catch _ { return }
+  }
+
+  for each in reader.finish().frames {
+    expect each.calls.all(call => call.own <= call.duration() and call.end <= each.duration)
+  }
+}
