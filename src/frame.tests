@@ -1,4 +1,4 @@
-type Step = enter | exit | wait(u8)
+import ./helpers { Step, play }
 
 test "a call's own time leaves out the calls inside it" {
   var frame = Frame.new()
@@ -20,23 +20,7 @@ test "a call's own time leaves out the calls inside it" {
 }
 
 test "each microsecond belongs to the innermost call that covers it" (steps: List<Step>) {
-  var frame = Frame.new(), depth = 0
-  for step in steps {
-    match step {
-      :enter => {
-        frame.enter(0)
-        depth += 1
-      }
-      :exit => if depth > 0 {
-        frame.exit()
-        depth -= 1
-      }
-      :wait(micros) => frame.advance(frame.duration + micros)
-    }
-  }
-
-  frame.finish()
-
+  frame = play(steps)
   var own = List.filled(frame.calls.size, 0), idle = 0
   for tick in 0..frame.duration {
     match frame.calls.find_last_where(call => call.start <= tick < call.end) {
