@@ -31,3 +31,26 @@ pub fn play(steps: [Step]) -> Frame {
   played.finish()
   played
 }
+
+// Makes a recording from a sketch of each frame. In "update( 5 gc( 3 ) ) 2", update runs for 5
+// microseconds and then calls gc for 3, and the frame ends with 2 of idle time.
+pub fn sketch(frames: [Str]) -> Recording {
+  var text = "", now = 0, stack = List<Str>()
+  for outline in frames {
+    text.add("{now} frame\n")
+    for word in outline.words() {
+      if word.strip_suffix("(") is some(name) {
+        stack.push(name)
+        text.add("{now} enter {name}\n")
+      } else if word == ")" {
+        text.add("{now} exit {stack.pop() else panic("a sketch's brackets match")}\n")
+      } else {
+        now += word.to_int() else panic("a sketch has only calls and times")
+      }
+    }
+
+    text.add("{now} end\n")
+  }
+
+  parse(text)
+}

@@ -1,0 +1,26 @@
+import ./helpers { sketch }
+
+test "what's usual is the median of the frames that are within the budget" {
+  recorded =
+    sketch(["a( 10 b( 5 ) ) 1", "a( 90 b( 90 ) )", "a( 12 b( 1 ) c( 7 ) )", "a( 2 b( 4 ) ) 3"])
+  baseline = Baseline.new(recorded.frames, 20)
+  expect baseline.ordinary == [3, 0, 2]
+  expect baseline.usual_for(:function(0)) == Usual { total: 15, own: 10 }
+  expect baseline.usual_for(:function(1)) == Usual { total: 4, own: 4 }
+  expect baseline.usual_for(:function(2)) == Usual { total: 0, own: 0 }
+  expect baseline.usual_for(:idle) == Usual { total: 1, own: 1 }
+}
+
+test "one empty frame doesn't set what's usual for a game that's always slow" {
+  recorded = sketch(List.filled_by(21, at => if at == 5 { "1" } else { "render( 30 )"[..] }))
+  baseline = Baseline.new(recorded.frames, 20)
+  expect baseline.ordinary == [5, 0, 1]
+  expect baseline.usual_for(:function(0)).total == 30
+}
+
+test "the median counts a frame without the function as 0" (times: List<u8>, absent: u8) {
+  all_times = times.map(time => Int(time)) + List.filled(absent % 8, 0)
+  if all_times.is_empty() { return }
+
+  expect median(all_times[..times.size], all_times.size) == all_times.sorted()[all_times.size / 2]
+}
