@@ -38,8 +38,12 @@ pub fn of_calls(calls: [Call]) -> Costs {
   costs
 }
 
+fn idle_cost(frame: Frame) -> Cost { Cost { total: frame.idle, own: frame.idle } }
+
+pub fn of_idle(frame: Frame) -> Costs { Map.of_pairs([(Cause.idle, idle_cost(frame))]) }
+
 pub fn of_frame(frame: Frame) -> Costs {
   var costs = of_calls(frame.calls)
-  costs[:idle] = Cost { total: frame.idle, own: frame.idle }
+  costs[:idle] = idle_cost(frame)
   costs
 }

@@ -64,3 +64,18 @@ pub fn Frame.exit(edit self) {
 pub fn Frame.finish(edit self) {
   while not @running.is_empty() { @exit() }
 }
+
+// Says of each call whether it's a call of `function`, or is inside one.
+pub fn Frame.mark_within(self, function: FunctionId) -> List<Bool> {
+  var marks = List<Bool>(), outer_depth: Size? = none
+  for call in @calls {
+    is_inside = outer_depth is some(depth) and call.depth > depth
+    if not is_inside {
+      outer_depth = if call.function == function { call.depth } else { none }
+    }
+
+    marks.push(outer_depth is not none)
+  }
+
+  marks
+}

@@ -1,11 +1,19 @@
 // Reads a recording, which has a line for each event: `TIME frame`, `TIME end`, `TIME enter NAME`
 // or `TIME exit NAME`.
+import ./costs { Cause }
 import ./frame { Frame, FunctionId, Micros }
 
 pub data Recording {
   names: List<Text>,  // indexed by FunctionId
   frames: List<Frame>,
   is_cut_short: Bool,  // whether it stopped partway through a frame, which is left out
+}
+
+pub fn Recording.name_of(self, cause: Cause) -> Str {
+  match cause {
+    :idle => "(idle)"
+    :function(id) => @names[id]
+  }
 }
 
 pub type Problem =

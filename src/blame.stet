@@ -1,0 +1,106 @@
+// Decides what to blame for a slow frame, by comparing it with what's usual.
+import ./baseline { Baseline }
+import ./costs { Cause, Costs }
+import ./frame { Call, Frame, Micros }
+
+// A cause's time in one frame, beside its usual time.
+pub data Change { cause: Cause, time: Micros, usual: Micros }
+
+pub fn Change.growth(self) -> Int { @time - @usual }
+
+// `weight` is the part of its growth that made the frame longer.
+type Suspect { change: Change, weight: Int, depth: Int }
+
+// Anything less could be noise, in a frame that would be slow without it.
+fn is_worth_blaming(growth: Int, overrun: Micros) -> Bool {
+  growth > 0 and growth >= overrun.ceil_div(4)
+}
+
+// Returns what each cause cost while `outer` was running.
+fn costs_within(frame: Frame, outer: Cause) -> Costs {
+  :function(function) = outer else return costs.of_idle(frame)
+  is_within = frame.mark_within(function)
+  var calls = List<Call>()
+  for at, call in frame.calls {
+    if is_within[at] { calls.push(call) }
+  }
+
+  costs.of_calls(calls)
+}
+
+// Returns how much of `part` can be extra work, given what the whole frame `spent`. A function that
+// only took over the usual calls of another has grown, but has no extra work in it.
+fn extra_work(part: Costs, spent: Costs, baseline: Baseline) -> Int {
+  var extra = 0
+  for cause, cost in part {
+    own_growth = spent[cause].own - baseline.usual_for(cause).own
+    extra += min(cost.own, max(own_growth, 0))
+  }
+
+  extra
+}
+
+// Compares total times, so that a function whose many small callees all grew is a suspect. Leaves
+// out those that grew too little to explain the heaviest, since weighing one reads the whole frame.
+fn list_suspects(frame: Frame, baseline: Baseline, overrun: Micros) -> List<Suspect> {
+  spent = costs.of_frame(frame)
+  changes = spent.map((cause, cost) => {
+    Change { cause, time: cost.total, usual: baseline.usual_for(cause).total }
+  })
+
+  var suspects = List<Suspect>(), heaviest = 0
+  for change in changes.sorted_by(each => -each.growth()) {
+    if not is_worth_blaming(change.growth(), overrun) or change.growth() <= heaviest / 2 { break }
+
+    weight = min(change.growth(), extra_work(costs_within(frame, change.cause), spent, baseline))
+    if is_worth_blaming(weight, overrun) {
+      suspects.push(Suspect { change, weight, depth: spent[change.cause].depth })
+      heaviest = max(heaviest, weight)
+    }
+  }
+
+  suspects
+}
+
+// Whether `inner` explains more than half of `outer`, whose costs are `within`.
+fn explains(inner: Suspect, outer: Suspect, within: Costs) -> Bool {
+  time_within = within.get(inner.change.cause)?.total else 0
+  min(inner.weight, time_within) > outer.weight / 2
+}
+
+// Finds what grew most. That's often just a caller of the real culprit, so the blame passes to the
+// innermost function that explains most of that growth. Returns none if nothing grew enough.
+pub fn find_culprit(frame: Frame, baseline: Baseline, overrun: Micros) -> Change? {
+  // Nothing is blamed unless it took longer than usual, by at least a quarter of the overrun.
+  claim if result is some(culprit) {
+    culprit.time > culprit.usual
+      and (culprit.time - culprit.usual) * 4 >= overrun
+      and culprit.usual == baseline.usual_for(culprit.cause).total
+  }
+
+  suspects = list_suspects(frame, baseline, overrun)
+  leader = try suspects.max_by(each => each.weight)
+  within = costs_within(frame, leader.change.cause)
+  inner = suspects.filter(each => explains(each, leader, within))
+  innermost = inner.max_by(each => (each.depth, each.weight)) else panic("a leader explains itself")
+  innermost.change
+}
+
+// Lists where the extra time went: the causes whose own time grew, most first, until they add up to
+// the overrun. Own times never overlap, so nothing is counted twice.
+pub fn account_for(frame: Frame, baseline: Baseline, overrun: Micros) -> List<Change> {
+  claim every change in result { change.time > change.usual }
+
+  changes = costs.of_frame(frame).map((cause, cost) => {
+    Change { cause, time: cost.own, usual: baseline.usual_for(cause).own }
+  })
+
+  var account = List<Change>(), unexplained: Int = overrun
+  for change in changes.sorted_by(each => -each.growth()) {
+    if unexplained <= 0 or change.growth() <= 0 { break }
+    account.push(change)
+    unexplained -= change.growth()
+  }
+
+  account
+}
