@@ -1,0 +1,80 @@
+import ./helpers { Step, play, sketch }
+
+test "slow frames are grouped by culprit, with the costliest group first" {
+  recorded = sketch([
+    "draw( 10 )",
+    "draw( 10 ) gc( 30 )",
+    "draw( 10 ) save( 25 )",
+    "draw( 10 gc( 15 ) )",
+    "draw( 20 )",
+    "draw( 10 ) load( 90 )",
+    "draw( 10 ) gc( 20 )",
+    "draw( 10 )",
+  ])
+
+  groups = Analysis.new(recorded.frames, 20).groups
+  expect groups.map(group => recorded.name_of(group.cause else panic("each has a culprit")))
+    == ["load", "gc", "save"]
+  expect groups.map(group => group.members.map(member => Int(member.at))) == [[5], [1, 3, 6], [2]]
+  expect groups[1].total_overrun() == 35
+  expect groups[1].example().at == 6
+}
+
+test "when every frame is equally slow, they make one group with no culprit" {
+  groups = Analysis.new(sketch(["draw( 30 )", "draw( 30 )"]).frames, 20).groups
+  expect groups.size == 1 and groups[0].cause is none and groups[0].members.size == 2
+}
+
+test "each slow frame is in one group, whose example is typical" (
+  plays: List<List<Step>>,
+  budget: u8,
+) {
+  frames = plays.map(steps => play(steps))
+  groups = Analysis.new(frames, Int(budget)).groups
+  for at, each in frames {
+    homes = groups.sum(group => group.members.count(member => member.at == at))
+    expect homes == if each.duration > budget { 1 } else { 0 }
+  }
+
+  for group in groups {
+    expect groups.count(other => other.cause == group.cause) == 1
+    expect group.members.all(member => member.culprit?.cause == group.cause)
+
+    lengths = group.members.map(member => frames[member.at].duration)
+    typical = frames[group.example().at].duration
+    expect lengths.count(length => length < typical) * 2 <= lengths.size
+    expect lengths.count(length => length > typical) * 2 <= lengths.size
+  }
+}
+
+// Counts, one microsecond at a time, how long `cause` was running.
+fn time_running(frame: Frame, cause: Cause) -> Int {
+  var ticks = 0
+  for tick in 0..frame.duration {
+    running = frame.calls.filter(call => call.start <= tick < call.end)
+    is_running = match cause {
+      :idle => running.is_empty()
+      :function(function) => running.any(call => call.function == function)
+    }
+
+    if is_running { ticks += 1 }
+  }
+
+  ticks
+}
+
+test "a culprit ran for longer than it did in most ordinary frames" (
+  plays: List<List<Step>>,
+  budget: u8,
+) {
+  frames = plays.map(steps => play(steps))
+  found = Analysis.new(frames, Int(budget))
+  for slow in found.slow_frames {
+    culprit = slow.culprit else continue
+    expect culprit.time == time_running(frames[slow.at], culprit.cause)
+
+    ordinary = found.baseline.ordinary
+    beaten = ordinary.count(at => time_running(frames[at], culprit.cause) < culprit.time)
+    expect beaten * 2 > ordinary.size
+  }
+}
