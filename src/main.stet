@@ -6,16 +6,24 @@ import ./analysis { Analysis }
 import ./frame { Micros, max_micros }
 import ./listing
 import ./recording { BadLine, Reader, Recording }
+import ./sample
 
 // Finds out why a game's frames are slow, from a recording of its calls.
 type Command =
   | list(file: cli.FileOrDash, Options)  // list each slow frame, and what accounts for it
+  | sample(SampleOptions)                // print a made-up recording, to try the other commands on
 
 type Budget = Duration where 1 <= it.micros() <= max_micros, "must be from 1us to 31,000 years"
 
 data Options {
   budget: Budget = 16667us,  // the time that a frame may take, such as 33.3ms
   out: cli.File?,            // save to this file, and don't print
+}
+
+type FrameCount = Int where it >= 1, "must be at least 1"
+
+data SampleOptions {
+  frames: FrameCount = 2000,  // how many frames to record
 }
 
 Command is cli.Cli
@@ -77,9 +85,17 @@ fn report(file: cli.FileOrDash, options: Options, present: fn(Recording, Analysi
   write_output(options.out, present(recorded, found))
 }
 
+fn print_sample(options: SampleOptions) {
+  var game = sample.Game.new()
+  io.with_stdout(add => for _ in 0..options.frames { add(game.play_frame().0) }) catch e {
+    fail Failure { code: :lost_output, message: "{e}" }
+  }
+}
+
 fn run(command: Command) {
   match command {
     :list(file, options) => report(file, options, listing.write)
+    :sample(options) => print_sample(options)
   }
 }
 

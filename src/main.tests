@@ -76,3 +76,10 @@ test "a name can't send control characters to the terminal" with scenarios {
     expect listed == small_list.replace("gc", "g\u{fffd}c")
   })
 }
+
+test "`sample` prints a recording that the tool can read" with scenarios {
+  with_tool(() => {
+    recorded = run_command("sample --frames 3").stdout
+    expect run_command("list -", input: recorded).stdout.starts_with("0 of 3 frames")
+  })
+}
