@@ -3,6 +3,7 @@ import cli
 import io
 import system
 import ./analysis { Analysis }
+import ./chart
 import ./frame { Micros, max_micros }
 import ./listing
 import ./recording { BadLine, Reader, Recording }
@@ -10,8 +11,9 @@ import ./sample
 
 // Finds out why a game's frames are slow, from a recording of its calls.
 type Command =
-  | list(file: cli.FileOrDash, Options)  // list each slow frame, and what accounts for it
-  | sample(SampleOptions)                // print a made-up recording, to try the other commands on
+  | chart(file: cli.FileOrDash, Options)  // draw the frames and their stutters as an SVG
+  | list(file: cli.FileOrDash, Options)   // list each slow frame, and what accounts for it
+  | sample(SampleOptions)                 // print a made-up recording, to try the other commands on
 
 type Budget = Duration where 1 <= it.micros() <= max_micros, "must be from 1us to 31,000 years"
 
@@ -94,6 +96,7 @@ fn print_sample(options: SampleOptions) {
 
 fn run(command: Command) {
   match command {
+    :chart(file, options) => report(file, options, chart.draw)
     :list(file, options) => report(file, options, listing.write)
     :sample(options) => print_sample(options)
   }

@@ -12,6 +12,15 @@ pub fn ms(micros: Int) -> Text {
 
 expect ms(7) == "0.007 ms" and ms(1_234_560) == "1,234.560 ms"
 
+// The same without trailing zeros, for an axis.
+pub fn short_ms(micros: Int) -> Text {
+  var number = copy ms(micros).trim_suffix(" ms")
+  while number.ends_with("0") { _ = number.pop() }
+  "{number.trim_suffix(".")} ms"
+}
+
+expect short_ms(0) == "0 ms" and short_ms(2500) == "2.5 ms" and short_ms(10_000) == "10 ms"
+
 pub fn count_of(count: Int, noun: Str) -> Text {
   "{count.with_commas()} {noun}{if count == 1 { "" } else { "s" }}"
 }
