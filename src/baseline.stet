@@ -59,3 +59,6 @@ pub fn Baseline.new(frames: [Frame], budget: Micros) -> Baseline {
 
 // What never ran in an ordinary frame usually takes no time.
 pub fn Baseline.usual_for(self, cause: Cause) -> Usual { @usual.get(cause) else Usual {} }
+
+// Returns the position of the ordinary frame of median length.
+pub fn Baseline.example(self) -> Size { @ordinary[@ordinary.size / 2] }

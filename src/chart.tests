@@ -1,5 +1,5 @@
 import ./drawing { Rect, plot_left, plot_width }
-import ./helpers { sketch }
+import ./helpers { Step, play, sketch }
 
 fn chart_of(frames: [Str], budget: Int) -> Text {
   recorded = sketch(frames)
@@ -48,4 +48,75 @@ test "a bar that runs off the chart is marked" {
 test "a name can't add markup" {
   svg = chart_of(["1", "<script>&\u{1}\u{ffff}( 200 )"], 100)
   expect svg.contains("&lt;script&gt;&amp;\u{fffd}\u{fffd}") and not svg.contains("<script")
+}
+
+fn tooltip(shape: Str) -> Str { shape.cut_text("<title>").1?.cut('<').0 else "" }
+
+// Shows a shape as its tooltip, and then its left edge and width in pixels.
+fn outline(shape: Str) -> Text {
+  "{tooltip(shape)} at {number(shape, "x") - plot_left} for {number(shape, "width")}"
+}
+
+// The typical slow frame here lasts 1,040 microseconds, so a pixel stands for one.
+fn three_stutters() -> Text {
+  chart_of(
+    [
+      "a( 300 ) 40",
+      "a( 300 gc( 900 ) ) 40",
+      "a( 100 gc( 694 t( 2 ) 1 t( 2 ) 1 ) 200 ) 40",
+      "a( 290 ) 40",
+      "a( 300 gc( 500 ) ) 40",
+      "a( 310 ) 40",
+    ],
+    500,
+  )
+}
+
+test "a group's typical frame is drawn in time order, above an ordinary one at the same scale" {
+  svg = three_stutters()
+  expect svg.contains(">frame 3</text>") and svg.contains(">frame 1</text>")
+
+  calls = shapes(svg, "call")
+  expect calls.map(shape => outline(shape)) == [
+    "a: 1.000 ms (0.300 ms of its own) at 0 for 1000",
+    "gc: 0.700 ms (0.696 ms of its own) at 100 for 700",
+    "a: 0.300 ms (0.300 ms of its own) at 0 for 300",
+  ]
+  expect number(calls[0], "y") < number(calls[1], "y") < number(calls[2], "y")
+  expect shapes(svg, "culprit") == [calls[1]]
+  expect shapes(svg, "idle").map(shape => outline(shape))
+    == ["idle: 0.040 ms at 1000 for 40", "idle: 0.040 ms at 300 for 40"]
+  expect number(shapes(svg, "budget")[1], "x1") == plot_left + 500.0
+}
+
+test "thin calls are drawn as a hatched block that's as wide as their total" {
+  svg = three_stutters()
+  expect shapes(svg, "merged").map(shape => outline(shape))
+    == ["2× t: 0.004 ms (2 thin calls merged) at 794 for 4"]
+  expect shapes(svg, "hatching").map(shape => outline(shape)) == [" at 794 for 4"]
+  expect number(shapes(svg, "spread")[0], "x2") == plot_left + 799.0
+}
+
+test "idle time is highlighted when it's the culprit" {
+  svg = chart_of(["a( 50 )", "a( 50 ) 150"], 100)
+  expect attribute(shapes(svg, "idle")[0], "fill") == attribute(shapes(svg, "slow")[0], "fill")
+}
+
+test "any frames can be drawn, with every call inside the plot" (
+  plays: List<List<Step>>,
+  budget: u8,
+) {
+  frames = [play([])] + plays.map(steps => play(steps))
+  recorded = Recording { names: ["a", "b", "c"], frames, is_cut_short: false }
+  svg = draw(recorded, Analysis.new(frames, Int(budget) + 1))
+  expect shapes(svg, "slow").size == frames.count(each => each.duration > Int(budget) + 1)
+  for shape in shapes(svg, "call") {
+    expect number(shape, "x") >= plot_left
+    expect number(shape, "x") + number(shape, "width") <= plot_right + 0.011
+  }
+}
+
+test "the longest frame and the extreme budgets can be drawn" {
+  svg = chart_of(["a( 999999999999999999 )"], each(1, 999_999_999_999_999_998))
+  expect shapes(svg, "call").map(shape => number(shape, "width")) == [plot_width, plot_width]
 }

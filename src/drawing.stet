@@ -3,13 +3,14 @@ import markup
 import printf { replace_control_chars }
 import unicode
 
-pub const page_width = 1200.0
 pub const margin = 32.0
 
 // Every plot spans the same columns, with its labels to the left.
 pub const plot_left = 128.0
-pub const plot_width = page_width - margin - plot_left
+pub const plot_pixels = 1040
+pub const plot_width = F64(plot_pixels)
 pub const plot_right = plot_left + plot_width
+const page_width = plot_right + margin
 
 // Labels are in a fixed-width font, so that their widths are known.
 const label_char_width = 6.7
@@ -48,6 +49,12 @@ pub fn rect(class: Str, area: Rect, color: Str, tooltip: Str = "") -> Html {
 
   (x, y, w, h) = (px(area.x), px(area.y), px(area.width), px(area.height))
   "<rect class='{class}' x='{x}' y='{y}' width='{w}' height='{h}' fill='{color}'>{title}</rect>\n"
+}
+
+// Marks an area with stripes, over whatever is drawn there.
+pub fn hatching(area: Rect) -> Html {
+  (x, y, w, h) = (px(area.x), px(area.y), px(area.width), px(area.height))
+  "<rect class='hatching' x='{x}' y='{y}' width='{w}' height='{h}'/>\n"
 }
 
 pub fn line(class: Str, from: (F64, F64), to: (F64, F64)) -> Html {

@@ -1,12 +1,26 @@
 <style>
 text { font: 13px Helvetica, Arial, sans-serif; fill: #1d2530; }
 .title { font-size: 23px; font-weight: bold; }
+.heading { font-size: 17px; font-weight: bold; }
 .note { fill: #566170; }
 .tick { font-size: 11px; fill: #566170; }
 .label { font: 11px Menlo, Consolas, 'DejaVu Sans Mono', monospace; pointer-events: none; }
 .strong { font-weight: bold; fill: #1d2530; }
+.reversed { font-weight: bold; fill: #fff; }
 .middle { text-anchor: middle; }
 .end { text-anchor: end; }
 .grid { stroke: #e3e7ec; }
 .budget { stroke: #1d2530; stroke-width: 1.2; stroke-dasharray: 5 4; pointer-events: none; }
+.ruler { stroke: #8b96a5; }
+.call { stroke: #fff; stroke-width: 0.6; }
+.call:hover, .merged:hover { stroke: #1d2530; }
+.callee { fill-opacity: 0.35; }
+.idle { stroke: #b6bfcb; stroke-dasharray: 2 2; }
+.hatching { fill: url(#stripes); pointer-events: none; }
+.spread { stroke: #566170; stroke-width: 1.5; }
 </style>
+<defs>
+<pattern id="stripes" width="4" height="4" patternUnits="userSpaceOnUse" patternTransform="rotate(45)">
+<rect width="1.3" height="4" fill="#1d2530" fill-opacity="0.22"/>
+</pattern>
+</defs>

@@ -1,0 +1,149 @@
+// Draws one frame as nested bars in time order, with callers above what they call.
+import ./blocks { Block }
+import ./costs { Cause }
+import ./drawing { Page, Rect, plot_left, plot_width }
+import ./frame { Frame, Micros }
+import ./recording { Recording }
+import ./wording { ms }
+
+const row_height = 21.0
+const bar_height = 18.0
+
+// A call that would be narrower than this is merged.
+const min_call_pixels = 3
+const min_block_width = 1.0
+
+// Neighboring functions get different shades, and each keeps its shade in every frame.
+const plain_colors: List<Text> = ["#cfd6df", "#dde2e9", "#c2cad6"]
+
+// How much time the plot's whole width stands for.
+pub data Scale { span: Micros }
+
+pub fn Scale.width(self, micros: Int) -> F64 { plot_width * F64(micros) / F64(@span) }
+pub fn Scale.x(self, micros: Int) -> F64 { plot_left + @width(micros) }
+
+// Returns the shortest time that gets a bar of its own.
+fn Scale.min_width(self) -> Micros { (@span * min_call_pixels).ceil_div(drawing.plot_pixels) }
+
+// What an example and its ordinary frame have in common.
+pub data Style { scale: Scale, culprit: Cause?, color: Text }
+
+// A bar's part in the blame decides how it's painted.
+table Role | bar_class: Str | label_class: Str {
+  culprit  | "culprit"      | "label reversed"
+  callee   | "callee"       | "label"
+  other    | "other"        | "label"
+}
+
+type Flame {
+  recording: read Recording,
+  frame: read Frame,
+  style: read Style,
+  top: F64,
+  is_within_culprit: List<Bool>,
+}
+
+fn Flame.area(self, depth: Size, start: Int, length: Int) -> Rect {
+  Rect {
+    x: @style.scale.x(start),
+    y: @top + F64(depth) * row_height,
+    width: max(@style.scale.width(length), min_block_width),
+    height: bar_height,
+  }
+}
+
+// A merged block is tinted if most of its time is the culprit's.
+fn Flame.role(self, block: Block) -> Role {
+  if not block.is_merged {
+    if @style.culprit == Cause.function(@frame.calls[block.first].function) { return :culprit }
+    return if @is_within_culprit[block.first] { :callee } else { :other }
+  }
+
+  var culprit_time = 0
+  for at in block.first..block.first + block.count {
+    if @is_within_culprit[at] { culprit_time += @frame.calls[at].own }
+  }
+
+  if culprit_time > block.total / 2 { :callee } else { :other }
+}
+
+fn Flame.name(self, block: Block) -> Text {
+  function = @frame.calls[block.first].function
+  if not block.is_merged { return @recording.names[function] }
+
+  members = @frame.calls[block.first..block.first + block.count]
+  outermost = members.filter(call => call.depth == block.depth)
+  is_one_function = outermost.all(call => call.function == function)
+  "{outermost.size}× {if is_one_function { @recording.names[function][..] } else { "various" }}"
+}
+
+fn Flame.tooltip(self, block: Block) -> Text {
+  detail = if block.is_merged {
+    "{wording.count_of(block.count, "thin call")} merged"
+  } else {
+    "{ms(@frame.calls[block.first].own)} of its own"
+  }
+
+  "{@name(block)}: {ms(block.total)} ({detail})"
+}
+
+// Gives the time too, if there's room.
+fn draw_label(edit page: Page, area: Rect, role: Role, name: Str, micros: Int) {
+  room = area.width - 6.0
+  full = "{name} {ms(micros)}"
+  label = if drawing.fit(full, room) == full { full } else { drawing.fit(name, room) }
+  if not label.is_empty() {
+    page.add(drawing.text(role.label_class, area.x + 3.0, area.y + 13.0, label))
+  }
+}
+
+fn Flame.draw_block(self, edit page: Page, block: Block) {
+  area = @area(block.depth, block.start, block.total)
+  role = @role(block)
+  shade = plain_colors[@frame.calls[block.first].function % plain_colors.size]
+  color = if role is :other { shade } else { @style.color }
+  kind = if block.is_merged { "merged" } else { "call" }
+  page.add(drawing.rect("{kind} {role.bar_class}", area, color, @tooltip(block)))
+
+  // The block is as wide as its total, and the line below it shows how far its calls are spread.
+  if block.is_merged {
+    page.add(drawing.hatching(area))
+    y = area.y + area.height + 0.75
+    spread = @area(block.depth, block.start, block.end - block.start)
+    page.add(drawing.line("spread", (spread.x, y), (spread.x + spread.width, y)))
+  }
+
+  draw_label(edit page, area, role, @name(block), block.total)
+}
+
+fn Flame.draw_idle(self, edit page: Page, from: Micros, to: Micros) {
+  if to - from < @style.scale.min_width() { return }
+
+  area = @area(0, from, to - from)
+  role: Role = if @style.culprit == Cause.idle { :culprit } else { :other }
+  color = if role is :culprit { @style.color[..] } else { "#fff" }
+  page.add(drawing.rect("idle", area, color, "idle: {ms(to - from)}"))
+  draw_label(edit page, area, role, "idle", to - from)
+}
+
+pub fn draw(edit page: Page, recording: Recording, frame: Frame, style: Style) {
+  is_within_culprit = match style.culprit {
+    some(:function(function)) => frame.mark_within(function)
+    some(:idle) | none => List.filled(frame.calls.size, false)
+  }
+
+  flame = Flame { recording, frame, style, top: page.y, is_within_culprit }
+  var rows = 1, busy_until: Micros = 0
+  for block in blocks.lay_out(frame.calls, style.scale.min_width()) {
+    if block.depth == 0 {
+      flame.draw_idle(edit page, busy_until, block.start)
+      busy_until = block.end
+    }
+
+    flame.draw_block(edit page, block)
+    rows = max(rows, block.depth + 1)
+  }
+
+  flame.draw_idle(edit page, busy_until, frame.duration)
+  page.y += F64(rows) * row_height
+}
