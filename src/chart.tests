@@ -38,6 +38,12 @@ test "each frame has a bar, whose height is to scale with the budget line" {
   expect tops.map(top => (bottom - top) / budget_height) == [0.5, 1.0, 0.5]
 }
 
+test "a shorter bar is drawn in front of a taller one, whatever their groups" {
+  svg = chart_of(["1", "a( 150 )", "a( 300 )", "b( 200 )"], 100)
+  expect shapes(svg, "slow").map(shape => tooltip(shape).cut(':').0)
+    == ["frame 3", "frame 4", "frame 2"]
+}
+
 test "a bar that runs off the chart is marked" {
   expect shapes(chart_of(["a( 50 )", "a( 400 )"], 100), "clipped").is_empty()
 

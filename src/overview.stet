@@ -68,17 +68,20 @@ fn tooltip(recording: Recording, slow: SlowFrame) -> Text {
 }
 
 fn draw_slow_bars(edit page: Page, plot: Plot, recording: Recording, analysis: Analysis) {
-  // The later groups tend to be rarer, so they go on top.
+  var bars = List<(SlowFrame, Size)>()
   for group_at, group in analysis.groups {
+    for slow in group.members { bars.push((slow, group_at)) }
+  }
+
+  // Where bars overlap, the shorter one goes in front, so that neither is hidden.
+  for (slow, group_at) in bars.sorted_by(bar => -bar.0.overrun) {
     color = drawing.group_color(group_at)
-    for slow in group.members {
-      duration = recording.frames[slow.at].duration
-      bar = plot.bar(slow.at, duration, min_slow_width)
-      page.add(drawing.rect("slow", bar, color, tooltip(recording, slow)))
-      if duration > plot.ceiling {
-        tip = "M{px(plot.center(slow.at))} {px(bar.y - 10.0)}l4 8h-8z"
-        page.add("<path class='clipped' fill='{color}' d='{tip}'/>\n")
-      }
+    duration = recording.frames[slow.at].duration
+    bar = plot.bar(slow.at, duration, min_slow_width)
+    page.add(drawing.rect("slow", bar, color, tooltip(recording, slow)))
+    if duration > plot.ceiling {
+      tip = "M{px(plot.center(slow.at))} {px(bar.y - 10.0)}l4 8h-8z"
+      page.add("<path class='clipped' fill='{color}' d='{tip}'/>\n")
     }
   }
 }
@@ -113,8 +116,8 @@ pub fn draw(edit page: Page, recording: Recording, analysis: Analysis) {
 
   plot = Plot { bottom: page.y + 24.0 + plot_height, frame_count: recording.frames.size, ceiling }
   draw_axes(edit page, plot, budget)
-  draw_fast_bars(edit page, plot, recording, analysis)
   draw_slow_bars(edit page, plot, recording, analysis)
+  draw_fast_bars(edit page, plot, recording, analysis)
 
   budget_y = plot.y(budget)
   page.add(drawing.line("budget", (plot_left, budget_y), (plot_right, budget_y)))
