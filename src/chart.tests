@@ -103,6 +103,11 @@ test "thin calls are drawn as a hatched block that's as wide as their total" {
   expect number(shapes(svg, "spread")[0], "x2") == plot_left + 799.0
 }
 
+test "a block of several functions is named for the costliest" {
+  svg = chart_of(["1", "a( 1 ) b( 2 ) a( 1 ) b( 2 ) a( 1 ) c( 1000 )"], 100)
+  expect tooltip(shapes(svg, "merged")[0]) == "2× b + 3 more: 0.007 ms (5 thin calls merged)"
+}
+
 test "idle time is highlighted when it's the culprit" {
   svg = chart_of(["a( 50 )", "a( 50 ) 150"], 100)
   expect attribute(shapes(svg, "idle")[0], "fill") == attribute(shapes(svg, "slow")[0], "fill")

@@ -67,14 +67,17 @@ fn Flame.role(self, block: Block) -> Role {
   if culprit_time > block.total / 2 { :callee } else { :other }
 }
 
+// A merged block is named for the function whose outermost calls take most of its time.
 fn Flame.name(self, block: Block) -> Text {
-  function = @frame.calls[block.first].function
-  if not block.is_merged { return @recording.names[function] }
+  if not block.is_merged { return @recording.names[@frame.calls[block.first].function] }
 
   members = @frame.calls[block.first..block.first + block.count]
   outermost = members.filter(call => call.depth == block.depth)
-  is_one_function = outermost.all(call => call.function == function)
-  "{outermost.size}× {if is_one_function { @recording.names[function][..] } else { "various" }}"
+  by_function = outermost.group_by(call => call.function).values()
+  most =
+    by_function.max_by(calls => calls.sum(call => call.duration())) else panic("a block has a call")
+  name = "{most.size}× {@recording.names[most[0].function]}"
+  if most.size == outermost.size { name } else { "{name} + {outermost.size - most.size} more" }
 }
 
 fn Flame.tooltip(self, block: Block) -> Text {
