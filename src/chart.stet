@@ -18,8 +18,9 @@ fn draw_heading(edit page: Page, recording: Recording, analysis: Analysis, group
   page.y += 28.0
   swatch = Rect { x: plot_left - 24.0, y: page.y - 14.0, width: 16.0, height: 16.0 }
   page.add(drawing.rect("swatch", swatch, drawing.group_color(group_at)))
-  name = drawing.fit("{group_at + 1}. {wording.group_name(recording, group)}", plot_width * 0.45)
-  page.add(drawing.text("heading", plot_left, page.y, name))
+  name = "{group_at + 1}. {wording.group_name(recording, group)}"
+  heading = drawing.fit(name, plot_width * 0.68, drawing.heading_char_width)
+  page.add(drawing.text("heading", plot_left, page.y, heading))
   page.add(drawing.text("note end", plot_right, page.y, wording.group_size(group)))
 
   example = group.example()
@@ -32,7 +33,7 @@ fn draw_heading(edit page: Page, recording: Recording, analysis: Analysis, group
 
   for note in notes {
     page.y += 18.0
-    page.add(drawing.text("note", plot_left, page.y, drawing.fit(note, plot_width)))
+    page.add(drawing.text("label note", plot_left, page.y, drawing.fit(note, plot_width)))
   }
 }
 

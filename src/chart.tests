@@ -131,3 +131,8 @@ test "the longest frame and the extreme budgets can be drawn" {
   svg = chart_of(["a( 999999999999999999 )"], each(1, 999_999_999_999_999_998))
   expect shapes(svg, "call").map(shape => number(shape, "width")) == [plot_width, plot_width]
 }
+
+test "a long name is shortened in a heading" {
+  svg = chart_of(["1", "{"W".repeat(200)}( 200 )"], 100)
+  expect shapes(svg, "heading")[0].ends_with(">1. {"W".repeat(68)}…</text>")
+}

@@ -12,8 +12,10 @@ pub const plot_width = F64(plot_pixels)
 pub const plot_right = plot_left + plot_width
 const page_width = plot_right + margin
 
-// Labels are in a fixed-width font, so that their widths are known.
+// Text that holds a name is in a fixed-width font, so that its width is known. These match the font
+// sizes of .label and .heading in style.html.
 const label_char_width = 6.7
+pub const heading_char_width = 9.7
 
 pub const neutral_color = "#b6bfcb"
 
@@ -28,8 +30,8 @@ pub data Rect { x: F64, y: F64, width: F64, height: F64 }
 pub fn px(length: F64) -> Text { length.to_fixed(2) }
 
 // Shortens a label to fit in `width`. Returns "" if too little of it would be left to read.
-pub fn fit(content: Str, width: F64) -> Text {
-  columns = (width / label_char_width).floor().to_int_clamped(0, 1000)
+pub fn fit(content: Str, width: F64, char_width: F64 = label_char_width) -> Text {
+  columns = (width / char_width).floor().to_int_clamped(0, 1000)
   shown = replace_control_chars(content)
   if unicode.display_width(shown) <= columns { return shown }
   if columns < 4 { "" } else { unicode.truncate(shown, columns) }

@@ -1,7 +1,7 @@
 <style>
 text { font: 13px Helvetica, Arial, sans-serif; fill: #1d2530; }
 .title { font-size: 23px; font-weight: bold; }
-.heading { font-size: 17px; font-weight: bold; }
+.heading { font: bold 16px Menlo, Consolas, 'DejaVu Sans Mono', monospace; }
 .note { fill: #566170; }
 .tick { font-size: 11px; fill: #566170; }
 .label { font: 11px Menlo, Consolas, 'DejaVu Sans Mono', monospace; pointer-events: none; }
@@ -9,6 +9,7 @@ text { font: 13px Helvetica, Arial, sans-serif; fill: #1d2530; }
 .reversed { font-weight: bold; fill: #fff; }
 .middle { text-anchor: middle; }
 .end { text-anchor: end; }
+.fast { pointer-events: none; }
 .grid { stroke: #e3e7ec; }
 .budget { stroke: #1d2530; stroke-width: 1.2; stroke-dasharray: 5 4; pointer-events: none; }
 .ruler { stroke: #8b96a5; }
