@@ -20,6 +20,8 @@ pub fn Group.total_overrun(self) -> Int { @members.sum(member => member.overrun)
 // Returns the member of median length.
 pub fn Group.example(self) -> SlowFrame {
   claim @members.has(result)
+  claim @members.count(member => member.overrun < result.overrun) * 2 <= @members.size
+  claim @members.count(member => member.overrun > result.overrun) * 2 <= @members.size
 
   @members.sorted_by(member => member.overrun)[@members.size / 2]
 }
@@ -43,12 +45,45 @@ fn find_slow_frames(frames: [Frame], baseline: Baseline, budget: Micros) -> List
 }
 
 fn group_by_culprit(slow_frames: [SlowFrame]) -> List<Group> {
+  claim every slow in slow_frames { result.count(group => group.cause == slow.cause()) == 1 }
+  claim every group in result {
+    group.members == slow_frames.filter(slow => slow.cause() == group.cause)
+  }
+
   var causes = List<Cause?>()
-  for slow in slow_frames { causes.push_unique(slow.cause()) }
+  for at, slow in slow_frames {
+    invariant every cause in causes { causes.count(other => other == cause) == 1 }
+    invariant every done in slow_frames[..at] { causes.has(done.cause()) }
+
+    causes.push_unique(slow.cause())
+  }
+
   causes.map(cause => Group { cause, members: slow_frames.filter(slow => slow.cause() == cause) })
 }
 
 pub fn Analysis.new(frames: [Frame], budget: Micros) -> Analysis {
+  // A frame is listed once if it's over the budget, and otherwise not at all.
+  claim every at, frame in frames {
+    result.slow_frames.count(slow => slow.at == at) == if frame.duration > budget { 1 } else { 0 }
+  }
+
+  // Each culprit has one group, which holds just the slow frames that share it.
+  claim every slow in result.slow_frames {
+    result.groups.count(group => group.cause == slow.cause()) == 1
+  }
+
+  claim every group in result.groups {
+    group.members == result.slow_frames.filter(slow => slow.cause() == group.cause)
+  }
+
+  // Nothing is blamed for a frame unless it grew in that frame.
+  claim every slow in result.slow_frames {
+    slow.at < frames.size
+      and if slow.culprit is some(culprit) {
+        blame.is_fair(culprit, frames[slow.at], result.baseline, frames[slow.at].duration - budget)
+      }
+  }
+
   baseline = Baseline.new(frames, budget)
   slow_frames = find_slow_frames(frames, baseline, budget)
   groups = group_by_culprit(slow_frames).sorted_by(group => -group.total_overrun())

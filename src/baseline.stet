@@ -9,11 +9,7 @@ pub data Baseline {
   usual: Map<Cause, Usual>,
 }
 
-pub fn is_slow(frame: Frame, budget: Micros) -> Bool {
-  claim result == (frame.duration > budget)
-
-  frame.duration > budget
-}
+pub fn is_slow(frame: Frame, budget: Micros) -> Bool { frame.duration > budget }
 
 // Returns the frames that are within the budget, or the fastest tenth if that's more.
 fn ordinary_frames(frames: [Frame], budget: Micros) -> List<Size> {

@@ -16,6 +16,15 @@ fn is_worth_blaming(growth: Int, overrun: Micros) -> Bool {
   growth > 0 and growth >= overrun.ceil_div(4)
 }
 
+// The change has the cause's total and usual times, and it grew by a quarter of the overrun or
+// more.
+pub spec fn is_fair(change: Change, frame: Frame, baseline: Baseline, overrun: Int) -> Bool {
+  costs.of_frame(frame).get(change.cause)?.total == change.time
+    and change.usual == baseline.usual_for(change.cause).total
+    and change.time > change.usual
+    and (change.time - change.usual) * 4 >= overrun
+}
+
 // Returns what each cause cost while `outer` was running.
 fn costs_within(frame: Frame, outer: Cause) -> Costs {
   :function(function) = outer else return costs.of_idle(frame)
@@ -43,6 +52,8 @@ fn extra_work(part: Costs, spent: Costs, baseline: Baseline) -> Int {
 // Compares total times, so that a function whose many small callees all grew is a suspect. Leaves
 // out those that grew too little to explain the heaviest, since weighing one reads the whole frame.
 fn list_suspects(frame: Frame, baseline: Baseline, overrun: Micros) -> List<Suspect> {
+  claim every suspect in result { is_fair(suspect.change, frame, baseline, overrun) }
+
   spent = costs.of_frame(frame)
   changes = spent.map((cause, cost) => {
     Change { cause, time: cost.total, usual: baseline.usual_for(cause).total }
@@ -71,12 +82,7 @@ fn explains(inner: Suspect, outer: Suspect, within: Costs) -> Bool {
 // Finds what grew most. That's often just a caller of the real culprit, so the blame passes to the
 // innermost function that explains most of that growth. Returns none if nothing grew enough.
 pub fn find_culprit(frame: Frame, baseline: Baseline, overrun: Micros) -> Change? {
-  // Nothing is blamed unless it took longer than usual, by at least a quarter of the overrun.
-  claim if result is some(culprit) {
-    culprit.time > culprit.usual
-      and (culprit.time - culprit.usual) * 4 >= overrun
-      and culprit.usual == baseline.usual_for(culprit.cause).total
-  }
+  claim if result is some(culprit) { is_fair(culprit, frame, baseline, overrun) }
 
   suspects = list_suspects(frame, baseline, overrun)
   leader = try suspects.max_by(each => each.weight)

@@ -32,6 +32,14 @@ pub fn lay_out(calls: [Call], min_width: Micros) -> List<Block> {
   claim result.sum(block => if block.is_merged { block.total } else { 0 })
     == calls.sum(call => if call.end - call.start < min_width { Int(call.own) } else { 0 })
 
+  // A block that isn't marked as merged is one call, at its true length.
+  claim every block in result {
+    block.is_merged
+      or (block.count == 1
+        and block.first < calls.size
+        and block.total == calls[block.first].end - calls[block.first].start)
+  }
+
   var blocks = List<Block>()
   for at, call in calls {
     is_thin = call.duration() < min_width
