@@ -13,3 +13,17 @@
 5. An example and the ordinary frame below it are drawn at the same scale.
 6. No call vanishes from a picture. One that's too thin to draw is in a marked block, which keeps the total.
 7. A recording that makes no sense is refused with its line number, and never charted.
+
+## Other rules
+- A frame that takes exactly the budget isn't slow. Frames are numbered from 1.
+- A time has at most 18 digits.
+- A call that crosses frames is cut at their edges. Time between `end` and `frame` belongs to no frame.
+- An unfinished last frame is left out, with a warning. Otherwise, a call that never exits gets a warning. A recording with no complete frame is refused.
+- A recursive function's time is counted once in its total.
+- A frame in which a function didn't run counts as 0 toward its median, so a job that runs in under half of the ordinary frames counts as growth when it runs. Of two middle values, a median is the higher.
+- A function only answers for growth that's matched by extra own time inside it, so a new caller of the usual work isn't blamed.
+- A frame's account lists the own times that grew, most first, until they cover the overrun or none is left.
+- Groups are ordered by their total overrun. The ordinary frame that's drawn is the one of median length.
+- The overview's axis stops at four budgets, and a taller bar is marked. A slow frame's bar is at least 1.5 pixels wide.
+- A call under 3 pixels wide is thin. Thin calls merge if they're in one caller and under 3 pixels apart, and take in the calls inside them. A block is at least a pixel wide, and a line below it shows how far its calls are spread.
+- `--out` may not name the recording.

@@ -118,7 +118,7 @@ test "any frames can be drawn, with every call inside the plot" (
   budget: u8,
 ) {
   frames = [play([])] + plays.map(steps => play(steps))
-  recorded = Recording { names: ["a", "b", "c"], frames, is_cut_short: false }
+  recorded = Recording { names: ["a", "b", "c"], frames, is_cut_short: false, never_exited: [] }
   svg = draw(recorded, Analysis.new(frames, Int(budget) + 1))
   expect shapes(svg, "slow").size == frames.count(each => each.duration > Int(budget) + 1)
   for shape in shapes(svg, "call") {

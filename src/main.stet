@@ -56,10 +56,7 @@ fn read_recording(file: cli.FileOrDash) -> Recording {
     fail Failure { code: :bad_recording, message: "the recording has no complete frame" }
   }
 
-  if recorded.is_cut_short {
-    io.print_error("slowframes: left out the unfinished last frame")
-  }
-
+  if recorded.warning() is some(warning) { io.print_error("slowframes: {warning}") }
   recorded
 }
 

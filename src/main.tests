@@ -58,6 +58,15 @@ test "an unfinished last frame is left out with a warning" with scenarios {
   })
 }
 
+test "a call that never exits gets a warning, since its `exit` may have been skipped"
+    with scenarios {
+  with_tool(() => {
+    listed = run_command("list -", input: "0 frame\n1 enter main\n5 end")
+    expect listed.exit_code == 0
+    expect listed.stderr == "slowframes: `main` never exits, so it's taken to run to the end\n"
+  })
+}
+
 test "each failure has its message and exit code, and leaves files alone" with scenarios {
   with_tool(() => {
     expect run_command("list - -o in", input: "0 frame\n1 exit a")

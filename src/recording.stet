@@ -6,7 +6,8 @@ import ./frame { Frame, FunctionId, Micros }
 pub data Recording {
   names: List<Text>,  // indexed by FunctionId
   frames: List<Frame>,
-  is_cut_short: Bool,  // whether it stopped partway through a frame, which is left out
+  is_cut_short: Bool,              // whether it stopped partway through a frame, which is left out
+  never_exited: List<FunctionId>,  // what was still running at the end, with the innermost last
 }
 
 pub fn Recording.name_of(self, cause: Cause) -> Str {
@@ -14,6 +15,14 @@ pub fn Recording.name_of(self, cause: Cause) -> Str {
     :idle => "(idle)"
     :function(id) => @names[id]
   }
+}
+
+// Says what was odd about the way that the recording ended.
+pub fn Recording.warning(self) -> Text? {
+  if @is_cut_short { return "left out the unfinished last frame" }
+
+  innermost = try @never_exited.last()
+  "`{@names[innermost]}` never exits, so it's taken to run to the end"
 }
 
 pub type Problem =
@@ -59,7 +68,7 @@ pub fn Reader.read_line(edit self, line: [u8]) {
 pub fn Reader.finish(take self) -> Recording {
   // A last line of `frame` only closes the frame before it, so nothing is lost.
   is_cut_short = @open_frame is some(open) and (open.duration > 0 or open.calls.size > @stack.size)
-  Recording { names: @names, frames: @frames, is_cut_short }
+  Recording { names: @names, frames: @frames, is_cut_short, never_exited: @stack }
 }
 
 const blanks = ascii_set(" \t")
