@@ -16,7 +16,7 @@
 
 ## Other rules
 - A frame that takes exactly the budget isn't slow. Frames are numbered from 1.
-- A time has at most 18 digits.
+- A time has at most 18 digits. A budget needs a unit, and has to be a whole number of microseconds.
 - A call that crosses frames is cut at their edges. Time between `end` and `frame` belongs to no frame.
 - An unfinished last frame is left out, with a warning. Otherwise, a call that never exits gets a warning. A recording with no complete frame is refused.
 - A recursive function's time is counted once in its total.
