@@ -1,9 +1,7 @@
 # Notes
 
 ## Open questions about the spec
-- **What does a recording look like?** The spec gives no format. We read plain lines that any script can print (see README.md), for one thread.
-- **What's an ordinary frame in a game that's nearly always slow?** Ordinary frames are those within the budget. If that's fewer than a tenth of all frames, we use the fastest tenth and say so. Otherwise one empty loading frame could make every function look as if it grew.
-- **Is the culprit a function or a call stack?** We take it to be a function, so a garbage collection is one cause wherever it strikes.
+None.
 
 ## Rules that must always hold
 1. Every microsecond of a frame belongs to exactly one call, or to idle time.
@@ -15,6 +13,9 @@
 7. A recording that makes no sense is refused with its line number, and never charted.
 
 ## Other rules
+- A recording is plain lines, for one thread. README.md gives their form.
+- A culprit is a function and not a call stack, so a garbage collection is one cause wherever it strikes.
+- Ordinary frames are those within the budget. If that's fewer than a tenth of all frames, the fastest tenth are ordinary, and the output says so.
 - A frame that takes exactly the budget isn't slow. Frames are numbered from 1.
 - A time has at most 18 digits. A budget needs a unit, and has to be a whole number of microseconds.
 - A call that crosses frames is cut at their edges. Time between `end` and `frame` belongs to no frame.
