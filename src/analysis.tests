@@ -20,6 +20,18 @@ test "slow frames are grouped by culprit, with the costliest group first" {
   expect groups[1].example().at == 6
 }
 
+test "a helper makes one group, whether its extra calls are short or long" {
+  recorded = sketch([
+    "spawn( 1 ) gc( 10 )",
+    "spawn( 1 gc( 8 ) gc( 8 ) ) gc( 10 )",
+    "spawn( 1 gc( 16 ) ) gc( 10 )",
+  ])
+
+  groups = Analysis.new(recorded.frames, 20).groups
+  expect groups.map(group => recorded.name_of(group.cause else panic("each has a culprit")))
+    == ["gc"]
+}
+
 test "when every frame is equally slow, they make one group with no culprit" {
   groups = Analysis.new(sketch(["draw( 30 )", "draw( 30 )"]).frames, 20).groups
   expect groups.size == 1 and groups[0].cause is none and groups[0].members.size == 2

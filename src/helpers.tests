@@ -32,9 +32,9 @@ pub fn play(steps: [Step]) -> Frame {
   played
 }
 
-// Makes a recording from a sketch of each frame. In "update( 5 gc( 3 ) ) 2", update runs for 5
+// Writes a recording from a sketch of each frame. In "update( 5 gc( 3 ) ) 2", update runs for 5
 // microseconds and then calls gc for 3, and the frame ends with 2 of idle time.
-pub fn sketch(frames: [Str]) -> Recording {
+pub fn sketch_lines(frames: [Str]) -> Text {
   var text = "", now = 0, stack = List<Str>()
   for outline in frames {
     text.add("{now} frame\n")
@@ -52,5 +52,7 @@ pub fn sketch(frames: [Str]) -> Recording {
     text.add("{now} end\n")
   }
 
-  parse(text)
+  text
 }
+
+pub fn sketch(frames: [Str]) -> Recording { parse(sketch_lines(frames)) }

@@ -1,5 +1,6 @@
 // These tests run the real main on a simulated machine.
 import server/scenarios { CommandResult, read_file, run_command }
+import ./helpers { sketch_lines }
 
 const small_recording = """
   0 frame
@@ -91,4 +92,102 @@ test "`sample` prints a recording that the tool can read" with scenarios {
     recorded = run_command("sample --frames 3").stdout
     expect run_command("list -", input: recorded).stdout.starts_with("0 of 3 frames")
   })
+}
+
+// Expects `list` to print this group for a sketch of an ordinary frame and a slow one.
+fn expect_listed(ordinary: Str, slow: Str, group: Str) {
+  heading = """
+    1 of 2 frames went over the 16.667 ms budget.
+    Usual times are medians over the 1 frame within the budget.
+    """
+  with_tool(() => {
+    expect run_command("list -", input: sketch_lines([ordinary, slow]))
+      == CommandResult { stdout: "{heading}\n\n{group}\n" }
+  })
+}
+
+test "a wrapper isn't blamed because it has a long, deep call elsewhere" with scenarios {
+  steering = "ai( 100 think( 100 pcall( 10 steer( 6000 ) ) ) )"
+  expect_listed(
+    "update( 100 {steering} {"pcall( 10 find_path( 100 ) ) ".repeat(4)})",
+    "update( 100 {steering} {"pcall( 10 find_path( 4000 ) ) ".repeat(4)})",
+    """
+      1. find_path: 1 slow frame, 5.683 ms over in all
+        frame 2: 22.350 ms, 5.683 ms over; find_path took 16.000 ms, usually 0.400 ms
+          own time: find_path +15.600 ms
+      """,
+  )
+}
+
+test "a helper is blamed for its extra calls, though its longest call is elsewhere" with scenarios {
+  expect_listed(
+    "update( 9000 spawn( 100 ) ) gc( 2500 )",
+    "update( 9000 spawn( 100 {"gc( 2000 ) ".repeat(4)}) ) gc( 2500 )",
+    """
+      1. gc: 1 slow frame, 2.933 ms over in all
+        frame 2: 19.600 ms, 2.933 ms over; gc took 10.500 ms, usually 2.500 ms
+          own time: gc +8.000 ms
+      """,
+  )
+}
+
+test "of two functions that call each other, the one that slowed down is blamed" with scenarios {
+  expect_listed(
+    "on_hit( 100 emit( 10 sound( 9000 ) ) ) {"emit( 10 on_hit( 100 ) ) ".repeat(3)}",
+    "on_hit( 100 emit( 10 sound( 9000 ) ) ) {"emit( 10 on_hit( 3100 ) ) ".repeat(3)}",
+    """
+      1. on_hit: 1 slow frame, 1.773 ms over in all
+        frame 2: 18.440 ms, 1.773 ms over; on_hit took 18.410 ms, usually 9.410 ms
+          own time: on_hit +9.000 ms
+      """,
+  )
+}
+
+test "a wrapper that runs both around and inside the slow function isn't blamed" with scenarios {
+  expect_listed(
+    "pcall( 10 update( 500 pcall( 10 physics( 9000 ) ) ) )",
+    "pcall( 10 update( 8500 pcall( 10 physics( 9000 ) ) ) )",
+    """
+      1. update: 1 slow frame, 0.853 ms over in all
+        frame 2: 17.520 ms, 0.853 ms over; update took 17.510 ms, usually 9.510 ms
+          own time: update +8.000 ms
+      """,
+  )
+}
+
+test "a new job is blamed ahead of the wrapper around it and its parts" with scenarios {
+  parts = "pcall( 10 clone( 3000 ) ) pcall( 10 compile( 3000 ) ) pcall( 10 place( 3000 ) )"
+  expect_listed(
+    "render( 9000 )",
+    "render( 9000 ) pcall( 10 spawn_wave( 500 {parts} ) )",
+    """
+      1. spawn_wave: 1 slow frame, 1.873 ms over in all
+        frame 2: 18.540 ms, 1.873 ms over; spawn_wave took 9.530 ms, usually 0.000 ms
+          own time: clone +3.000 ms
+      """,
+  )
+}
+
+test "a callee that explains exactly half of the growth doesn't take the blame" with scenarios {
+  expect_listed(
+    "update( 9000 spawn( 100 ) ) gc( 2500 )",
+    "update( 9000 spawn( 3100 log( 1000 ) gc( 2000 ) gc( 2000 ) ) ) gc( 2500 )",
+    """
+      1. spawn: 1 slow frame, 2.933 ms over in all
+        frame 2: 19.600 ms, 2.933 ms over; spawn took 8.100 ms, usually 0.100 ms
+          own time: gc +4.000 ms
+      """,
+  )
+}
+
+test "a callee that explains just over half of the growth takes the blame" with scenarios {
+  expect_listed(
+    "update( 9000 spawn( 100 ) ) gc( 2500 )",
+    "update( 9000 spawn( 4099 gc( 2000 ) gc( 2001 ) ) ) gc( 2500 )",
+    """
+      1. gc: 1 slow frame, 2.933 ms over in all
+        frame 2: 19.600 ms, 2.933 ms over; gc took 6.501 ms, usually 2.500 ms
+          own time: gc +4.001 ms
+      """,
+  )
 }
