@@ -1,12 +1,14 @@
+import random { Rng }
+import ./blame_model
 import ./helpers { sketch }
 
 const usual_frame = "update( 10 ai( 10 ) physics( 20 ) ) render( 50 ) 5"
 
-// Returns the culprit's name and growth, given a budget of 100.
-fn verdict(slow: Str, ordinary: Str = usual_frame) -> Text {
+// Returns the culprit's name and growth.
+fn verdict(slow: Str, ordinary: Str = usual_frame, budget: Micros = 100) -> Text {
   recorded = sketch([ordinary, slow])
-  overrun = recorded.frames[1].duration - 100
-  baseline = Baseline.new(recorded.frames, 100)
+  overrun = recorded.frames[1].duration - budget
+  baseline = Baseline.new(recorded.frames, budget)
   culprit = find_culprit(recorded.frames[1], baseline, overrun) else return "nobody"
   "{recorded.name_of(culprit.cause)} +{culprit.growth()}"
 }
@@ -39,6 +41,45 @@ test "a smaller cause elsewhere doesn't take the blame by being deeper" {
   expect verdict("update( 10 ai( 10 gc( 20 ) ) physics( 20 ) ) render( 80 ) 5") == "render +30"
 }
 
+test "a candidate is passed over for one that's inside it for over half of the growth" {
+  expect verdict("top( a( 40 b( 100 ) ) b( 20 ) 40 )", "1") == "a +140"
+  expect verdict("top( a( 39 b( 101 ) ) b( 19 ) 41 )", "1") == "b +120"
+}
+
+// None of these is long enough to be a candidate.
+const parts = "x( 40 ) y( 40 ) z( 40 )"
+
+test "of two that ran inside each other, the one whose own time grew less is passed over" {
+  expect verdict("a( 50 b( 11 a( {parts} ) ) )", "a( 40 )") == "b +131"
+  expect verdict("a( 50 b( 9 a( {parts} ) ) )", "a( 40 )") == "a +139"
+
+  // An own time that shrank grew less than one that stayed the same.
+  expect verdict("a( 39 b( a( {parts} ) ) )", "a( 40 )") == "b +120"
+}
+
+test "if their own times grew equally, neither is passed over" {
+  // If both were, that would leave only c.
+  pair = "a( 5 b( 5 a( x( 40 ) y( 40 ) c( z( 40 ) ) ) ) )"
+  expect verdict("top( {pair} c( 70 ) )", "1") == "a +130"
+}
+
+test "if every candidate is passed over, the one that grew most is blamed" {
+  // b is mostly inside a, c inside b, and a inside c.
+  ring = "a( b( c( 40 ) ) ) b( c( a( 40 ) ) ) c( a( b( 40 ) ) )"
+  expect verdict("top( {ring} 1 )", "b( )") == "top +121"
+  expect verdict("top( {ring} )", "b( )") == "b +120"
+}
+
+test "a tie goes to the function that the recording names first" {
+  slow = "a( b( a( {parts} ) ) )"
+  expect verdict(slow, "a( ) b( )") == "a +120"
+  expect verdict(slow, "b( ) a( )") == "b +120"
+}
+
+test "taking over usual work doesn't put one candidate ahead of another" {
+  expect verdict("a( b( a( {parts} ) ) x( 1 ) ) b( render( 50 ) )", "render( 50 )") == "a +121"
+}
+
 test "idle time can be the culprit" {
   expect verdict("update( 10 ai( 10 ) physics( 20 ) ) render( 50 ) 45") == "(idle) +40"
 }
@@ -61,4 +102,69 @@ test "a delay that's planted in any function is blamed on it" (delay: u16) {
   times[planted] += Int(delay) + 6
   slow = "update( {times[0]} ai( {times[1]} ) physics( {times[2]} ) ) render( {times[3]} ) 5"
   expect verdict(slow) == "{["update", "ai", "physics", "render"][planted]} +{Int(delay) + 6}"
+}
+
+const shared_names: List<Text> = ["a", "b", "c", "d", "e"]
+
+// Sketches a frame in which a few functions call each other at random. Returns it with the times
+// that `usual` gives, and with those that `slow` makes of them and the innermost call's name.
+fn make_up_game(
+  edit rng: Rng,
+  usual: fn(edit Rng) -> Int,
+  slow: fn(edit Rng, Int, Str) -> Int,
+) -> (Text, Text) {
+  var ordinary = "", slowed = "", stack = List<Str>()
+  name_count = rng.between(2, shared_names.size)
+  var calls_left = rng.between(2, 14)
+  while calls_left > 0 or not stack.is_empty() {
+    word = if stack.is_empty() or (calls_left > 0 and rng.chance(0.55)) {
+      name = shared_names[rng.below(name_count)][..]
+      stack.push(name)
+      calls_left -= 1
+      "{name}("
+    } else {
+      _ = stack.pop()
+      ")"
+    }
+
+    time = usual(edit rng)
+    ordinary.add("{word} {time} ")
+    slowed.add("{word} {slow(edit rng, time, stack.last() else "(idle)")} ")
+  }
+
+  (ordinary, slowed)
+}
+
+fn length_of(outline: Str) -> Int { outline.words().filter_map(word => word.to_int()).sum() }
+
+test "the only function to slow down is blamed, wherever it and its callers run" (seed: u64) {
+  var rng = random.new(seed)
+  for _ in 0..50 {
+    // Some of a's calls may even get faster, so long as its own time grows in all.
+    (ordinary, slow) = make_up_game(
+      edit rng,
+      dice => dice.below(if dice.chance(0.2) { 9000 } else { 10 }),
+      (dice, time, name) => if name == "a" and dice.chance(0.6) { dice.below(5000) } else { time },
+    )
+
+    delay = length_of(slow) - length_of(ordinary)
+    if delay <= 0 { continue }
+
+    budget = length_of(ordinary) + rng.below(delay)
+    expect (ordinary, slow, verdict(slow, ordinary, budget)) == (ordinary, slow, "a +{delay}")
+  }
+}
+
+test "the culprit is the one that the plain model finds, whatever changed" (seed: u64) {
+  var rng = random.new(seed)
+  for _ in 0..50 {
+    // Times are tiny, so that ties and exact halves are common.
+    (ordinary, slow) = make_up_game(edit rng, dice => dice.below(2), (dice, _, _) => dice.below(4))
+    delay = length_of(slow) - length_of(ordinary)
+    if delay <= 0 { continue }
+
+    budget = length_of(ordinary) + rng.below(delay)
+    expect (ordinary, slow, verdict(slow, ordinary, budget))
+      == (ordinary, slow, blame_model.verdict(slow, ordinary, budget))
+  }
 }
