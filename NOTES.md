@@ -11,6 +11,7 @@ None.
 5. An example and the ordinary frame below it are drawn at the same scale.
 6. No call vanishes from a picture. One that's too thin to draw is in a marked block, which keeps the total.
 7. A recording that makes no sense is refused with its line number, and never charted.
+8. If the ordinary frames are all alike and within the budget, and a slow frame differs from them only in that one function's own time is longer, that function is the culprit, whoever calls it and wherever else it or its callers run.
 
 ## Other rules
 - A recording is plain lines, for one thread. README.md gives their form.
@@ -22,7 +23,8 @@ None.
 - An unfinished last frame is left out, with a warning. Otherwise, a call that never exits gets a warning. A recording with no complete frame is refused.
 - A recursive function's time is counted once in its total.
 - A frame in which a function didn't run counts as 0 toward its median, so a job that runs in under half of the ordinary frames counts as growth when it runs. Of two middle values, a median is the higher.
-- A function only answers for growth that's matched by extra own time inside it, so a new caller of the usual work isn't blamed.
+- A function only answers for growth that's matched by extra own time inside it, so a new caller of the usual work isn't blamed. That's the growth that's compared, both to find what grew most and to choose among the candidates.
+- If several tie for having grown most, blame starts from the one whose total grew most, and then from the one that the frame calls first. Idle time comes last.
 - A frame's account lists the own times that grew, most first, until they cover the overrun or none is left.
 - Groups are ordered by their total overrun. The ordinary frame that's drawn is the one of median length.
 - The overview's axis stops at four budgets, and a taller bar is marked. A slow frame's bar is at least 1.5 pixels wide.

@@ -32,6 +32,11 @@ A function's *total* time includes what it calls, and its *own* time doesn't. It
 
 In a slow frame, the tool finds the function whose total grew most beyond the usual, over all its callers. If something inside it explains more than half of that growth, the blame passes to the innermost such function. So `update` isn't blamed for a garbage collection inside it, but `spawn_wave` is blamed for its many small calls. Idle time can be a culprit too. If nothing grew by a quarter of the overrun, the frame goes under "(no single culprit)".
 
+A helper can run at many depths, so "innermost" goes by time. The *candidates* are the functions that explain more than half of that growth, including the one that grew most.
+- A candidate is passed over if another ran inside its calls, at any depth, for more than half of that growth.
+- If each of two ran inside the other for that long, then between those two, only the one whose own time grew less is passed over. If their own times grew equally, neither is.
+- Of the candidates that are left, or of all if none is left, the one that grew most is blamed. A tie goes to the one that the recording names first.
+
 ## What's checked
 Proved:
 - A frame's idle time and its calls' own times add up to exactly its length.
@@ -40,7 +45,7 @@ Proved:
 - A group's example is one of its frames, with the median overrun.
 - A frame's blocks count as many calls as the frame has. The merged blocks together keep the thin calls' time, and any other block is one call at its true length.
 
-Only tested: reading and refusing recordings, which call each microsecond goes to, each merged block's own total, and all of the text and drawing, including the shared scale. One test plants stutters in the sample game, and expects just those to be found.
+Only tested: reading and refusing recordings, which call each microsecond goes to, each merged block's own total, and all of the text and drawing, including the shared scale. One test plants stutters in the sample game, and expects just those to be found. Others make up games with shared helpers, and expect the only function that was slowed to be blamed, and every culprit to match a plain model of the rules.
 
 Checked at run time: overflow and indexes.
 

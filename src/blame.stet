@@ -1,7 +1,9 @@
 // Decides what to blame for a slow frame, by comparing it with what's usual.
+import bitset { BitSet }
 import ./baseline { Baseline }
 import ./costs { Cause, Costs }
 import ./frame { Call, Frame, Micros }
+import ./nesting
 
 // A cause's time in one frame, beside its usual time.
 pub data Change { cause: Cause, time: Micros, usual: Micros }
@@ -9,7 +11,7 @@ pub data Change { cause: Cause, time: Micros, usual: Micros }
 pub fn Change.growth(self) -> Int { @time - @usual }
 
 // `weight` is the part of its growth that made the frame longer.
-type Suspect { change: Change, weight: Int, depth: Int }
+type Suspect { change: Change, weight: Int, own_growth: Int }
 
 // Anything less could be noise, in a frame that would be slow without it.
 fn is_worth_blaming(growth: Int, overrun: Micros) -> Bool {
@@ -37,13 +39,16 @@ fn costs_within(frame: Frame, outer: Cause) -> Costs {
   costs.of_calls(calls)
 }
 
+fn own_growth(cause: Cause, spent: Costs, baseline: Baseline) -> Int {
+  spent[cause].own - baseline.usual_for(cause).own
+}
+
 // Returns how much of `part` can be extra work, given what the whole frame `spent`. A function that
 // only took over the usual calls of another has grown, but has no extra work in it.
 fn extra_work(part: Costs, spent: Costs, baseline: Baseline) -> Int {
   var extra = 0
   for cause, cost in part {
-    own_growth = spent[cause].own - baseline.usual_for(cause).own
-    extra += min(cost.own, max(own_growth, 0))
+    extra += min(cost.own, max(own_growth(cause, spent, baseline), 0))
   }
 
   extra
@@ -65,7 +70,12 @@ fn list_suspects(frame: Frame, baseline: Baseline, overrun: Micros) -> List<Susp
 
     weight = min(change.growth(), extra_work(costs_within(frame, change.cause), spent, baseline))
     if is_worth_blaming(weight, overrun) {
-      suspects.push(Suspect { change, weight, depth: spent[change.cause].depth })
+      suspects.push(Suspect {
+        change,
+        weight,
+        own_growth: own_growth(change.cause, spent, baseline),
+      })
+
       heaviest = max(heaviest, weight)
     }
   }
@@ -79,6 +89,34 @@ fn explains(inner: Suspect, outer: Suspect, within: Costs) -> Bool {
   min(inner.weight, time_within) > outer.weight / 2
 }
 
+// `inside` has, for each candidate, the others that ran inside it for most of the leader's growth.
+fn is_passed_over(at: Size, candidates: [Suspect], inside: [BitSet]) -> Bool {
+  inside[at].list().any(other => {
+    not inside[other].has(at) or candidates[at].own_growth < candidates[other].own_growth
+  })
+}
+
+// Functions are numbered as the recording first names them. It never names idle time.
+fn naming_order(cause: Cause) -> Int {
+  match cause {
+    :function(id) => id
+    :idle => Int.max_value()
+  }
+}
+
+// One function can run at many depths, so only the time that it ran inside another says which of
+// the two is the inner one.
+fn innermost(candidates: [Suspect], inside: [BitSet]) -> Suspect {
+  var left = List<Suspect>()
+  for at, candidate in candidates {
+    if not is_passed_over(at, candidates, inside) { left.push(candidate) }
+  }
+
+  if left.is_empty() { left.extend(candidates) }
+  left.min_by(each => (-each.weight, naming_order(each.change.cause)))
+    else panic("a leader explains itself")
+}
+
 // Finds what grew most. That's often just a caller of the real culprit, so the blame passes to the
 // innermost function that explains most of that growth. Returns none if nothing grew enough.
 pub fn find_culprit(frame: Frame, baseline: Baseline, overrun: Micros) -> Change? {
@@ -87,9 +125,9 @@ pub fn find_culprit(frame: Frame, baseline: Baseline, overrun: Micros) -> Change
   suspects = list_suspects(frame, baseline, overrun)
   leader = try suspects.max_by(each => each.weight)
   within = costs_within(frame, leader.change.cause)
-  inner = suspects.filter(each => explains(each, leader, within))
-  innermost = inner.max_by(each => (each.depth, each.weight)) else panic("a leader explains itself")
-  innermost.change
+  candidates = suspects.filter(each => explains(each, leader, within))
+  inside = nesting.find_inside(frame, candidates.map(each => each.change.cause), leader.weight / 2)
+  innermost(candidates, inside).change
 }
 
 // Lists where the extra time went: the causes whose own time grew, most first, until they add up to

@@ -7,12 +7,11 @@ pub type Cause = idle | function(FunctionId)
 pub data Cost {
   total: Int = 0,  // the time for which it was running, including all that it called
   own: Int = 0,    // the same, without what it called
-  depth: Int = 0,  // the depth of its longest call
 }
 
 pub type Costs = Map<Cause, Cost>
 
-type Tally { cost: Cost = Cost {}, longest: Int = 0, counted_until: Int = 0 }
+type Tally { cost: Cost = Cost {}, counted_until: Int = 0 }
 
 fn Tally.add(edit self, call: Call) {
   @cost.own += call.own
@@ -22,10 +21,6 @@ fn Tally.add(edit self, call: Call) {
 
   @counted_until = call.end
   @cost.total += call.duration()
-  if call.duration() > @longest {
-    @longest = call.duration()
-    @cost.depth = call.depth
-  }
 }
 
 // The calls have to be in the order that they started.

@@ -7,9 +7,9 @@ test "a recursive function's time is counted once" {
   )
 
   expect of_frame(recorded.frames[0]) == Map.of_pairs([
-    (Cause.function(0), Cost { total: 9, own: 6, depth: 0 }),
-    (Cause.function(1), Cost { total: 9, own: 5, depth: 1 }),
-    (Cause.idle, Cost { total: 9, own: 9, depth: 0 }),
+    (Cause.function(0), Cost { total: 9, own: 6 }),
+    (Cause.function(1), Cost { total: 9, own: 5 }),
+    (Cause.idle, Cost { total: 9, own: 9 }),
   ])
 }
 
