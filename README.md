@@ -40,7 +40,8 @@ A helper can run at many depths, so "innermost" goes by time. The *candidates* a
 ## What's checked
 Proved:
 - A frame's idle time and its calls' own times add up to exactly its length.
-- Nothing is blamed for a frame unless its total there is above its usual time, by at least a quarter of the overrun. Working out totals and usual times is only tested, and so is finding the right culprit.
+- Nothing is blamed for a frame unless its total there is above its usual time, by at least a quarter of the overrun. Working out totals and usual times is only tested.
+- If one candidate was found to run inside each of the others, and its own time was found to grow more than theirs, it's the one that's chosen. Finding the candidates and those times is only tested, and so are the other cases of "innermost".
 - Each frame that's over the budget is in exactly one group, with all the others that share its culprit, and no other frame is in a group.
 - A group's example is one of its frames, with the median overrun.
 - A frame's blocks count as many calls as the frame has. The merged blocks together keep the thin calls' time, and any other block is one call at its true length.
