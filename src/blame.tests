@@ -1,5 +1,6 @@
 import random { Rng }
-import ./blame_model
+import ./analysis { Analysis }
+import ./blame_model { Finding }
 import ./helpers { sketch }
 
 const usual_frame = "update( 10 ai( 10 ) physics( 20 ) ) render( 50 ) 5"
@@ -165,6 +166,50 @@ test "the culprit is the one that the plain model finds, whatever changed" (seed
 
     budget = length_of(ordinary) + rng.below(delay)
     expect (ordinary, slow, verdict(slow, ordinary, budget))
-      == (ordinary, slow, blame_model.verdict(slow, ordinary, budget))
+      == (ordinary, slow, blame_model.findings([ordinary, slow], budget)[0].verdict)
   }
+}
+
+fn findings(outlines: [Str], budget: Micros) -> List<Finding> {
+  recorded = sketch(outlines)
+  found = Analysis.new(recorded.frames, budget)
+  found.slow_frames.map(slow => {
+    account = account_for(recorded.frames[slow.at], found.baseline, slow.overrun)
+    Finding {
+      at: slow.at,
+      verdict: slow.culprit.map(culprit => "{recorded.name_of(culprit.cause)} +{culprit.growth()}")
+        else "nobody",
+      account: account.map(change => "{recorded.name_of(change.cause)} +{change.growth()}"),
+    }
+  })
+}
+
+// Sketches frames whose times all differ. Most make the same calls, but some leave those out or add
+// others, so that a function can run in any share of them.
+fn make_up_frames(edit rng: Rng, count: Size) -> List<Text> {
+  trees = List.filled_by(2, _ => make_up_game(edit rng, _ => 0, (_, time, _) => time).0)
+  List.filled_by(count, _ => {
+    var outline = "0"
+    if rng.chance(0.9) { outline.add(" {trees[0]}") }
+    if rng.chance(0.4) { outline.add(" {trees[1]}") }
+    outline.words().map(word => if word == "0" { "{rng.below(3)}" } else { copy word }).join(" ")
+  })
+}
+
+test "every finding is the plain model's, when the ordinary frames differ" (seed: u64) {
+  var rng = random.new(seed)
+  frames = make_up_frames(edit rng, rng.between(2, 24))
+  outlines = frames.map(frame => frame[..])
+  lengths = outlines.map(outline => length_of(outline)).sorted()
+
+  // Under the first two budgets, the fastest tenth usually have to stand in for ordinary frames.
+  budget = each(lengths[0] / 2, lengths[0], lengths[rng.below(lengths.size)])
+  expect (outlines, budget, findings(outlines, budget))
+    == (outlines, budget, blame_model.findings(outlines, budget))
+}
+
+test "a job is growth when it runs, unless half of the ordinary frames run it" {
+  (plain, busy, slow) = ("a( 10 )", "a( 10 ) job( 50 )", "a( 70 ) job( 90 )")
+  expect findings([plain, busy, plain, slow], 100)[0].verdict == "job +90"
+  expect findings([plain, busy, plain, busy, slow], 100)[0].verdict == "a +60"
 }

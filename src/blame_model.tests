@@ -30,10 +30,34 @@ fn Timeline.time_inside(self, inner: Text, outer: Text) -> Int {
   @stacks.count(stack => stack.find(outer) is some(at) and stack[at..].has(inner))
 }
 
-type Model { usual: Timeline, slow: Timeline }
+// What a whole recording says of each name, in the order that it first names them.
+type Usual { totals: Map<Text, Int>, owns: Map<Text, Int> }
 
-fn Model.total_growth(self, name: Text) -> Int { @slow.total(name) - @usual.total(name) }
-fn Model.own_growth(self, name: Text) -> Int { @slow.own(name) - @usual.own(name) }
+fn median(times: [Int]) -> Int { times.sorted()[times.size / 2] }
+
+fn Usual.new(frames: [Timeline], budget: Int) -> Usual {
+  var ordinary = frames.filter(frame => frame.stacks.size <= budget)
+  if ordinary.size * 10 < frames.size {
+    ordinary = []
+    for frame in frames.sorted_by(each => each.stacks.size) {
+      if ordinary.size * 10 < frames.size { ordinary.push(frame) }
+    }
+  }
+
+  names = frames.flat_map(frame => frame.names.filter(name => name != "(idle)")) + ["(idle)"]
+  var usual = Usual { totals: Map(), owns: Map() }
+  for name in Set.of(names) {
+    usual.totals[name] = median(ordinary.map(frame => frame.total(name)))
+    usual.owns[name] = median(ordinary.map(frame => frame.own(name)))
+  }
+
+  usual
+}
+
+type Model { usual: read Usual, slow: read Timeline }
+
+fn Model.total_growth(self, name: Text) -> Int { @slow.total(name) - @usual.totals[name] }
+fn Model.own_growth(self, name: Text) -> Int { @slow.own(name) - @usual.owns[name] }
 
 // Counts just the growth that's matched by extra own time inside the function.
 fn Model.growth(self, name: Text) -> Int {
@@ -53,26 +77,54 @@ fn Model.is_passed_over(self, name: Text, other: Text, growth: Int) -> Bool {
 }
 
 // Returns the culprit's name and how much its total grew.
-pub fn verdict(slow: Str, ordinary: Str, budget: Int) -> Text {
-  model = Model { usual: Timeline(ordinary), slow: Timeline(slow) }
-  overrun = model.slow.stacks.size - budget
-  grown = model.slow.names.filter(name => model.growth(name) * 4 >= overrun)
-  leader = grown.max_by(name => (model.growth(name), model.total_growth(name))) else return "nobody"
-  growth = model.growth(leader)
+fn Model.verdict(self, overrun: Int) -> Text {
+  growths = Map.of(@slow.names, name => (name, @growth(name)))
+  grown = @slow.names.filter(name => growths[name] * 4 >= overrun)
+  leader = grown.max_by(name => (growths[name], @total_growth(name))) else return "nobody"
+  growth = growths[leader]
   candidates = grown.filter(name => {
-    model.growth(name) * 2 > growth and model.slow.time_inside(name, leader) * 2 > growth
+    growths[name] * 2 > growth and @slow.time_inside(name, leader) * 2 > growth
   })
 
-  var left = candidates.filter(
-    name => not candidates.any(other => model.is_passed_over(name, other, growth))
-  )
+  var left =
+    candidates.filter(name => not candidates.any(other => @is_passed_over(name, other, growth)))
   if left.is_empty() { left = candidates }
 
-  for name in model.usual.names + model.slow.names {
-    if left.has(name) and left.all(other => model.growth(other) <= model.growth(name)) {
-      return "{name} +{model.total_growth(name)}"
+  for name in @usual.totals.keys() {
+    if left.has(name) and left.all(other => growths[other] <= growths[name]) {
+      return "{name} +{@total_growth(name)}"
     }
   }
 
   panic("one of those that are left grew most")
+}
+
+// Returns the own times that grew, most first, until they cover the overrun.
+fn Model.account(self, overrun: Int) -> List<Text> {
+  grown = @slow.names.filter(name => @own_growth(name) > 0).sorted_by(name => -@own_growth(name))
+  var account = List<Text>()
+  for at, name in grown {
+    if grown[..at].sum(earlier => @own_growth(earlier)) < overrun {
+      account.push("{name} +{@own_growth(name)}")
+    }
+  }
+
+  account
+}
+
+pub data Finding { at: Int, verdict: Text, account: List<Text> }
+
+// Returns what the rules say of each slow frame, in time order.
+pub fn findings(outlines: [Str], budget: Int) -> List<Finding> {
+  frames = outlines.map(outline => Timeline(outline))
+  usual = Usual(frames, budget)
+  var found = List<Finding>()
+  for at, slow in frames {
+    (model, overrun) = (Model { usual, slow }, slow.stacks.size - budget)
+    if overrun > 0 {
+      found.push(Finding { at, verdict: model.verdict(overrun), account: model.account(overrun) })
+    }
+  }
+
+  found
 }
