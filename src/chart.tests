@@ -1,4 +1,6 @@
+import random { Rng }
 import ./drawing { Rect, plot_left, plot_width }
+import ./frame { Call, Frame }
 import ./helpers { Step, play, sketch }
 
 fn chart_of(frames: [Str], budget: Int) -> Text {
@@ -135,4 +137,133 @@ test "the longest frame and the extreme budgets can be drawn" {
 test "a long name is shortened in a heading" {
   svg = chart_of(["1", "{"W".repeat(200)}( 200 )"], 100)
   expect shapes(svg, "heading")[0].ends_with(">1. {"W".repeat(68)}…</text>")
+}
+
+// Sketches a frame whose calls come in bursts of tiny ones, between others of any length.
+fn make_up_frame(edit rng: Rng) -> Text {
+  var outline = "", depth = 0, calls_left = rng.below(25)
+  longest = rng.between(1, 900)
+  while calls_left > 0 or depth > 0 {
+    outline.add("{rng.below(if rng.chance(0.2) { longest } else { 3 })} ")
+    if depth == 0 or (calls_left > 0 and rng.chance(0.45)) {
+      outline.add("{["a", "b", "c"][rng.below(3)]}( ")
+      depth += 1
+      calls_left -= 1
+    } else {
+      outline.add(") ")
+      depth -= 1
+    }
+  }
+
+  "{outline}{rng.below(longest)}"
+}
+
+// Returns what stands between a shape's tags.
+fn content(shape: Str) -> Str { shape.cut('>').1?.cut('<').0 else "" }
+
+// Reads a time such as "1,234.500 ms" or "2.5 ms".
+fn micros_in(text: Str) -> Int {
+  millis = text.trim_suffix(" ms").replace(",", "").to_float() else panic("it's a time")
+  (millis * 1000.0).round().to_int() else panic("it's a time")
+}
+
+// One frame's part of the SVG, with the time that the plot's whole width has to stand for.
+type Picture { svg: Str, span: Int }
+
+fn Picture.pixels(self, micros: Int) -> F64 { 1040.0 * F64(micros) / F64(@span) }
+fn Picture.is_thin(self, micros: Int) -> Bool { micros * 1040 < @span * 3 }
+
+fn Picture.is_at(self, shape: Str, name: Str, micros: Int) -> Bool {
+  is_near(number(shape, name), plot_left + @pixels(micros))
+}
+
+fn Picture.shows(self, shape: Str, start: Int, length: Int) -> Bool {
+  @is_at(shape, "x", start) and is_near(number(shape, "width"), max(@pixels(length), 1.0))
+}
+
+// Returns the position of the frame that the picture is labeled with.
+fn Picture.frame_at(self) -> Int {
+  (content(shapes(@svg, "tick")[0]).trim_prefix("frame ").to_int() else panic("it's numbered")) - 1
+}
+
+// Returns the start and the end of each stretch of time in which none of the calls ran.
+fn gaps(calls: [Call], from: Int, to: Int) -> List<(Int, Int)> {
+  var found = List<(Int, Int)>(), busy_until = from
+  for call in calls {
+    if call.start > busy_until { found.push((busy_until, call.start)) }
+    busy_until = max(busy_until, call.end)
+  }
+
+  if to > busy_until { found.push((busy_until, to)) }
+  found
+}
+
+fn Picture.expect_merged(self, bar: Str, hatching: Str, spread: Str, calls: [Call]) {
+  (start, end) = (calls[0].start, calls.map(call => Int(call.end)).max() else 0)
+  total = end - start - gaps(calls, start, end).sum(((from, to)) => to - from)
+  expect calls.all(call => @is_thin(call.end - call.start))
+  expect tooltip(bar).contains(": {ms(total)} (")
+  expect @shows(bar, start, total) and @shows(hatching, start, total)
+  expect number(hatching, "y") == number(bar, "y")
+  expect @is_at(spread, "x1", start)
+  expect is_near(number(spread, "x2") - number(spread, "x1"), max(@pixels(end - start), 1.0))
+}
+
+// Expects the bars to stand for all of the frame's calls, in order.
+fn Picture.expect_calls(self, frame: Frame, names: [Text]) {
+  bars = @svg.lines().filter(line => attribute(line, "class").cut(' ').0 is "call" | "merged")
+  (hatchings, spreads) = (shapes(@svg, "hatching"), shapes(@svg, "spread"))
+  var next = 0, merged = 0
+  for bar in bars {
+    call = frame.calls[next]
+    expect number(bar, "y") == number(bars[0], "y") + 21.0 * F64(call.depth)
+    if attribute(bar, "class").starts_with("call") {
+      length = call.end - call.start
+      expect not @is_thin(length) and @shows(bar, call.start, length)
+      expect tooltip(bar) == "{names[call.function]}: {ms(length)} ({ms(call.own)} of its own)"
+      next += 1
+    } else {
+      count = tooltip(bar).cut('(').1?.cut(' ').0.to_int() else panic("it has a count")
+      @expect_merged(bar, hatchings[merged], spreads[merged], frame.calls[next..next + count])
+      next += count
+      merged += 1
+    }
+  }
+
+  expect next == frame.calls.size and merged == hatchings.size
+}
+
+fn Picture.expect_idle(self, frame: Frame) {
+  bars = shapes(@svg, "idle")
+  wide = gaps(frame.calls, 0, frame.duration).filter(((from, to)) => not @is_thin(to - from))
+  expect bars.map(bar => copy tooltip(bar)) == wide.map(((from, to)) => "idle: {ms(to - from)}")
+  for at, (from, to) in wide { expect @shows(bars[at], from, to - from) }
+}
+
+test "every call and merged total is drawn, and both frames are at the ruler's scale" (seed: u64) {
+  var rng = random.new(seed)
+  outlines = List.filled_by(rng.between(2, 7), _ => make_up_frame(edit rng))
+  recorded = sketch(outlines.map(each => each[..]))
+  budget = max(recorded.frames[0].duration - rng.below(2), 1)
+  found = Analysis.new(recorded.frames, budget)
+  sections = draw(recorded, found).split_text("<text class='heading'").list()[1..]
+  expect sections.size == found.groups.size
+
+  for at, section in sections {
+    (ruler, some(both)) = section.cut_text(">slow</text>") else panic("a slow frame is drawn")
+    (upper, some(lower)) = both.cut_text(">ordinary</text>") else panic("another is below it")
+    (example, ordinary) = (found.groups[at].example().at, found.baseline.example())
+    span = max(recorded.frames[example].duration, recorded.frames[ordinary].duration)
+    for (svg, frame_at) in [(upper, example), (lower, ordinary)] {
+      picture = Picture { svg, span }
+      expect picture.frame_at() == frame_at
+      picture.expect_calls(recorded.frames[frame_at], recorded.names)
+      picture.expect_idle(recorded.frames[frame_at])
+    }
+
+    whole = Picture { svg: section, span }
+    ticks = shapes(ruler, "tick").filter(tick => content(tick).ends_with(" ms"))
+    expect ticks.size >= 2 and ticks.all(tick => whole.is_at(tick, "x", micros_in(content(tick))))
+    expect whole.is_at(shapes(lower, "budget")[0], "x1", budget)
+  }
 }
