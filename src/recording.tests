@@ -74,3 +74,92 @@ test "a damaged recording is refused, or has calls that lie within their frames"
     expect each.calls.all(call => call.own <= call.duration() and call.end <= each.duration)
   }
 }
+
+// Generated lines are mostly sound, or few recordings would get far.
+type Name = a | b
+type Pause = Int where 0 <= it <= 3
+type Event = frame | end | enter(Name) | exit | comment
+type Slip = goes_back | exits(Name) | ends | garbled
+
+// Writes a recording, and keeps the call stack in each microsecond of each complete frame.
+type Recorder {
+  lines: List<Text> = [],
+  now: Int = 1,
+  stack: List<Text> = [],
+  open: List<List<Text>>? = none,
+  frames: List<List<List<Text>>> = [],
+}
+
+fn Recorder.note(edit self, pause: Int, event: Str) {
+  if edit @open is some(stacks) { stacks.grow_by(pause, @stack) }
+  @now += pause
+  @lines.push("{@now} {event}")
+}
+
+fn Recorder.record(edit self, pause: Int, event: Event) {
+  match event {
+    :frame => {
+      @note(pause, "frame")
+      if replace(edit @open, some([])) is some(ended) { @frames.push(ended) }
+    }
+    :end => if @open is not none {
+      @note(pause, "end")
+      @frames.push(@open.take() else [])
+    }
+    :enter(name) => {
+      @note(pause, "enter {name.name}")
+      @stack.push(name.name)
+    }
+    :exit => if @stack.last() is some(name) {
+      @note(pause, "exit {name}")
+      _ = @stack.pop()
+    }
+    :comment => @lines.push("# 0 exit")
+  }
+}
+
+fn record(events: [(Pause, Event)]) -> Recorder {
+  var recorder = Recorder {}
+  recorder.record(0, :frame)
+  for (pause, event) in events { recorder.record(pause, event) }
+  recorder
+}
+
+test "in each microsecond, a frame's calls are the ones that were running" (
+  events: List<(Pause, Event)>,
+) {
+  recorder = record(events)
+  recorded = parse(recorder.lines.join("\n"))
+  stacks = recorded.frames.map(each => {
+    List.filled_by(each.duration, tick => {
+      running = each.calls.filter(call => call.start <= tick < call.end)
+      running.map(call => copy recorded.names[call.function])
+    })
+  })
+
+  expect stacks == recorder.frames
+  expect recorded.never_exited.map(id => copy recorded.names[id]) == recorder.stack
+}
+
+test "a bad line is refused with its number, wherever it is" (
+  events: List<(Pause, Event)>,
+  slip: Slip,
+) {
+  var recorder = record(events)
+  (pause, event, problem): (Int, Text, Problem) = match slip {
+    :goes_back => (-1, "frame", :time_goes_back(recorder.now))
+    :exits(name) => match recorder.stack.last() {
+      none => (0, "exit {name.name}", :exit_without_enter(name.name))
+      some(innermost) =>
+        (0, "exit {innermost}{name.name}", :wrong_exit("{innermost}{name.name}", innermost))
+    }
+    :ends => {
+      recorder.record(0, :end)
+      (0, "end", :end_without_frame)
+    }
+    :garbled => (0, "enter", :bad_event)
+  }
+
+  lines = recorder.lines + ["{recorder.now + pause} {event}", "{recorder.now} frame"]
+  expect refusal(lines.join("\n")) == (lines.size - 1, problem)
+}
