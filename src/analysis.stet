@@ -34,8 +34,14 @@ pub data Analysis {
 }
 
 fn find_slow_frames(frames: [Frame], baseline: Baseline, budget: Micros) -> List<SlowFrame> {
+  claim every at, frame in frames {
+    result.count(slow => slow.at == at) == if frame.duration > budget { 1 } else { 0 }
+  }
+
   var found = List<SlowFrame>()
   for at, frame in frames {
+    invariant every slow in found { slow.at < at }
+
     if not is_slow(frame, budget) { continue }
     overrun = frame.duration - budget
     found.push(SlowFrame { at, overrun, culprit: blame.find_culprit(frame, baseline, overrun) })
@@ -46,6 +52,7 @@ fn find_slow_frames(frames: [Frame], baseline: Baseline, budget: Micros) -> List
 
 fn group_by_culprit(slow_frames: [SlowFrame]) -> List<Group> {
   claim every slow in slow_frames { result.count(group => group.cause == slow.cause()) == 1 }
+  claim every group in result { not group.members.is_empty() }
   claim every group in result {
     group.members == slow_frames.filter(slow => slow.cause() == group.cause)
   }
@@ -54,6 +61,7 @@ fn group_by_culprit(slow_frames: [SlowFrame]) -> List<Group> {
   for at, slow in slow_frames {
     invariant every cause in causes { causes.count(other => other == cause) == 1 }
     invariant every done in slow_frames[..at] { causes.has(done.cause()) }
+    invariant every cause in causes { slow_frames.any(each => each.cause() == cause) }
 
     causes.push_unique(slow.cause())
   }
@@ -67,6 +75,12 @@ pub fn Analysis.new(frames: [Frame], budget: Micros) -> Analysis {
     result.slow_frames.count(slow => slow.at == at) == if frame.duration > budget { 1 } else { 0 }
   }
 
+  // Its overrun, which picks a group's example, is how far it went over.
+  claim result.budget == budget
+  claim every slow in result.slow_frames {
+    slow.at < frames.size and slow.overrun == frames[slow.at].duration - budget
+  }
+
   // Each culprit has one group, which holds just the slow frames that share it.
   claim every slow in result.slow_frames {
     result.groups.count(group => group.cause == slow.cause()) == 1
@@ -74,6 +88,12 @@ pub fn Analysis.new(frames: [Frame], budget: Micros) -> Analysis {
 
   claim every group in result.groups {
     group.members == result.slow_frames.filter(slow => slow.cause() == group.cause)
+  }
+
+  // No group is empty, and the costliest come first.
+  claim every group in result.groups { not group.members.is_empty() }
+  claim every at in 1..result.groups.size {
+    result.groups[at - 1].total_overrun() >= result.groups[at].total_overrun()
   }
 
   // Nothing is blamed for a frame unless it grew in that frame.
