@@ -1,4 +1,5 @@
 // One frame of the game, and how its time is divided among its calls and idle time.
+part proofs/frame
 
 // Times stop at 18 digits, which is 31,000 years, so that a few of them can be added safely.
 pub const max_micros = 999_999_999_999_999_999
@@ -19,20 +20,78 @@ pub data Call {
 
 pub fn Call.duration(self) -> Int { @end - @start }
 
-pub type Frame {
-  pub readonly duration: Micros = 0,
-  pub readonly idle: Micros = 0,        // the time for which no call was running
-  pub readonly calls: List<Call> = [],  // in the order that they started
-  running: List<Size> = [],             // positions in `calls`, with the innermost last
-}
-  // The frame's time is divided exactly.
-  claim @idle + @calls.sum(call => call.own) == @duration
+// A tick is one microsecond of a frame, counted from 0.
+pub spec fn covers(call: Call, tick: Int) -> Bool { call.start <= tick < call.end }
 
-pub fn Frame.new() -> Frame { Frame {} }
+// The position of the last call to start, of those that cover the tick. That's -1 in idle time.
+pub spec fn innermost_at(calls: [Call], tick: Int) -> Int {
+  opaque
+
+  claim -1 <= result < calls.size
+  claim result == -1 or covers(calls[result], tick)
+  claim every later in result + 1..calls.size { not covers(calls[later], tick) }
+
+  calls.find_last_where(call => covers(call, tick)) else -1
+}
+
+pub spec fn time_as_innermost(calls: [Call], duration: Int, at: Int) -> Int {
+  range_list(0, duration).count(tick => innermost_at(calls, tick) == at)
+}
+
+// Each tick goes to the innermost call that covers it, or else to idle time.
+pub spec fn is_divided(calls: [Call], duration: Int, idle: Int) -> Bool {
+  idle == time_as_innermost(calls, duration, -1)
+    and every at, call in calls { call.own == time_as_innermost(calls, duration, at) }
+}
+
+// Going by depths alone, the call at `inner` is the one at `outer`, or was made during it.
+pub spec fn is_inside(calls: [Call], inner: Int, outer: Int) -> Bool {
+  0 <= outer <= inner < calls.size
+    and every at in outer + 1..inner + 1 { calls[at].depth > calls[outer].depth }
+}
+
+// The calls are in the order that they started, and their times agree with their depths.
+pub spec fn is_nested(calls: [Call]) -> Bool {
+  every later, call in calls {
+    call.start <= call.end and every earlier in 0..later {
+      calls[earlier].start <= call.start
+        and if is_inside(calls, later, earlier) {
+          call.end <= calls[earlier].end
+        } else {
+          calls[earlier].end <= call.start
+        }
+    }
+  }
+}
+
+pub type Frame {
+  pub readonly duration: Micros,
+  pub readonly idle: Micros,       // the time for which no call was running
+  pub readonly calls: List<Call>,  // in the order that they started
+}
+  // The frame's time is divided exactly, as the starts and ends of its calls say.
+  claim @idle + @calls.sum(call => call.own) == @duration
+  claim is_divided(@calls, @duration, @idle)
+  claim is_nested(@calls)
+  claim every call in @calls { call.end <= @duration }
+
+// A frame that's still being recorded. Until a call exits, its `end` is the latest time there is.
+pub type OpenFrame {
+  pub readonly duration: Micros = 0,
+  pub readonly idle: Micros = 0,
+  pub readonly calls: List<Call> = [],
+  running: List<Size> = [],  // positions in `calls`, with the innermost last
+}
+  claim @idle + @calls.sum(call => call.own) == @duration
+  claim is_divided(@calls, @duration, @idle)
+  claim is_nested(@calls)
+  claim is_stack(@running, @calls, @duration)
+
+pub fn OpenFrame.new() -> OpenFrame { OpenFrame {} }
 
 // Extends the frame to `now`, and gives the time that passed to the innermost call, or to idle
 // time.
-pub fn Frame.advance(edit self, now: Micros) {
+pub fn OpenFrame.advance(edit self, now: Micros) {
   require now >= @duration
   claim @duration == now
   claim @idle == old @idle + if @running.is_empty() { now - old @duration } else { 0 }
@@ -44,33 +103,45 @@ pub fn Frame.advance(edit self, now: Micros) {
     @idle += elapsed
   }
 
+  proof time_goes_to_top(old @running, old @calls, old @duration, now)
+  proof past_is_kept(old @calls, @calls, now)
+  proof nesting_is_kept(old @calls, @calls)
   @duration = now
 }
 
 // Starts a call at the frame's present end.
-pub fn Frame.enter(edit self, function: FunctionId) {
+pub fn OpenFrame.enter(edit self, function: FunctionId) {
   depth = @running.size
   @running.push(@calls.size)
-  @calls.push(Call { function, depth, start: @duration, end: @duration, own: 0 })
+  @calls.push(Call { function, depth, start: @duration, end: max_micros, own: 0 })
+  proof past_is_kept(old @calls, @calls, @duration)
+  proof entering_nests(old @running, old @calls, @calls, @duration)
 }
 
 // Ends the innermost call at the frame's present end.
-pub fn Frame.exit(edit self) {
+pub fn OpenFrame.exit(edit self) {
+  claim @duration == old @duration and @idle == old @idle
+
   innermost = @running.pop() else panic("only a call that's running can end")
   @calls[innermost].end = @duration
+  proof past_is_kept(old @calls, @calls, @duration)
+  proof exiting_nests(old @running, old @calls, @calls, @duration)
 }
 
 // Cuts off the calls that are still running.
-pub fn Frame.finish(edit self) {
+pub fn OpenFrame.finish(take self) -> Frame {
+  claim result.duration == old @duration and result.idle == old @idle
+
   while not @running.is_empty() { @exit() }
+  Frame { duration: @duration, idle: @idle, calls: @calls }
 }
 
 // Says of each call whether it's a call of `function`, or is inside one.
 pub fn Frame.mark_within(self, function: FunctionId) -> List<Bool> {
   var marks = List<Bool>(), outer_depth: Size? = none
   for call in @calls {
-    is_inside = outer_depth is some(depth) and call.depth > depth
-    if not is_inside {
+    is_deeper = outer_depth is some(depth) and call.depth > depth
+    if not is_deeper {
       outer_depth = if call.function == function { call.depth } else { none }
     }
 

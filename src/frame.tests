@@ -1,7 +1,7 @@
 import ./helpers { Step, play }
 
 test "a call's own time leaves out the calls inside it" {
-  var frame = Frame.new()
+  var frame = OpenFrame.new()
   frame.advance(5)
   frame.enter(0)
   frame.advance(15)

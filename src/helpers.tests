@@ -1,4 +1,4 @@
-import ./frame { Frame }
+import ./frame { Frame, OpenFrame }
 import ./recording { Reader, Recording }
 
 // Reads a recording whose lines are separated by line breaks or semicolons.
@@ -13,7 +13,7 @@ pub type FewFunctions = Int where 0 <= it <= 2
 pub type Step = enter(FewFunctions) | exit | wait(u8)
 
 pub fn play(steps: [Step]) -> Frame {
-  var played = Frame.new(), depth = 0
+  var played = OpenFrame.new(), depth = 0
   for step in steps {
     match step {
       :enter(function) => {
@@ -29,7 +29,6 @@ pub fn play(steps: [Step]) -> Frame {
   }
 
   played.finish()
-  played
 }
 
 // Writes a recording from a sketch of each frame. In "update( 5 gc( 3 ) ) 2", update runs for 5

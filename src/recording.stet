@@ -1,7 +1,7 @@
 // Reads a recording, which has a line for each event: `TIME frame`, `TIME end`, `TIME enter NAME`
 // or `TIME exit NAME`.
 import ./costs { Cause }
-import ./frame { Frame, FunctionId, Micros }
+import ./frame { Frame, FunctionId, Micros, OpenFrame }
 
 pub data Recording {
   names: List<Text>,  // indexed by FunctionId
@@ -55,7 +55,7 @@ pub type Reader {
   ids: Map<Text, FunctionId> = Map(),
   stack: List<FunctionId> = [],  // the functions that are running, in a frame or between frames
   frames: List<Frame> = [],
-  open_frame: Frame? = none,
+  open_frame: OpenFrame? = none,
 }
 
 pub fn Reader.new() -> Reader { Reader {} }
@@ -126,15 +126,14 @@ fn Reader.exit(edit self, name: Str) {
 // frame.
 fn Reader.start_frame(edit self) {
   _ = @end_frame()
-  var next = Frame.new()
+  var next = OpenFrame.new()
   for function in @stack { next.enter(function) }
   @open_frame = next
 }
 
 // Returns false if no frame was open.
 fn Reader.end_frame(edit self) -> Bool {
-  var ended = @open_frame.take() else return false
-  ended.finish()
-  @frames.push(ended)
+  ended = @open_frame.take() else return false
+  @frames.push(ended.finish())
   true
 }

@@ -1,0 +1,100 @@
+// Why recording an event keeps a frame's claims true.
+part of frame
+
+// `running` has the latest call at each of its depths. Those haven't ended, and all others have.
+spec fn is_stack(running: [Size], calls: [Call], now: Int) -> Bool {
+  (every depth, at in running {
+    at < calls.size
+      and calls[at].depth == depth
+      and calls[at].end == max_micros
+      and every below in 0..depth { running[below] < at }
+  })
+    and every at, call in calls {
+      call.start <= now
+        and (call.depth >= running.size or at <= running[call.depth])
+        and (call.end <= now or (call.depth < running.size and at == running[call.depth]))
+    }
+}
+
+proof fn time_goes_to_top(running: [Size], calls: [Call], from: Int, to: Int) {
+  require is_stack(running, calls, from), 0 <= from <= to <= max_micros
+  claim every at in -1..calls.size {
+    time_as_innermost(calls, to, at)
+      == time_as_innermost(calls, from, at) + if at == top(running) { to - from } else { 0 }
+  }
+
+  decreases to - from
+
+  if from < to {
+    time_goes_to_top(running, calls, from, to - 1)
+    prove innermost_at(calls, to - 1) == top(running)
+  }
+}
+
+spec fn top(running: [Size]) -> Int {
+  if running.size == 0 { -1 } else { running[running.size - 1] }
+}
+
+proof fn past_is_kept(before: [Call], after: [Call], now: Int) {
+  require before.size <= after.size
+  require every at, call in after {
+    if at < before.size {
+      call.start == before[at].start and min(call.end, now) == min(before[at].end, now)
+    } else {
+      call.start >= now
+    }
+  }
+
+  claim every at in -1..after.size {
+    time_as_innermost(after, now, at) == time_as_innermost(before, now, at)
+  }
+
+  claim every at in before.size..after.size { time_as_innermost(after, now, at) == 0 }
+
+  prove every tick in 0..now { innermost_at(after, tick) == innermost_at(before, tick) }
+}
+
+proof fn depths_decide(before: [Call], after: [Call]) {
+  require before.size <= after.size, every at, call in before { after[at].depth == call.depth }
+  claim every inner in 0..before.size {
+    every outer in 0..inner {
+      is_inside(after, inner, outer) == is_inside(before, inner, outer)
+    }
+  }
+}
+
+proof fn nesting_is_kept(before: [Call], after: [Call]) {
+  require is_nested(before), after.size == before.size
+  require every at, call in before {
+    after[at].depth == call.depth and after[at].start == call.start and after[at].end == call.end
+  }
+
+  claim is_nested(after)
+
+  depths_decide(before, after)
+}
+
+proof fn entering_nests(running: [Size], before: [Call], after: [Call], now: Int) {
+  require is_stack(running, before, now), is_nested(before)
+  require after.size == before.size + 1, every at, call in before { after[at] == call }
+  require after[before.size].depth == running.size,
+    after[before.size].start == now,
+    after[before.size].end == max_micros
+  claim is_nested(after)
+
+  depths_decide(before, after)
+  prove every at, call in before {
+    is_inside(after, before.size, at) == (call.depth < running.size and running[call.depth] == at)
+  }
+}
+
+proof fn exiting_nests(running: [Size], before: [Call], after: [Call], now: Micros) {
+  require is_stack(running, before, now), is_nested(before), running.size > 0
+  require after == before.with_item_at(top(running), Call { ..before[top(running)], end: now })
+  claim is_nested(after)
+
+  depths_decide(before, after)
+  prove every at in top(running) + 1..before.size {
+    before[at].end <= now and is_inside(before, at, top(running))
+  }
+}
