@@ -2,7 +2,7 @@ import ./helpers { Step, play, sketch }
 
 // Shows each block as DEPTH:START+TOTAL, and then a merged block's number of calls.
 fn outline(frame: Str) -> Text {
-  blocks = lay_out(sketch([frame]).frames[0].calls, 10)
+  blocks = lay_out(sketch([frame]).frames[0], 10)
   blocks
     .map(block => {
       "{block.depth}:{block.start}+{block.total}{if block.is_merged { "x{block.count}" } else { "" }}"
@@ -28,8 +28,9 @@ test "each block lasts as long as its outermost calls, and no two in a row overl
   steps: List<Step>,
   min_width: u8,
 ) {
-  calls = play(steps).calls
-  blocks = lay_out(calls, Int(min_width))
+  played = play(steps)
+  calls = played.calls
+  blocks = lay_out(played, Int(min_width))
   var next = 0
   for at, block in blocks {
     expect block.first == next

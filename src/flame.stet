@@ -137,7 +137,7 @@ pub fn draw(edit page: Page, recording: Recording, frame: Frame, style: Style) {
 
   flame = Flame { recording, frame, style, top: page.y, is_within_culprit }
   var rows = 1, busy_until: Micros = 0
-  for block in blocks.lay_out(frame.calls, style.scale.min_width()) {
+  for block in blocks.lay_out(frame, style.scale.min_width()) {
     if block.depth == 0 {
       flame.draw_idle(edit page, busy_until, block.start)
       busy_until = block.end

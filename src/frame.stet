@@ -38,6 +38,11 @@ pub spec fn time_as_innermost(calls: [Call], duration: Int, at: Int) -> Int {
   range_list(0, duration).count(tick => innermost_at(calls, tick) == at)
 }
 
+// For how long any of the calls was running.
+pub spec fn time_covered(calls: [Call], duration: Int) -> Int {
+  range_list(0, duration).count(tick => calls.any(call => covers(call, tick)))
+}
+
 // Each tick goes to the innermost call that covers it, or else to idle time.
 pub spec fn is_divided(calls: [Call], duration: Int, idle: Int) -> Bool {
   idle == time_as_innermost(calls, duration, -1)

@@ -98,3 +98,39 @@ proof fn exiting_nests(running: [Size], before: [Call], after: [Call], now: Micr
     before[at].end <= now and is_inside(before, at, top(running))
   }
 }
+
+pub proof fn ticks_between(duration: Int, from: Int, to: Int) {
+  require 0 <= from <= to, duration >= 0
+  claim range_list(0, duration).count(tick => from <= tick < to)
+    == min(to, duration) - min(from, duration)
+}
+
+pub proof fn own_times_of_run(frame: Frame, from: Int, to: Int) {
+  require 0 <= from <= to <= frame.calls.size
+  claim frame.calls[from..to].sum(call => call.own)
+    == range_list(0, frame.duration).count(tick => from <= innermost_at(frame.calls, tick) < to)
+  decreases to - from
+
+  if from < to {
+    own_times_of_run(frame, from, to - 1)
+    counts_add_up(
+      range_list(0, frame.duration),
+      tick => from <= innermost_at(frame.calls, tick) < to - 1,
+      tick => innermost_at(frame.calls, tick) == to - 1,
+      tick => from <= innermost_at(frame.calls, tick) < to,
+    )
+  }
+}
+
+pub proof fn counts_add_up(
+  ticks: [Int],
+  a: fn(Int) -> Bool,
+  b: fn(Int) -> Bool,
+  either: fn(Int) -> Bool,
+) {
+  require every tick in ticks {
+    either(tick) == (a(tick) or b(tick)) and not (a(tick) and b(tick))
+  }
+
+  claim ticks.count(either) == ticks.count(a) + ticks.count(b)
+}
