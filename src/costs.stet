@@ -1,5 +1,10 @@
 // Adds up what each function cost in one frame.
-import ./frame { Call, Frame, FunctionId }
+part proofs/costs
+
+import ./frame {
+  Call, Frame, FunctionId, counts_add_up, covers, innermost_at, max_micros, own_times_where,
+  ticks_between,
+}
 
 // Anything that a frame's time can go to.
 pub type Cause = idle | function(FunctionId)
@@ -10,6 +15,30 @@ pub data Cost {
 }
 
 pub type Costs = Map<Cause, Cost>
+
+// What didn't run cost nothing.
+pub spec fn cost_in(costs: Costs, cause: Cause) -> Cost { costs.get(cause) else Cost {} }
+
+pub spec fn is_running(calls: [Call], cause: Cause, tick: Int) -> Bool {
+  match cause {
+    :idle => innermost_at(calls, tick) == -1
+    :function(function) => calls.any(call => call.function == function and covers(call, tick))
+  }
+}
+
+pub spec fn owner_at(calls: [Call], tick: Int) -> Cause {
+  at = innermost_at(calls, tick)
+  if at == -1 { :idle } else { :function(calls[at].function) }
+}
+
+// The claims say what times are by counting microseconds, which the code never does.
+pub spec fn total_time(frame: Frame, cause: Cause) -> Int {
+  range_list(0, frame.duration).count(tick => is_running(frame.calls, cause, tick))
+}
+
+pub spec fn own_time(frame: Frame, cause: Cause) -> Int {
+  range_list(0, frame.duration).count(tick => owner_at(frame.calls, tick) == cause)
+}
 
 type Tally { cost: Cost = Cost {}, counted_until: Int = 0 }
 
@@ -23,10 +52,22 @@ fn Tally.add(edit self, call: Call) {
   @cost.total += call.duration()
 }
 
-// The calls have to be in the order that they started.
 pub fn of_calls(calls: [Call]) -> Costs {
+  claim not result.has(:idle)
+  claim every function: FunctionId {
+    is_tallied(cost_in(result, :function(function)), calls, function)
+  }
+
   var tallies = Map<FunctionId, Tally>()
-  for call in calls { tallies.get_or_insert(call.function, Tally {}).add(call) }
+  for at, call in calls {
+    invariant every function: FunctionId {
+      tally = tallies.get(function) else Tally {}
+      is_tallied(tally.cost, calls[..at], function)
+        and tally.counted_until == tallied(calls[..at], function).until
+    }
+
+    tallies.get_or_insert(call.function, Tally {}).add(call)
+  }
 
   var costs = Map<Cause, Cost>()
   for function, tally in tallies { costs[:function(function)] = tally.cost }
@@ -38,7 +79,21 @@ fn idle_cost(frame: Frame) -> Cost { Cost { total: frame.idle, own: frame.idle }
 pub fn of_idle(frame: Frame) -> Costs { Map.of_pairs([(Cause.idle, idle_cost(frame))]) }
 
 pub fn of_frame(frame: Frame) -> Costs {
+  claim every cause: Cause {
+    cost_in(result, cause).total == total_time(frame, cause)
+      and cost_in(result, cause).own == own_time(frame, cause)
+  }
+
   var costs = of_calls(frame.calls)
   costs[:idle] = idle_cost(frame)
+  prove every function: FunctionId {
+    tallied(frame.calls, function).total == total_time(frame, :function(function))
+      and tallied(frame.calls, function).own == own_time(frame, :function(function))
+  } by {
+    frame_is_tallied(frame, function)
+  }
+
+  proof idle_is_counted(frame)
+
   costs
 }

@@ -134,3 +134,25 @@ pub proof fn counts_add_up(
 
   claim ticks.count(either) == ticks.count(a) + ticks.count(b)
 }
+
+// Of the first `count` calls, the chosen ones' own times add up to the ticks that went to them.
+pub proof fn own_times_where(frame: Frame, count: Int, is_chosen: fn(Int) -> Bool) {
+  require 0 <= count <= frame.calls.size
+  claim range_list(0, count).sum(at => if is_chosen(at) { Int(frame.calls[at].own) } else { 0 })
+    == range_list(0, frame.duration).count(
+      tick => 0 <= innermost_at(frame.calls, tick) < count
+        and is_chosen(innermost_at(frame.calls, tick))
+    )
+
+  if count > 0 {
+    own_times_where(frame, count - 1, is_chosen)
+    counts_add_up(
+      range_list(0, frame.duration),
+      tick => 0 <= innermost_at(frame.calls, tick) < count - 1
+        and is_chosen(innermost_at(frame.calls, tick)),
+      tick => innermost_at(frame.calls, tick) == count - 1 and is_chosen(count - 1),
+      tick => 0 <= innermost_at(frame.calls, tick) < count
+        and is_chosen(innermost_at(frame.calls, tick)),
+    )
+  }
+}
