@@ -1,5 +1,5 @@
 // Finds the slow frames of a recording, and groups those that share a culprit.
-import ./baseline { Baseline, is_slow }
+import ./baseline { Baseline, are_ordinary, is_slow }
 import ./blame { Change }
 import ./costs { Cause }
 import ./frame { Frame, Micros }
@@ -95,6 +95,10 @@ pub fn Analysis.new(frames: [Frame], budget: Micros) -> Analysis {
   claim every at in 1..result.groups.size {
     result.groups[at - 1].total_overrun() >= result.groups[at].total_overrun()
   }
+
+  // What's usual comes from these same frames.
+  claim are_ordinary(result.baseline.ordinary, frames, budget)
+  claim result.baseline.has_medians_of(frames)
 
   // Nothing is blamed for a frame unless it grew in that frame.
   claim every slow in result.slow_frames {

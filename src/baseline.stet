@@ -1,5 +1,7 @@
 // Works out what's ordinary, so that slow frames have something to be compared with.
-import ./costs { Cause }
+part proofs/baseline
+
+import ./costs { Cause, Costs, cost_in, own_time, total_time }
 import ./frame { Frame, Micros }
 
 pub data Usual { total: Micros = 0, own: Micros = 0 }
@@ -11,11 +13,55 @@ pub data Baseline {
 
 pub fn is_slow(frame: Frame, budget: Micros) -> Bool { frame.duration > budget }
 
+// These are the fastest frames, in order. They're those within the budget, unless that's under a
+// tenth.
+pub spec fn are_ordinary(positions: [Size], frames: [Frame], budget: Int) -> Bool {
+  within_budget = frames.count(frame => frame.duration <= budget)
+  (every at in positions { at < frames.size })
+    and (every later, at in positions {
+      every earlier in positions[..later] {
+        earlier != at and frames[earlier].duration <= frames[at].duration
+      }
+    })
+    and (every other, frame in frames {
+      positions.has(other) or every at in positions { frames[at].duration <= frame.duration }
+    })
+    and if within_budget * 10 >= frames.size {
+      every at, frame in frames { positions.has(at) == (frame.duration <= budget) }
+    } else {
+      positions.size == frames.size.ceil_div(10)
+    }
+}
+
+// Under half of the times are longer, and at least half are as long. Just one time is like that.
+pub spec fn is_median(middle: Int, times: [Int]) -> Bool {
+  times.count(time => time > middle) * 2 < times.size <= times.count(time => time >= middle) * 2
+}
+
+pub spec fn total_times(frames: [Frame], positions: [Size], cause: Cause) -> [Int] {
+  positions.map(at => if at < frames.size { total_time(frames[at], cause) } else { 0 })
+}
+
+pub spec fn own_times(frames: [Frame], positions: [Size], cause: Cause) -> [Int] {
+  positions.map(at => if at < frames.size { own_time(frames[at], cause) } else { 0 })
+}
+
+// Every usual time is the median over the ordinary frames, including those that it didn't run in.
+pub spec fn Baseline.has_medians_of(self, frames: [Frame]) -> Bool {
+  @ordinary.is_empty() or every cause: Cause {
+    is_median(@usual_for(cause).total, total_times(frames, @ordinary, cause))
+      and is_median(@usual_for(cause).own, own_times(frames, @ordinary, cause))
+  }
+}
+
 // Returns the frames that are within the budget, or the fastest tenth if that's more.
 fn ordinary_frames(frames: [Frame], budget: Micros) -> List<Size> {
+  claim are_ordinary(result, frames, budget)
+
   within_budget = frames.count(frame => not is_slow(frame, budget))
   var positions: List<Size> = List.filled_by(frames.size, at => at)
   positions.sort_by(at => frames[at].duration)
+  proof fastest_are_ordinary(positions, frames, budget)
   positions.truncate(max(within_budget, frames.size.ceil_div(10)))
   positions
 }
@@ -24,6 +70,9 @@ fn ordinary_frames(frames: [Frame], budget: Micros) -> List<Size> {
 // two middle times it takes the higher.
 fn median(times: [Int], frame_count: Size) -> Int {
   require times.size <= frame_count
+  claim if frame_count > 0 and times.all(time => time >= 0) {
+    is_padded_median(result, times, frame_count)
+  }
 
   at = frame_count / 2 - (frame_count - times.size)
   if times.is_empty() or at < 0 { 0 } else { times.sorted()[at] }
@@ -31,23 +80,56 @@ fn median(times: [Int], frame_count: Size) -> Int {
 
 type Samples { totals: List<Int> = [], owns: List<Int> = [] }
 
+fn add_samples(edit samples: Map<Cause, Samples>, spent: Costs) {
+  claim every cause: Cause { is_added(old samples, samples, spent, cause) }
+
+  for cause, cost in spent {
+    edit seen = samples.get_or_insert(cause, Samples {})
+    seen.totals.push(cost.total)
+    seen.owns.push(cost.own)
+  }
+}
+
 pub fn Baseline.new(frames: [Frame], budget: Micros) -> Baseline {
+  claim are_ordinary(result.ordinary, frames, budget)
+  claim result.has_medians_of(frames)
+
   ordinary = ordinary_frames(frames, budget)
   var samples = Map<Cause, Samples>()
-  for at in ordinary {
-    for cause, cost in costs.of_frame(frames[at]) {
-      edit seen = samples.get_or_insert(cause, Samples {})
-      seen.totals.push(cost.total)
-      seen.owns.push(cost.own)
+  for done, at in ordinary {
+    invariant every cause: Cause { has_samples(samples, frames, ordinary[..done], cause) }
+
+    spec before = samples
+    spent = costs.of_frame(frames[at])
+    add_samples(edit samples, spent)
+    prove every cause: Cause { has_samples(samples, frames, ordinary[..done + 1], cause) } by {
+      frame_is_sampled(before, samples, spent, frames, ordinary[..done + 1], cause)
     }
   }
 
+  prove every cause: Cause { has_samples(samples, frames, ordinary, cause) }
   var usual = Map<Cause, Usual>()
   for cause, seen in samples {
+    invariant every done: Cause {
+      if samples.has(done) and not _rest.has(done) {
+        usual.get(done) is some(found) and is_usual(found, frames, ordinary, done)
+      } else {
+        not usual.has(done)
+      }
+    }
+
     usual[cause] = Usual {
       total: median(seen.totals, ordinary.size),
       own: median(seen.owns, ordinary.size),
     }
+
+    proof samples_give_medians(usual[cause], samples, frames, ordinary, cause)
+  }
+
+  prove every cause: Cause {
+    if not samples.has(cause) { is_usual(Usual {}, frames, ordinary, cause) }
+  } by {
+    samples_give_medians(Usual {}, samples, frames, ordinary, cause)
   }
 
   Baseline { ordinary, usual }

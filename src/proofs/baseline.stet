@@ -1,0 +1,152 @@
+// Why the samples give true medians, though they leave out the frames that a cause didn't run in.
+part of baseline
+
+spec fn length_at(frames: [Frame], at: Int) -> Int {
+  if 0 <= at < frames.size { Int(frames[at].duration) } else { 0 }
+}
+
+proof fn fastest_are_ordinary(positions: [Size], frames: [Frame], budget: Int) {
+  require positions.size == frames.size, every at in positions { at < frames.size }
+  require every at in 0..frames.size { positions.has(at) }
+  require every later, at in positions {
+    every earlier in 0..later {
+      positions[earlier] != at and frames[positions[earlier]].duration <= frames[at].duration
+    }
+  }
+
+  require positions.count(at => length_at(frames, at) <= budget)
+    == frames.count(frame => frame.duration <= budget)
+  claim are_ordinary(
+    positions[..max(frames.count(frame => frame.duration <= budget), frames.size.ceil_div(10))],
+    frames,
+    budget,
+  )
+
+  passing_come_first(positions, at => length_at(frames, at) <= budget)
+}
+
+proof fn passing_come_first(positions: [Size], passes: fn(Size) -> Bool) {
+  require every later, at in positions {
+    every earlier in 0..later { passes(positions[earlier]) or not passes(at) }
+  }
+
+  claim every rank, at in positions { passes(at) == (rank < positions.count(passes)) }
+
+  if positions.size > 0 { passing_come_first(positions[..positions.size - 1], passes) }
+}
+
+// `seen` is `times` without some of its zeros.
+spec fn is_sampled(seen: [Int], times: [Int]) -> Bool {
+  seen.size <= times.size
+    and seen.all(time => time >= 0)
+    and times.all(time => time >= 0)
+    and seen.filter(time => time > 0) == times.filter(time => time > 0)
+}
+
+spec fn is_padded_median(middle: Int, seen: [Int], count: Int) -> Bool {
+  middle >= 0
+    and seen.count(time => time > middle) * 2 < count
+    and (middle == 0 or count <= seen.count(time => time >= middle) * 2)
+}
+
+proof fn zeros_dont_count(times: [Int], middle: Int) {
+  require middle >= 0
+  claim times.count(time => time > middle)
+    == times.filter(time => time > 0).count(time => time > middle)
+  claim middle == 0
+    or times.count(time => time >= middle)
+      == times.filter(time => time > 0).count(time => time >= middle)
+}
+
+proof fn padding_keeps_median(middle: Int, seen: [Int], times: [Int]) {
+  require is_sampled(seen, times), is_padded_median(middle, seen, times.size)
+  claim is_median(middle, times)
+
+  zeros_dont_count(seen, middle)
+  zeros_dont_count(times, middle)
+}
+
+spec fn totals_in(samples: Map<Cause, Samples>, cause: Cause) -> [Int] {
+  if samples.get(cause) is some(seen) { seen.totals } else { [] }
+}
+
+spec fn owns_in(samples: Map<Cause, Samples>, cause: Cause) -> [Int] {
+  if samples.get(cause) is some(seen) { seen.owns } else { [] }
+}
+
+spec fn is_added(
+  before: Map<Cause, Samples>,
+  after: Map<Cause, Samples>,
+  spent: Costs,
+  cause: Cause,
+) -> Bool {
+  if spent.get(cause) is some(cost) {
+    totals_in(after, cause) == totals_in(before, cause) + [cost.total]
+      and owns_in(after, cause) == owns_in(before, cause) + [cost.own]
+  } else {
+    after.get(cause) == before.get(cause)
+  }
+}
+
+spec fn has_samples(
+  samples: Map<Cause, Samples>,
+  frames: [Frame],
+  positions: [Size],
+  cause: Cause,
+) -> Bool {
+  opaque
+  is_sampled(totals_in(samples, cause), total_times(frames, positions, cause))
+    and is_sampled(owns_in(samples, cause), own_times(frames, positions, cause))
+}
+
+proof fn frame_is_sampled(
+  before: Map<Cause, Samples>,
+  after: Map<Cause, Samples>,
+  spent: Costs,
+  frames: [Frame],
+  positions: [Size],
+  cause: Cause,
+) {
+  require positions.size > 0, positions[positions.size - 1] < frames.size
+  require has_samples(before, frames, positions[..positions.size - 1], cause),
+    is_added(before, after, spent, cause)
+  require cost_in(spent, cause).total == total_time(frames[positions[positions.size - 1]], cause)
+  require cost_in(spent, cause).own == own_time(frames[positions[positions.size - 1]], cause)
+  claim has_samples(after, frames, positions, cause)
+
+  done = positions[..positions.size - 1]
+  prove total_times(frames, positions, cause)
+    == total_times(frames, done, cause) + [cost_in(spent, cause).total]
+  prove own_times(frames, positions, cause)
+    == own_times(frames, done, cause) + [cost_in(spent, cause).own]
+}
+
+spec fn is_usual(usual: Usual, frames: [Frame], positions: [Size], cause: Cause) -> Bool {
+  positions.is_empty()
+    or (is_median(usual.total, total_times(frames, positions, cause))
+      and is_median(usual.own, own_times(frames, positions, cause)))
+}
+
+proof fn samples_give_medians(
+  usual: Usual,
+  samples: Map<Cause, Samples>,
+  frames: [Frame],
+  positions: [Size],
+  cause: Cause,
+) {
+  require has_samples(samples, frames, positions, cause)
+  require positions.is_empty()
+    or is_padded_median(usual.total, totals_in(samples, cause), positions.size)
+  require positions.is_empty()
+    or is_padded_median(usual.own, owns_in(samples, cause), positions.size)
+  claim is_usual(usual, frames, positions, cause)
+
+  if not positions.is_empty() {
+    padding_keeps_median(
+      usual.total,
+      totals_in(samples, cause),
+      total_times(frames, positions, cause),
+    )
+    padding_keeps_median(usual.own, owns_in(samples, cause), own_times(frames, positions, cause))
+  }
+}
