@@ -2,7 +2,7 @@
 import bitset { BitSet }
 import ./baseline { Baseline }
 import ./costs { Cause, Costs }
-import ./frame { Call, Frame, Micros }
+import ./frame { Frame, Micros }
 import ./nesting
 
 // A cause's time in one frame, beside its usual time.
@@ -25,18 +25,6 @@ pub spec fn is_fair(change: Change, frame: Frame, baseline: Baseline, overrun: I
     and change.usual == baseline.usual_for(change.cause).total
     and change.time > change.usual
     and (change.time - change.usual) * 4 >= overrun
-}
-
-// Returns what each cause cost while `outer` was running.
-fn costs_within(frame: Frame, outer: Cause) -> Costs {
-  :function(function) = outer else return costs.of_idle(frame)
-  is_within = frame.mark_within(function)
-  var calls = List<Call>()
-  for at, call in frame.calls {
-    if is_within[at] { calls.push(call) }
-  }
-
-  costs.of_calls(calls)
 }
 
 fn own_growth(cause: Cause, spent: Costs, baseline: Baseline) -> Int {
@@ -68,7 +56,7 @@ fn list_suspects(frame: Frame, baseline: Baseline, overrun: Micros) -> List<Susp
   for change in changes.sorted_by(each => -each.growth()) {
     if not is_worth_blaming(change.growth(), overrun) or change.growth() <= heaviest / 2 { break }
 
-    weight = min(change.growth(), extra_work(costs_within(frame, change.cause), spent, baseline))
+    weight = min(change.growth(), extra_work(costs.within(frame, change.cause), spent, baseline))
     if is_worth_blaming(weight, overrun) {
       suspects.push(Suspect {
         change,
@@ -137,7 +125,7 @@ pub fn find_culprit(frame: Frame, baseline: Baseline, overrun: Micros) -> Change
 
   suspects = list_suspects(frame, baseline, overrun)
   leader = try suspects.max_by(each => each.weight)
-  within = costs_within(frame, leader.change.cause)
+  within = costs.within(frame, leader.change.cause)
   candidates = suspects.filter(each => explains(each, leader, within))
   inside = nesting.find_inside(frame, candidates.map(each => each.change.cause), leader.weight / 2)
   innermost(candidates, inside).change

@@ -2,8 +2,8 @@
 part proofs/costs
 
 import ./frame {
-  Call, Frame, FunctionId, counts_add_up, covers, innermost_at, max_micros, own_times_where,
-  ticks_between,
+  Call, Frame, FunctionId, counts_add_up, covers, innermost_at, is_inside, is_within, max_micros,
+  own_times_where, ticks_between,
 }
 
 // Anything that a frame's time can go to.
@@ -40,6 +40,25 @@ pub spec fn own_time(frame: Frame, cause: Cause) -> Int {
   range_list(0, frame.duration).count(tick => owner_at(frame.calls, tick) == cause)
 }
 
+// A call of `inner` is running, and it's a call of `outer` too, or was made during one.
+pub spec fn runs_inside(calls: [Call], inner: Cause, outer: Cause, tick: Int) -> Bool {
+  if inner is :idle { return outer is :idle and is_running(calls, :idle, tick) }
+  any at, call in calls {
+    Cause.function(call.function) == inner and covers(call, tick) and any earlier in 0..at + 1 {
+      Cause.function(calls[earlier].function) == outer and covers(calls[earlier], tick)
+    }
+  }
+}
+
+pub spec fn time_inside(frame: Frame, inner: Cause, outer: Cause) -> Int {
+  range_list(0, frame.duration).count(tick => runs_inside(frame.calls, inner, outer, tick))
+}
+
+pub spec fn own_time_inside(frame: Frame, inner: Cause, outer: Cause) -> Int {
+  range_list(0, frame.duration)
+    .count(tick => owner_at(frame.calls, tick) == inner and is_running(frame.calls, outer, tick))
+}
+
 type Tally { cost: Cost = Cost {}, counted_until: Int = 0 }
 
 fn Tally.add(edit self, call: Call) {
@@ -52,7 +71,8 @@ fn Tally.add(edit self, call: Call) {
   @cost.total += call.duration()
 }
 
-pub fn of_calls(calls: [Call]) -> Costs {
+// The calls have to be in the order that they started.
+fn of_calls(calls: [Call]) -> Costs {
   claim not result.has(:idle)
   claim every function: FunctionId {
     is_tallied(cost_in(result, :function(function)), calls, function)
@@ -76,7 +96,7 @@ pub fn of_calls(calls: [Call]) -> Costs {
 
 fn idle_cost(frame: Frame) -> Cost { Cost { total: frame.idle, own: frame.idle } }
 
-pub fn of_idle(frame: Frame) -> Costs { Map.of_pairs([(Cause.idle, idle_cost(frame))]) }
+fn of_idle(frame: Frame) -> Costs { Map.of_pairs([(Cause.idle, idle_cost(frame))]) }
 
 pub fn of_frame(frame: Frame) -> Costs {
   claim every cause: Cause {
@@ -96,4 +116,31 @@ pub fn of_frame(frame: Frame) -> Costs {
   proof idle_is_counted(frame)
 
   costs
+}
+
+// Returns what each cause cost while `outer` was running.
+pub fn within(frame: Frame, outer: Cause) -> Costs {
+  claim every cause: Cause {
+    cost_in(result, cause).total == time_inside(frame, cause, outer)
+      and cost_in(result, cause).own == own_time_inside(frame, cause, outer)
+  }
+
+  proof idle_is_apart(frame)
+  :function(function) = outer else return of_idle(frame)
+  marks = frame.mark_within(function)
+  var calls = List<Call>()
+  for at, call in frame.calls {
+    invariant calls == chosen(frame.calls, at, each => is_within(frame.calls, each, function))
+
+    if marks[at] { calls.push(call) }
+  }
+
+  prove every inner: FunctionId {
+    tallied(calls, inner).total == time_inside(frame, :function(inner), outer)
+      and tallied(calls, inner).own == own_time_inside(frame, :function(inner), outer)
+  } by {
+    within_is_tallied(frame, inner, function)
+  }
+
+  of_calls(calls)
 }

@@ -141,13 +141,37 @@ pub fn OpenFrame.finish(take self) -> Frame {
   Frame { duration: @duration, idle: @idle, calls: @calls }
 }
 
+// The call at `at` is a call of `function`, or is inside one.
+pub spec fn is_within(calls: [Call], at: Int, function: FunctionId) -> Bool {
+  any outer, call in calls { call.function == function and is_inside(calls, at, outer) }
+}
+
 // Says of each call whether it's a call of `function`, or is inside one.
 pub fn Frame.mark_within(self, function: FunctionId) -> List<Bool> {
+  claim result.size == @calls.size
+  claim every at, is_marked in result { is_marked == is_within(@calls, at, function) }
+
   var marks = List<Bool>(), outer_depth: Size? = none
-  for call in @calls {
+  spec var outer = 0
+  for at, call in @calls {
+    invariant marks.size == at
+    invariant every done, is_marked in marks { is_marked == is_within(@calls, done, function) }
+    invariant if outer_depth is some(depth) {
+      is_inside(@calls, at - 1, outer)
+        and @calls[outer].function == function
+        and @calls[outer].depth == depth
+    }
+
+    invariant every earlier in 0..at {
+      if @calls[earlier].function == function and is_inside(@calls, at - 1, earlier) {
+        outer_depth is some(depth) and depth <= @calls[earlier].depth
+      }
+    }
+
     is_deeper = outer_depth is some(depth) and call.depth > depth
     if not is_deeper {
       outer_depth = if call.function == function { call.depth } else { none }
+      spec outer = at
     }
 
     marks.push(outer_depth is not none)

@@ -91,3 +91,132 @@ proof fn frame_is_tallied(frame: Frame, function: FunctionId) {
 proof fn idle_is_counted(frame: Frame) {
   claim total_time(frame, :idle) == frame.idle and own_time(frame, :idle) == frame.idle
 }
+
+proof fn idle_is_apart(frame: Frame) {
+  claim time_inside(frame, :idle, :idle) == frame.idle
+    and own_time_inside(frame, :idle, :idle) == frame.idle
+  claim every function: FunctionId {
+    time_inside(frame, :function(function), :idle) == 0
+      and time_inside(frame, :idle, :function(function)) == 0
+      and own_time_inside(frame, :function(function), :idle) == 0
+      and own_time_inside(frame, :idle, :function(function)) == 0
+  }
+}
+
+// Those of the first `count` calls whose positions are chosen.
+pub spec fn chosen(calls: [Call], count: Int, is_chosen: fn(Int) -> Bool) -> [Call] {
+  if not 0 < count <= calls.size { return [] }
+  before = chosen(calls, count - 1, is_chosen)
+  if is_chosen(count - 1) { before + [calls[count - 1]] } else { before }
+}
+
+proof fn chosen_are_ordered(frame: Frame, count: Int, is_chosen: fn(Int) -> Bool) {
+  require 0 <= count <= frame.calls.size
+  claim every call in chosen(frame.calls, count, is_chosen) {
+    any at in 0..count { frame.calls[at] == call }
+  }
+
+  claim is_ordered(chosen(frame.calls, count, is_chosen), frame.duration)
+
+  if count > 0 { chosen_are_ordered(frame, count - 1, is_chosen) }
+}
+
+proof fn chosen_are_running(
+  calls: [Call],
+  count: Int,
+  is_chosen: fn(Int) -> Bool,
+  function: FunctionId,
+  tick: Int,
+) {
+  require 0 <= count <= calls.size
+  claim is_running(chosen(calls, count, is_chosen), :function(function), tick)
+    == any at in 0..count {
+      is_chosen(at) and calls[at].function == function and covers(calls[at], tick)
+    }
+
+  if count > 0 {
+    chosen_are_running(calls, count - 1, is_chosen, function, tick)
+  }
+}
+
+proof fn chosen_own_is_summed(
+  calls: [Call],
+  count: Int,
+  is_chosen: fn(Int) -> Bool,
+  function: FunctionId,
+) {
+  require 0 <= count <= calls.size
+  claim tallied(chosen(calls, count, is_chosen), function).own
+    == range_list(0, count).sum(at => if is_chosen(at) and calls[at].function == function {
+      Int(calls[at].own)
+    } else {
+      0
+    })
+
+  if count > 0 { chosen_own_is_summed(calls, count - 1, is_chosen, function) }
+}
+
+// Any way of choosing the calls of `inner` that ran inside `outer` gives their time.
+pub proof fn inside_is_tallied(
+  frame: Frame,
+  is_chosen: fn(Int) -> Bool,
+  inner: FunctionId,
+  outer: Cause,
+) {
+  require every at, call in frame.calls {
+    every tick in call.start..call.end {
+      if call.function == inner {
+        is_chosen(at) == any earlier in 0..at + 1 {
+          Cause.function(frame.calls[earlier].function) == outer
+            and covers(frame.calls[earlier], tick)
+        }
+      }
+    }
+  }
+
+  claim tallied(chosen(frame.calls, frame.calls.size, is_chosen), inner).total
+    == time_inside(frame, :function(inner), outer)
+
+  calls = chosen(frame.calls, frame.calls.size, is_chosen)
+  chosen_are_ordered(frame, frame.calls.size, is_chosen)
+  total_is_counted(calls, inner, frame.duration)
+  prove every tick in 0..frame.duration {
+    is_running(calls, :function(inner), tick)
+      == runs_inside(frame.calls, :function(inner), outer, tick)
+  } by {
+    chosen_are_running(frame.calls, frame.calls.size, is_chosen, inner, tick)
+  }
+}
+
+// Depths and times agree on whether a function is running around the innermost call.
+pub proof fn within_is_running(frame: Frame, function: FunctionId) {
+  claim every tick in 0..frame.duration {
+    is_running(frame.calls, :function(function), tick)
+      == is_within(frame.calls, innermost_at(frame.calls, tick), function)
+  }
+}
+
+proof fn within_is_tallied(frame: Frame, inner: FunctionId, outer: FunctionId) {
+  claim tallied(
+    chosen(frame.calls, frame.calls.size, at => is_within(frame.calls, at, outer)),
+    inner,
+  ).total == time_inside(frame, :function(inner), :function(outer))
+  claim tallied(
+    chosen(frame.calls, frame.calls.size, at => is_within(frame.calls, at, outer)),
+    inner,
+  ).own == own_time_inside(frame, :function(inner), :function(outer))
+
+  inside_is_tallied(frame, at => is_within(frame.calls, at, outer), inner, :function(outer))
+  chosen_own_is_summed(
+    frame.calls,
+    frame.calls.size,
+    at => is_within(frame.calls, at, outer),
+    inner,
+  )
+  own_times_where(
+    frame,
+    frame.calls.size,
+    at => is_within(frame.calls, at, outer) and frame.calls.get(at)?.function == inner,
+  )
+  within_is_running(frame, outer)
+}
