@@ -1,9 +1,9 @@
 // Why tallying calls gives the same times as counting microseconds.
 part of costs
 
-spec data Tallied { total: Int, own: Int, until: Int }
+pub spec data Tallied { total: Int, own: Int, until: Int }
 
-spec fn tallied(calls: [Call], function: FunctionId) -> Tallied {
+pub spec fn tallied(calls: [Call], function: FunctionId) -> Tallied {
   call = calls.last() else return Tallied { total: 0, own: 0, until: 0 }
   before = tallied(calls[..calls.size - 1], function)
   if call.function != function { return before }
@@ -92,7 +92,7 @@ proof fn idle_is_counted(frame: Frame) {
   claim total_time(frame, :idle) == frame.idle and own_time(frame, :idle) == frame.idle
 }
 
-proof fn idle_is_apart(frame: Frame) {
+pub proof fn idle_is_apart(frame: Frame) {
   claim time_inside(frame, :idle, :idle) == frame.idle
     and own_time_inside(frame, :idle, :idle) == frame.idle
   claim every function: FunctionId {
