@@ -1,9 +1,12 @@
 // Decides what to blame for a slow frame, by comparing it with what's usual.
+part proofs/blame
+
 import bitset { BitSet }
 import ./baseline { Baseline }
-import ./costs { Cause, Costs }
+import ./blame_rules { Evidence, causes_in }
+import ./costs { Cause, Costs, cost_in, own_time, own_time_inside, total_time }
 import ./frame { Frame, Micros }
-import ./nesting
+import ./nesting { are_distinct }
 
 // A cause's time in one frame, beside its usual time.
 pub data Change { cause: Cause, time: Micros, usual: Micros }
@@ -21,7 +24,7 @@ fn is_worth_blaming(growth: Int, overrun: Micros) -> Bool {
 // The change has the cause's total and usual times, and it grew by a quarter of the overrun or
 // more.
 pub spec fn is_fair(change: Change, frame: Frame, baseline: Baseline, overrun: Int) -> Bool {
-  costs.of_frame(frame).get(change.cause)?.total == change.time
+  change.time == total_time(frame, change.cause)
     and change.usual == baseline.usual_for(change.cause).total
     and change.time > change.usual
     and (change.time - change.usual) * 4 >= overrun
@@ -34,6 +37,8 @@ fn own_growth(cause: Cause, spent: Costs, baseline: Baseline) -> Int {
 // Returns how much of `part` can be extra work, given what the whole frame `spent`. A function that
 // only took over the usual calls of another has grown, but has no extra work in it.
 fn extra_work(part: Costs, spent: Costs, baseline: Baseline) -> Int {
+  claim result == part.keys().sum(cause => extra_in(part, spent, baseline, cause))
+
   var extra = 0
   for cause, cost in part {
     extra += min(cost.own, max(own_growth(cause, spent, baseline), 0))
@@ -42,21 +47,51 @@ fn extra_work(part: Costs, spent: Costs, baseline: Baseline) -> Int {
   extra
 }
 
-// Compares total times, so that a function whose many small callees all grew is a suspect. Leaves
-// out those that grew too little to explain the heaviest, since weighing one reads the whole frame.
-fn list_suspects(frame: Frame, baseline: Baseline, overrun: Micros) -> List<Suspect> {
-  claim every suspect in result { is_fair(suspect.change, frame, baseline, overrun) }
+// Lists each cause that the frame `spent` time on, with those whose totals grew most first.
+fn rank_by_total(spent: Costs, baseline: Baseline) -> List<Change> {
+  claim are_ranked(result)
+  claim every cause, _ in spent { result.any(change => change.cause == cause) }
+  claim every change in result {
+    change.time == cost_in(spent, change.cause).total
+      and change.usual == baseline.usual_for(change.cause).total
+  }
 
-  spent = costs.of_frame(frame)
   changes = spent.map((cause, cost) => {
     Change { cause, time: cost.total, usual: baseline.usual_for(cause).total }
   })
 
-  var suspects = List<Suspect>(), heaviest = 0
-  for change in changes.sorted_by(each => -each.growth()) {
-    if not is_worth_blaming(change.growth(), overrun) or change.growth() <= heaviest / 2 { break }
+  changes.sorted_by(each => -each.growth())
+}
 
-    weight = min(change.growth(), extra_work(costs.within(frame, change.cause), spent, baseline))
+// Compares total times, so that a function whose many small callees all grew is a suspect. Leaves
+// out those that grew too little to explain the heaviest, since weighing one reads the whole frame.
+fn list_suspects(frame: Frame, baseline: Baseline, overrun: Micros) -> List<Suspect> {
+  spec evidence = Evidence { frame, baseline, overrun }
+  claim every suspect in result { is_fair(suspect.change, frame, baseline, overrun) }
+  claim every suspect in result { is_weighed(suspect, evidence) }
+  claim are_ranked(result.map(suspect => suspect.change))
+  claim every cause: Cause { is_considered(cause, result, evidence) }
+
+  spent = costs.of_frame(frame)
+  changes = rank_by_total(spent, baseline)
+  var suspects = List<Suspect>(), heaviest = 0
+  for at, change in changes {
+    invariant every suspect in suspects {
+      is_weighed(suspect, evidence) and changes[..at].has(suspect.change)
+    }
+
+    invariant are_ranked(suspects.map(suspect => suspect.change))
+    invariant heaviest == 0 or suspects.any(suspect => suspect.weight == heaviest)
+    invariant every done in changes[..at] { is_considered(done.cause, suspects, evidence) }
+
+    if not is_worth_blaming(change.growth(), overrun) or change.growth() <= heaviest / 2 {
+      prove every rest in changes { is_considered(rest.cause, suspects, evidence) }
+      break
+    }
+
+    part = costs.within(frame, change.cause)
+    weight = min(change.growth(), extra_work(part, spent, baseline))
+    proof extra_is_weighed(evidence, change.cause, part, spent)
     if is_worth_blaming(weight, overrun) {
       suspects.push(Suspect {
         change,
@@ -121,7 +156,13 @@ fn innermost(candidates: [Suspect], inside: [BitSet]) -> Suspect {
 // Finds what grew most. That's often just a caller of the real culprit, so the blame passes to the
 // innermost function that explains most of that growth. Returns none if nothing grew enough.
 pub fn find_culprit(frame: Frame, baseline: Baseline, overrun: Micros) -> Change? {
+  spec evidence = Evidence { frame, baseline, overrun }
   claim if result is some(culprit) { is_fair(culprit, frame, baseline, overrun) }
+  claim if result is some(culprit) {
+    evidence.grew_enough(culprit.cause)
+  } else {
+    every cause: Cause { not evidence.grew_enough(cause) }
+  }
 
   suspects = list_suspects(frame, baseline, overrun)
   leader = try suspects.max_by(each => each.weight)
