@@ -1,6 +1,7 @@
 // Finds the slow frames of a recording, and groups those that share a culprit.
 import ./baseline { Baseline, are_ordinary, is_slow }
 import ./blame { Change }
+import ./blame_rules { Evidence }
 import ./costs { Cause }
 import ./frame { Frame, Micros }
 
@@ -106,6 +107,16 @@ pub fn Analysis.new(frames: [Frame], budget: Micros) -> Analysis {
       and if slow.culprit is some(culprit) {
         blame.is_fair(culprit, frames[slow.at], result.baseline, frames[slow.at].duration - budget)
       }
+  }
+
+  // Each verdict follows the rules of blame, even if it's that there's no culprit.
+  claim every slow in result.slow_frames {
+    slow.at < frames.size
+      and Evidence {
+        frame: frames[slow.at],
+        baseline: result.baseline,
+        overrun: slow.overrun,
+      }.allows(slow.cause())
   }
 
   baseline = Baseline.new(frames, budget)

@@ -3,7 +3,7 @@ part proofs/blame
 
 import bitset { BitSet }
 import ./baseline { Baseline }
-import ./blame_rules { Evidence, causes_in }
+import ./blame_rules { Evidence, causes_in, is_named_before }
 import ./costs { Cause, Costs, cost_in, own_time, own_time_inside, total_time }
 import ./frame { Frame, Micros }
 import ./nesting { are_distinct }
@@ -114,6 +114,10 @@ fn explains(inner: Suspect, outer: Suspect, within: Costs) -> Bool {
 
 // `inside` has, for each candidate, the others that ran inside it for most of the leader's growth.
 fn is_passed_over(at: Size, candidates: [Suspect], inside: [BitSet]) -> Bool {
+  claim if at < candidates.size and inside.size == candidates.size {
+    result != is_kept(at, candidates, inside)
+  }
+
   inside[at].list().any(other => {
     not inside[other].has(at) or candidates[at].own_growth < candidates[other].own_growth
   })
@@ -139,13 +143,31 @@ spec fn is_clear_culprit(at: Int, candidates: [Suspect], inside: [BitSet]) -> Bo
 // the two is the inner one.
 fn innermost(candidates: [Suspect], inside: [BitSet]) -> Suspect {
   claim candidates.has(result)
+  claim if inside.size == candidates.size { is_best(result, candidates, inside) }
   claim every at, candidate in candidates {
     if is_clear_culprit(at, candidates, inside) { result == candidate }
   }
 
   var left = List<Suspect>()
   for at, candidate in candidates {
+    invariant every each in left {
+      any done in 0..at {
+        candidates[done] == each
+          and (inside.size != candidates.size or is_kept(done, candidates, inside))
+      }
+    }
+
+    invariant every done in 0..at {
+      not is_kept(done, candidates, inside) or left.has(candidates[done])
+    }
+
     if not is_passed_over(at, candidates, inside) { left.push(candidate) }
+  }
+
+  prove every at in 0..candidates.size {
+    if is_clear_culprit(at, candidates, inside) {
+      every other in 0..candidates.size { is_kept(other, candidates, inside) == (other == at) }
+    }
   }
 
   if left.is_empty() { left.extend(candidates) }
@@ -158,18 +180,18 @@ fn innermost(candidates: [Suspect], inside: [BitSet]) -> Suspect {
 pub fn find_culprit(frame: Frame, baseline: Baseline, overrun: Micros) -> Change? {
   spec evidence = Evidence { frame, baseline, overrun }
   claim if result is some(culprit) { is_fair(culprit, frame, baseline, overrun) }
-  claim if result is some(culprit) {
-    evidence.grew_enough(culprit.cause)
-  } else {
-    every cause: Cause { not evidence.grew_enough(cause) }
-  }
+  claim evidence.allows(result?.cause)
 
   suspects = list_suspects(frame, baseline, overrun)
   leader = try suspects.max_by(each => each.weight)
   within = costs.within(frame, leader.change.cause)
   candidates = suspects.filter(each => explains(each, leader, within))
   inside = nesting.find_inside(frame, candidates.map(each => each.change.cause), leader.weight / 2)
-  innermost(candidates, inside).change
+  prove evidence.is_leader(leader.change.cause)
+  prove are_candidates(candidates, evidence, leader.change.cause)
+  chosen = innermost(candidates, inside)
+  proof best_is_innermost(chosen, candidates, inside, evidence, leader.change.cause)
+  chosen.change
 }
 
 // Lists where the extra time went: the causes whose own time grew, most first, until they add up to

@@ -43,3 +43,64 @@ pub spec fn Evidence.weight(self, cause: Cause) -> Int {
 pub spec fn Evidence.grew_enough(self, cause: Cause) -> Bool {
   @weight(cause) > 0 and @weight(cause) * 4 >= @overrun
 }
+
+// The cause grew most. Of those that tie, its total grew most.
+pub spec fn Evidence.is_leader(self, leader: Cause) -> Bool {
+  @grew_enough(leader) and every other: Cause {
+    @weight(other) < @weight(leader)
+      or (@weight(other) == @weight(leader) and @total_growth(other) <= @total_growth(leader))
+  }
+}
+
+// `inner` ran inside `outer` for more than half of the leader's growth.
+pub spec fn Evidence.is_long_inside(self, inner: Cause, outer: Cause, leader: Cause) -> Bool {
+  time_inside(@frame, inner, outer) * 2 > @weight(leader)
+}
+
+pub spec fn Evidence.is_candidate(self, cause: Cause, leader: Cause) -> Bool {
+  @grew_enough(cause)
+    and @weight(cause) * 2 > @weight(leader)
+    and @is_long_inside(cause, leader, leader)
+}
+
+pub spec fn Evidence.passes_over(self, other: Cause, cause: Cause, leader: Cause) -> Bool {
+  other != cause
+    and @is_candidate(other, leader)
+    and @is_long_inside(other, cause, leader)
+    and (not @is_long_inside(cause, other, leader) or @own_growth(cause) < @own_growth(other))
+}
+
+pub spec fn Evidence.is_left(self, cause: Cause, leader: Cause) -> Bool {
+  opaque
+  @is_candidate(cause, leader) and every other: Cause { not @passes_over(other, cause, leader) }
+}
+
+// Functions are numbered as the recording first names them. It never names idle time.
+pub spec fn is_named_before(first: Cause, second: Cause) -> Bool {
+  first is :function(a) and (second is :idle or (second is :function(b) and a < b))
+}
+
+pub spec fn Evidence.beats(self, winner: Cause, loser: Cause) -> Bool {
+  @weight(winner) > @weight(loser)
+    or (@weight(winner) == @weight(loser) and is_named_before(winner, loser))
+}
+
+// It's the best of the candidates that are left, or of all if none is left.
+pub spec fn Evidence.is_innermost(self, culprit: Cause, leader: Cause) -> Bool {
+  if @is_left(culprit, leader) {
+    every other: Cause { not (@is_left(other, leader) and @beats(other, culprit)) }
+  } else {
+    @is_candidate(culprit, leader) and every other: Cause {
+      not @is_left(other, leader) and not (@is_candidate(other, leader) and @beats(other, culprit))
+    }
+  }
+}
+
+// The whole rule. It leaves just one thing open, which is how a tie for leader is broken.
+pub spec fn Evidence.allows(self, verdict: Cause?) -> Bool {
+  opaque
+  match verdict {
+    some(culprit) => any leader: Cause { @is_leader(leader) and @is_innermost(culprit, leader) }
+    none => every cause: Cause { not @grew_enough(cause) }
+  }
+}

@@ -72,3 +72,76 @@ proof fn extra_is_weighed(evidence: Evidence, outer: Cause, part: Costs, spent: 
   sum_is_at_most(part.keys(), causes, cause => evidence.extra_inside(cause, outer))
   sum_is_at_most(causes, part.keys(), cause => evidence.extra_inside(cause, outer))
 }
+
+spec fn causes_of(suspects: [Suspect]) -> [Cause] { suspects.map(suspect => suspect.change.cause) }
+
+spec fn are_candidates(candidates: [Suspect], evidence: Evidence, leader: Cause) -> Bool {
+  are_distinct(causes_of(candidates))
+    and (every each in candidates {
+      is_weighed(each, evidence) and evidence.is_candidate(each.change.cause, leader)
+    })
+    and every cause: Cause {
+      not evidence.is_candidate(cause, leader) or candidates.any(each => each.change.cause == cause)
+    }
+}
+
+spec fn is_kept(at: Int, candidates: [Suspect], inside: [BitSet]) -> Bool {
+  0 <= at < candidates.size
+    and inside.size == candidates.size
+    and every other, rival in candidates {
+      not inside[at].has(other)
+        or (inside[other].has(at) and candidates[at].own_growth >= rival.own_growth)
+    }
+}
+
+spec fn outweighs(a: Suspect, b: Suspect) -> Bool {
+  a.weight > b.weight or (a.weight == b.weight and is_named_before(a.change.cause, b.change.cause))
+}
+
+spec fn is_best(chosen: Suspect, candidates: [Suspect], inside: [BitSet]) -> Bool {
+  opaque
+  if every at in 0..candidates.size { not is_kept(at, candidates, inside) } {
+    candidates.has(chosen) and every other in candidates { not outweighs(other, chosen) }
+  } else {
+    (any at, each in candidates { each == chosen and is_kept(at, candidates, inside) })
+      and every at, other in candidates {
+        not (is_kept(at, candidates, inside) and outweighs(other, chosen))
+      }
+  }
+}
+
+proof fn best_is_innermost(
+  chosen: Suspect,
+  candidates: [Suspect],
+  inside: [BitSet],
+  evidence: Evidence,
+  leader: Cause,
+) {
+  require are_candidates(candidates, evidence, leader), evidence.is_leader(leader)
+  require inside.size == candidates.size, is_best(chosen, candidates, inside)
+  require every outer, found in inside {
+    nesting.is_found_inside(
+      found,
+      evidence.frame,
+      causes_of(candidates),
+      outer,
+      evidence.weight(leader) / 2,
+    )
+  }
+
+  claim evidence.allows(chosen.change.cause)
+
+  prove every outer, a in candidates {
+    every inner, b in candidates {
+      inside[outer].has(inner)
+        == (a.change.cause != b.change.cause
+          and evidence.is_long_inside(b.change.cause, a.change.cause, leader))
+    }
+  }
+
+  prove every at, each in candidates {
+    is_kept(at, candidates, inside) == evidence.is_left(each.change.cause, leader)
+  }
+
+  prove evidence.is_innermost(chosen.change.cause, leader)
+}
