@@ -4,6 +4,7 @@ import ./blame { Change }
 import ./blame_rules { Evidence }
 import ./costs { Cause }
 import ./frame { Frame, Micros }
+import ./sole_slowdown { blames_sole_slowdown, sole_slowdown_is_blamed }
 
 pub data SlowFrame {
   at: Size,  // its position among the frames
@@ -12,6 +13,12 @@ pub data SlowFrame {
 }
 
 pub fn SlowFrame.cause(self) -> Cause? { @culprit?.cause }
+
+spec fn SlowFrame.evidence(self, frames: [Frame], baseline: Baseline) -> Evidence {
+  require @at < frames.size
+
+  Evidence { frame: frames[@at], baseline, overrun: @overrun }
+}
 
 // The frames that have no culprit make a group too, whose `cause` is none.
 pub data Group { cause: Cause?, members: List<SlowFrame> }
@@ -111,16 +118,29 @@ pub fn Analysis.new(frames: [Frame], budget: Micros) -> Analysis {
 
   // Each verdict follows the rules of blame, even if it's that there's no culprit.
   claim every slow in result.slow_frames {
+    slow.at < frames.size and slow.evidence(frames, result.baseline).allows(slow.cause())
+  }
+
+  // If just one function slowed down, it's the culprit.
+  claim every slow in result.slow_frames {
     slow.at < frames.size
-      and Evidence {
-        frame: frames[slow.at],
-        baseline: result.baseline,
-        overrun: slow.overrun,
-      }.allows(slow.cause())
+      and blames_sole_slowdown(
+        slow.cause(),
+        frames[slow.at],
+        frames,
+        result.baseline.ordinary,
+        budget,
+      )
   }
 
   baseline = Baseline.new(frames, budget)
   slow_frames = find_slow_frames(frames, baseline, budget)
+  prove every slow in slow_frames {
+    blames_sole_slowdown(slow.cause(), frames[slow.at], frames, baseline.ordinary, budget)
+  } by {
+    sole_slowdown_is_blamed(slow.evidence(frames, baseline), slow.cause(), frames, budget)
+  }
+
   groups = group_by_culprit(slow_frames).sorted_by(group => -group.total_overrun())
   Analysis { budget, baseline, slow_frames, groups }
 }

@@ -1,0 +1,169 @@
+// The lemmas behind rule 8.
+part of sole_slowdown
+
+proof fn one_term_weighs(cause: Cause, evidence: Evidence, outer: Cause) {
+  require every other: Cause { other == cause or evidence.own_growth(other) <= 0 }
+  claim evidence.weight(outer)
+    == min(evidence.total_growth(outer), evidence.extra_inside(cause, outer))
+
+  causes = causes_in(evidence.frame.calls)
+  prove causes.has(cause) or own_time_inside(evidence.frame, cause, outer) == 0
+  one_term_sums(causes, cause, inner => evidence.extra_inside(inner, outer))
+}
+
+proof fn one_term_sums(causes: [Cause], cause: Cause, term: fn(Cause) -> Int) {
+  require nesting.are_distinct(causes), every other in causes { other == cause or term(other) == 0 }
+  claim causes.sum(term) == if causes.has(cause) { term(cause) } else { 0 }
+
+  if causes.size > 0 { one_term_sums(causes[..causes.size - 1], cause, term) }
+}
+
+proof fn own_time_is_inside(frame: Frame, inner: Cause, outer: Cause) {
+  claim own_time_inside(frame, inner, outer) <= time_inside(frame, inner, outer)
+  claim own_time_inside(frame, inner, inner) == own_time(frame, inner)
+
+  prove every tick in 0..frame.duration {
+    if owner_at(frame.calls, tick) == inner and is_running(frame.calls, outer, tick) {
+      runs_inside(frame.calls, inner, outer, tick)
+    }
+  }
+}
+
+proof fn slowdown_is_growth(
+  function: FunctionId,
+  evidence: Evidence,
+  frames: [Frame],
+  budget: Int,
+) {
+  require is_sole_slowdown(function, evidence.frame, frames, evidence.baseline.ordinary, budget)
+  require evidence.baseline.has_medians_of(frames),
+    evidence.overrun == evidence.frame.duration - budget
+  claim is_sole_growth(:function(function), evidence)
+
+  slow = evidence.frame
+  ordinary = evidence.baseline.ordinary
+  cause = Cause.function(function)
+  prove every at in ordinary { is_shifted(function, slow, frames[at]) } by {
+    times_shift(function, slow, frames[at])
+  }
+
+  prove every other: Cause { other == cause or evidence.own_growth(other) <= 0 } by {
+    median_is_among(evidence.baseline.usual_for(other).own, own_times(frames, ordinary, other))
+  }
+
+  usual = evidence.baseline.usual_for(cause)
+  median_is_among(usual.own, own_times(frames, ordinary, cause))
+  median_shifts(
+    usual.own,
+    own_times(frames, ordinary, cause),
+    usual.total,
+    total_times(frames, ordinary, cause),
+    total_time(slow, cause) - own_time(slow, cause),
+  )
+}
+
+// All of the difference in length is in the function's own time, and in its total.
+spec fn is_shifted(function: FunctionId, a: Frame, b: Frame) -> Bool {
+  cause = Cause.function(function)
+  own_time(a, cause) - own_time(b, cause) == a.duration - b.duration
+    and total_time(a, cause) - total_time(b, cause) == a.duration - b.duration
+    and every other: Cause { other == cause or own_time(a, other) == own_time(b, other) }
+}
+
+spec fn own_sum(frame: Frame, is_chosen: fn(Int) -> Bool) -> Int {
+  range_list(0, frame.calls.size)
+    .sum(at => if is_chosen(at) { Int(frame.calls[at].own) } else { 0 })
+}
+
+proof fn times_are_own_sums(frame: Frame, function: FunctionId) {
+  claim own_time(frame, :function(function))
+    == own_sum(frame, at => frame.calls.get(at)?.function == function)
+  claim total_time(frame, :function(function))
+    == own_sum(frame, at => is_within(frame.calls, at, function))
+
+  own_times_where(frame, frame.calls.size, at => frame.calls.get(at)?.function == function)
+  own_times_where(frame, frame.calls.size, at => is_within(frame.calls, at, function))
+  costs.within_is_running(frame, function)
+}
+
+// If only chosen calls differ, then they make up the whole difference.
+proof fn chosen_make_the_difference(
+  a: Frame,
+  b: Frame,
+  count: Int,
+  in_a: fn(Int) -> Bool,
+  in_b: fn(Int) -> Bool,
+) {
+  require 0 <= count <= a.calls.size, a.calls.size == b.calls.size
+  require every at, call in a.calls {
+    in_a(at) == in_b(at) and (in_a(at) or call.own == b.calls[at].own)
+  }
+
+  claim range_list(0, count).sum(at => if in_a(at) { Int(a.calls[at].own) } else { 0 })
+      - range_list(0, count).sum(at => if in_b(at) { Int(b.calls[at].own) } else { 0 })
+    == a.calls[..count].sum(call => call.own) - b.calls[..count].sum(call => call.own)
+
+  if count > 0 { chosen_make_the_difference(a, b, count - 1, in_a, in_b) }
+}
+
+proof fn times_shift(function: FunctionId, a: Frame, b: Frame) {
+  require differ_only_in(function, a, b)
+  claim is_shifted(function, a, b)
+
+  times_are_own_sums(a, function)
+  times_are_own_sums(b, function)
+  prove every at in 0..a.calls.size {
+    every outer in 0..a.calls.size {
+      is_inside(a.calls, at, outer) == is_inside(b.calls, at, outer)
+    }
+  }
+
+  chosen_make_the_difference(
+    a,
+    b,
+    a.calls.size,
+    at => a.calls.get(at)?.function == function,
+    at => b.calls.get(at)?.function == function,
+  )
+  chosen_make_the_difference(
+    a,
+    b,
+    a.calls.size,
+    at => is_within(a.calls, at, function),
+    at => is_within(b.calls, at, function),
+  )
+  prove own_time(a, :idle) == a.idle and own_time(b, :idle) == b.idle
+  prove every other: FunctionId {
+    other == function or own_time(a, :function(other)) == own_time(b, :function(other))
+  } by {
+    times_are_own_sums(a, other)
+    times_are_own_sums(b, other)
+  }
+}
+
+proof fn median_is_among(middle: Int, times: [Int]) {
+  require is_median(middle, times)
+  claim times.has(middle)
+
+  if not times.has(middle) {
+    count_same(times, time => time > middle, time => time >= middle)
+  }
+}
+
+proof fn median_shifts(middle: Int, times: [Int], shifted_middle: Int, shifted: [Int], shift: Int) {
+  require is_median(middle, times), is_median(shifted_middle, shifted)
+  require shifted.size == times.size, every at, time in times { shifted[at] == time + shift }
+  claim shifted_middle == middle + shift
+
+  counts_are_ordered(times, shifted, time => time >= middle, time => time > shifted_middle)
+  counts_are_ordered(shifted, times, time => time >= shifted_middle, time => time > middle)
+}
+
+proof fn counts_are_ordered(a: [Int], b: [Int], in_a: fn(Int) -> Bool, in_b: fn(Int) -> Bool) {
+  require a.size == b.size
+  claim a.count(in_a) <= b.count(in_b) or any at, time in a { in_a(time) and not in_b(b[at]) }
+
+  if a.size > 0 {
+    counts_are_ordered(a[..a.size - 1], b[..b.size - 1], in_a, in_b)
+  }
+}

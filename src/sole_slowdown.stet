@@ -1,0 +1,109 @@
+// Proves rule 8 of NOTES.md from the rules of blame. Those could be followed to the letter and
+// still send a programmer to the wrong function, so this says who's guilty without looking at them.
+part proofs/sole_slowdown
+
+import ./baseline { Baseline, is_median, own_times, total_times }
+import ./blame_rules { Evidence, causes_in }
+import ./costs {
+  Cause, is_running, own_time, own_time_inside, owner_at, runs_inside, time_inside, total_time,
+}
+import ./frame { Frame, FunctionId, innermost_at, is_inside, is_within, own_times_where }
+import ./nesting
+
+// The two frames make the same calls, and differ only in this function's own time.
+pub spec fn differ_only_in(function: FunctionId, a: Frame, b: Frame) -> Bool {
+  a.idle == b.idle and a.calls.size == b.calls.size and every at, call in a.calls {
+    call.function == b.calls[at].function
+      and call.depth == b.calls[at].depth
+      and (call.function == function or call.own == b.calls[at].own)
+  }
+}
+
+// The ordinary frames are within the budget, and `slow` differs from them only in this function.
+pub spec fn is_sole_slowdown(
+  function: FunctionId,
+  slow: Frame,
+  frames: [Frame],
+  ordinary: [Size],
+  budget: Int,
+) -> Bool {
+  slow.duration > budget and not ordinary.is_empty() and every at in ordinary {
+    at < frames.size
+      and frames[at].duration <= budget
+      and differ_only_in(function, slow, frames[at])
+  }
+}
+
+pub spec fn blames_sole_slowdown(
+  verdict: Cause?,
+  slow: Frame,
+  frames: [Frame],
+  ordinary: [Size],
+  budget: Int,
+) -> Bool {
+  every function: FunctionId {
+    if is_sole_slowdown(function, slow, frames, ordinary, budget) {
+      verdict == Cause.function(function)
+    }
+  }
+}
+
+pub proof fn sole_slowdown_is_blamed(
+  evidence: Evidence,
+  verdict: Cause?,
+  frames: [Frame],
+  budget: Int,
+) {
+  require evidence.baseline.has_medians_of(frames), evidence.allows(verdict)
+  require evidence.overrun == evidence.frame.duration - budget
+  claim blames_sole_slowdown(verdict, evidence.frame, frames, evidence.baseline.ordinary, budget)
+
+  prove every function: FunctionId {
+    if is_sole_slowdown(function, evidence.frame, frames, evidence.baseline.ordinary, budget) {
+      verdict == Cause.function(function)
+    }
+  } by {
+    slowdown_is_growth(function, evidence, frames, budget)
+    sole_growth_is_blamed(:function(function), evidence, verdict)
+  }
+}
+
+// Only this cause's own time is above its usual time. It grew enough to be blamed, and its callees
+// didn't make up for that. This can be so when the ordinary frames differ, or the calls are new.
+pub spec fn is_sole_growth(cause: Cause, evidence: Evidence) -> Bool {
+  0 < evidence.own_growth(cause) <= evidence.total_growth(cause)
+    and evidence.own_growth(cause) * 4 >= evidence.overrun
+    and every other: Cause { other == cause or evidence.own_growth(other) <= 0 }
+}
+
+pub proof fn sole_growth_is_blamed(cause: Cause, evidence: Evidence, verdict: Cause?) {
+  require is_sole_growth(cause, evidence), evidence.allows(verdict)
+  claim verdict == cause
+
+  growth = evidence.own_growth(cause)
+  prove every outer: Cause {
+    evidence.weight(outer) <= growth
+      and evidence.weight(outer) <= time_inside(evidence.frame, cause, outer)
+  } by {
+    one_term_weighs(cause, evidence, outer)
+    own_time_is_inside(evidence.frame, cause, outer)
+  }
+
+  one_term_weighs(cause, evidence, cause)
+  own_time_is_inside(evidence.frame, cause, cause)
+  prove evidence.weight(cause) == growth
+
+  // Whichever leads, the cause ran inside every other candidate, and only its own time grew.
+  prove every leader: Cause {
+    if evidence.is_leader(leader) {
+      evidence.is_left(cause, leader)
+        and every other: Cause { other == cause or not evidence.is_left(other, leader) }
+    }
+  } by {
+    prove every other: Cause {
+      other == cause
+        or not evidence.is_candidate(other, leader)
+        or evidence.passes_over(cause, other, leader)
+    }
+  }
+}
