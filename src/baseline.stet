@@ -140,3 +140,18 @@ pub fn Baseline.usual_for(self, cause: Cause) -> Usual { @usual.get(cause) else 
 
 // Returns the position of the ordinary frame of median length.
 pub fn Baseline.example(self) -> Size { @ordinary[@ordinary.size / 2] }
+
+spec fn length_at(frames: [Frame], at: Int) -> Int {
+  if 0 <= at < frames.size { Int(frames[at].duration) } else { 0 }
+}
+
+pub proof fn example_is_typical(baseline: Baseline, frames: [Frame], budget: Int) {
+  require are_ordinary(baseline.ordinary, frames, budget), not frames.is_empty()
+  claim not baseline.ordinary.is_empty() and baseline.ordinary.has(baseline.example())
+  claim is_median(
+    length_at(frames, baseline.example()),
+    baseline.ordinary.map(at => length_at(frames, at)),
+  )
+
+  middle_is_median(baseline.ordinary.map(at => length_at(frames, at)))
+}

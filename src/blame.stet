@@ -13,6 +13,16 @@ pub data Change { cause: Cause, time: Micros, usual: Micros }
 
 pub fn Change.growth(self) -> Int { @time - @usual }
 
+// No cause is listed twice, and those that grew most come first.
+spec fn are_ranked(changes: [Change]) -> Bool {
+  every later, change in changes {
+    every earlier in 0..later {
+      changes[earlier].cause != change.cause
+        and changes[earlier].time - changes[earlier].usual >= change.time - change.usual
+    }
+  }
+}
+
 // `weight` is the part of its growth that made the frame longer.
 type Suspect { change: Change, weight: Int, own_growth: Int }
 
@@ -198,13 +208,34 @@ pub fn find_culprit(frame: Frame, baseline: Baseline, overrun: Micros) -> Change
 // the overrun. Own times never overlap, so nothing is counted twice.
 pub fn account_for(frame: Frame, baseline: Baseline, overrun: Micros) -> List<Change> {
   claim every change in result { change.time > change.usual }
+  claim every change in result {
+    change.time == own_time(frame, change.cause)
+      and change.usual == baseline.usual_for(change.cause).own
+  }
 
-  changes = costs.of_frame(frame).map((cause, cost) => {
+  claim are_ranked(result)
+
+  // It stops when the overrun is covered, and no sooner unless it has everything that grew.
+  claim result.is_empty()
+    or result[..result.size - 1].sum(change => change.time - change.usual) < overrun
+  claim result.sum(change => change.time - change.usual) >= overrun or every cause: Cause {
+    own_time(frame, cause) <= baseline.usual_for(cause).own
+      or result.any(change => change.cause == cause)
+  }
+
+  spent = costs.of_frame(frame)
+  changes = spent.map((cause, cost) => {
     Change { cause, time: cost.own, usual: baseline.usual_for(cause).own }
   })
 
+  ranked = changes.sorted_by(each => -each.growth())
+  prove are_ranked(ranked)
+  prove every cause, _ in spent { ranked.any(change => change.cause == cause) }
   var account = List<Change>(), unexplained: Int = overrun
-  for change in changes.sorted_by(each => -each.growth()) {
+  for at, change in ranked {
+    invariant account == ranked[..at]
+    invariant unexplained == overrun - account.sum(each => each.time - each.usual)
+
     if unexplained <= 0 or change.growth() <= 0 { break }
     account.push(change)
     unexplained -= change.growth()

@@ -1,10 +1,6 @@
 // Why the samples give true medians, though they leave out the frames that a cause didn't run in.
 part of baseline
 
-spec fn length_at(frames: [Frame], at: Int) -> Int {
-  if 0 <= at < frames.size { Int(frames[at].duration) } else { 0 }
-}
-
 proof fn fastest_are_ordinary(positions: [Size], frames: [Frame], budget: Int) {
   require positions.size == frames.size, every at in positions { at < frames.size }
   require every at in 0..frames.size { positions.has(at) }
@@ -148,5 +144,19 @@ proof fn samples_give_medians(
       total_times(frames, positions, cause),
     )
     padding_keeps_median(usual.own, owns_in(samples, cause), own_times(frames, positions, cause))
+  }
+}
+
+proof fn middle_is_median(times: [Int]) {
+  require every later, time in times {
+    every earlier in 0..later { times[earlier] <= time }
+  }
+
+  claim times.is_empty() or is_median(times[times.size / 2], times)
+
+  half = times.size / 2
+  if not times.is_empty() {
+    prove times[..half + 1].count(time => time > times[half]) == 0
+    prove times[half..].count(time => time >= times[half]) == times.size - half
   }
 }

@@ -10,16 +10,6 @@ spec fn is_weighed(suspect: Suspect, evidence: Evidence) -> Bool {
     and evidence.grew_enough(cause)
 }
 
-// No cause is listed twice, and those whose totals grew most come first.
-spec fn are_ranked(changes: [Change]) -> Bool {
-  every later, change in changes {
-    every earlier in 0..later {
-      changes[earlier].cause != change.cause
-        and changes[earlier].time - changes[earlier].usual >= change.time - change.usual
-    }
-  }
-}
-
 // The cause is a suspect, or else it's too light to be a candidate.
 spec fn is_considered(cause: Cause, suspects: [Suspect], evidence: Evidence) -> Bool {
   not evidence.grew_enough(cause) or any suspect in suspects {
