@@ -63,6 +63,24 @@ fn draw_frame(edit page: Page, recording: Recording, at: Size, kind: Str, style:
 }
 
 fn draw_example(edit page: Page, recording: Recording, analysis: Analysis, group_at: Size) {
+  // It draws the group's example and then the ordinary frame, at the ruler's scale, which fits
+  // both.
+  claim flame.draw.calls.size == 2 and draw_ruler.calls.size == 1
+  claim before flame.draw(_, _, frame, _) {
+    frame
+      == recording.frames[
+        if flame.draw never called {
+          analysis.groups[group_at].example().at
+        } else {
+          analysis.baseline.example()
+        }
+      ]
+  }
+
+  claim before flame.draw(_, _, frame, style) {
+    draw_ruler(scale: style.scale) called and frame.duration <= style.scale.span
+  }
+
   group = analysis.groups[group_at]
   (slow_at, ordinary_at) = (group.example().at, analysis.baseline.example())
 
@@ -86,6 +104,10 @@ fn draw_example(edit page: Page, recording: Recording, analysis: Analysis, group
 }
 
 pub fn draw(recording: Recording, analysis: Analysis) -> Text {
+  // Each group gets its example, in order.
+  claim draw_example.calls.size == analysis.groups.size
+  claim before draw_example(_, _, _, group_at) { group_at == draw_example.calls.size }
+
   var page = Page {}
   page.write("title", 24.0, wording.headline(recording, analysis))
   page.write("note", 24.0, wording.comparison(recording, analysis))

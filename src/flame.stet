@@ -130,6 +130,13 @@ fn Flame.draw_idle(self, edit page: Page, from: Micros, to: Micros) {
 }
 
 pub fn draw(edit page: Page, recording: Recording, frame: Frame, style: Style) {
+  // Every block is drawn once, at the scale that was asked for.
+  spec laid_out = blocks.lay_out(frame, style.scale.min_width())
+  claim Flame.draw_block.calls.size == laid_out.size
+  claim before Flame.draw_block(drawn, _, block) {
+    laid_out.get(Flame.draw_block.calls.size) == block and drawn.style.scale == style.scale
+  }
+
   is_within_culprit = match style.culprit {
     some(:function(function)) => frame.mark_within(function)
     some(:idle) | none => List.filled(frame.calls.size, false)
