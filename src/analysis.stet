@@ -69,7 +69,6 @@ fn group_by_culprit(slow_frames: [SlowFrame]) -> List<Group> {
   for at, slow in slow_frames {
     invariant every cause in causes { causes.count(other => other == cause) == 1 }
     invariant every done in slow_frames[..at] { causes.has(done.cause()) }
-    invariant every cause in causes { slow_frames.any(each => each.cause() == cause) }
 
     causes.push_unique(slow.cause())
   }

@@ -174,12 +174,6 @@ fn innermost(candidates: [Suspect], inside: [BitSet]) -> Suspect {
     if not is_passed_over(at, candidates, inside) { left.push(candidate) }
   }
 
-  prove every at in 0..candidates.size {
-    if is_clear_culprit(at, candidates, inside) {
-      every other in 0..candidates.size { is_kept(other, candidates, inside) == (other == at) }
-    }
-  }
-
   if left.is_empty() { left.extend(candidates) }
   left.min_by(each => (-each.weight, naming_order(each.change.cause)))
     else panic("a leader explains itself")

@@ -2,8 +2,7 @@
 part proofs/costs
 
 import ./frame {
-  Call, Frame, FunctionId, counts_add_up, covers, innermost_at, is_inside, is_within, max_micros,
-  own_times_where, ticks_between,
+  Call, Frame, FunctionId, covers, innermost_at, is_within, own_times_where, ticks_between,
 }
 
 // Anything that a frame's time can go to.

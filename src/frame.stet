@@ -110,7 +110,6 @@ pub fn OpenFrame.advance(edit self, now: Micros) {
 
   proof time_goes_to_top(old @running, old @calls, old @duration, now)
   proof past_is_kept(old @calls, @calls, now)
-  proof nesting_is_kept(old @calls, @calls)
   @duration = now
 }
 
@@ -120,7 +119,6 @@ pub fn OpenFrame.enter(edit self, function: FunctionId) {
   @running.push(@calls.size)
   @calls.push(Call { function, depth, start: @duration, end: max_micros, own: 0 })
   proof past_is_kept(old @calls, @calls, @duration)
-  proof entering_nests(old @running, old @calls, @calls, @duration)
 }
 
 // Ends the innermost call at the frame's present end.
@@ -130,7 +128,6 @@ pub fn OpenFrame.exit(edit self) {
   innermost = @running.pop() else panic("only a call that's running can end")
   @calls[innermost].end = @duration
   proof past_is_kept(old @calls, @calls, @duration)
-  proof exiting_nests(old @running, old @calls, @calls, @duration)
 }
 
 // Cuts off the calls that are still running.
@@ -155,7 +152,6 @@ pub fn Frame.mark_within(self, function: FunctionId) -> List<Bool> {
   spec var outer = 0
   for at, call in @calls {
     invariant marks.size == at
-    invariant every done, is_marked in marks { is_marked == is_within(@calls, done, function) }
     invariant if outer_depth is some(depth) {
       is_inside(@calls, at - 1, outer)
         and @calls[outer].function == function

@@ -25,10 +25,6 @@ fn list_spans(frame: Frame, causes: [Cause]) -> List<Span> {
     positions[cause] = at
   }
 
-  prove every each: Cause {
-    if are_distinct(causes) { positions.get(each) == causes.find(each) }
-  }
-
   frame.calls.filter_map(call => {
     Span { cause_at: try positions.get(:function(call.function)), start: call.start, end: call.end }
   })

@@ -2,12 +2,10 @@
 // still send a programmer to the wrong function, so this says who's guilty without looking at them.
 part proofs/sole_slowdown
 
-import ./baseline { Baseline, is_median, own_times, total_times }
+import ./baseline { is_median, own_times, total_times }
 import ./blame_rules { Evidence, causes_in }
-import ./costs {
-  Cause, is_running, own_time, own_time_inside, owner_at, runs_inside, time_inside, total_time,
-}
-import ./frame { Frame, FunctionId, innermost_at, is_inside, is_within, own_times_where }
+import ./costs { Cause, own_time, own_time_inside, time_inside, total_time }
+import ./frame { Frame, FunctionId, is_inside, is_within, own_times_where }
 import ./nesting
 
 // The two frames make the same calls, and differ only in this function's own time.
@@ -91,6 +89,8 @@ pub proof fn sole_growth_is_blamed(cause: Cause, evidence: Evidence, verdict: Ca
 
   one_term_weighs(cause, evidence, cause)
   own_time_is_inside(evidence.frame, cause, cause)
+
+  // So nothing outweighs the cause, though its callers can tie with it.
   prove evidence.weight(cause) == growth
 
   // Whichever leads, the cause ran inside every other candidate, and only its own time grew.

@@ -137,6 +137,7 @@ proof fn samples_give_medians(
     or is_padded_median(usual.own, owns_in(samples, cause), positions.size)
   claim is_usual(usual, frames, positions, cause)
 
+  // The same reasoning holds for both kinds of time.
   if not positions.is_empty() {
     padding_keeps_median(
       usual.total,
@@ -153,10 +154,4 @@ proof fn middle_is_median(times: [Int]) {
   }
 
   claim times.is_empty() or is_median(times[times.size / 2], times)
-
-  half = times.size / 2
-  if not times.is_empty() {
-    prove times[..half + 1].count(time => time > times[half]) == 0
-    prove times[half..].count(time => time >= times[half]) == times.size - half
-  }
 }

@@ -30,7 +30,6 @@ proof fn sum_is_at_most(few: [Cause], many: [Cause], term: fn(Cause) -> Int) {
 
   if few.last() is some(last) {
     if many.find(last) is some(at) {
-      sum_without(many, at, term)
       sum_is_at_most(few[..few.size - 1], many.without(at), term)
     } else {
       sum_is_at_most(few[..few.size - 1], many, term)

@@ -27,10 +27,6 @@ proof fn nothing_is_left_inside(block: Block, frame: Frame, min_width: Int) {
     or (frame.calls[block.first + block.count].depth > block.depth
       and frame.calls[block.first + block.count].end - frame.calls[block.first + block.count].start
         < min_width)
-
-  prove every at in block.first..block.first + block.count {
-    frame.calls[at] == block.members(frame.calls)[at - block.first]
-  }
 }
 
 proof fn total_is_time_covered(block: Block, frame: Frame, min_width: Int) {
@@ -44,13 +40,8 @@ proof fn total_is_time_covered(block: Block, frame: Frame, min_width: Int) {
     prove every tick in 0..frame.duration {
       members.any(call => covers(call, tick))
         == (block.first <= innermost_at(frame.calls, tick) < next)
-    } by {
-      prove every at in block.first..next { frame.calls[at] == members[at - block.first] }
     }
   } else {
     ticks_between(frame.duration, block.start, block.end)
-    prove every tick in 0..frame.duration {
-      members.any(call => covers(call, tick)) == (block.start <= tick < block.end)
-    }
   }
 }

@@ -51,23 +51,10 @@ proof fn total_is_counted(calls: [Call], function: FunctionId, duration: Int) {
 
   if calls.last() is some(call) {
     before = calls[..calls.size - 1]
-    cause = Cause.function(function)
     total_is_counted(before, function, duration)
     until_is_last_end(before, function, duration)
     if call.function == function and call.start >= tallied(before, function).until {
       ticks_between(duration, call.start, call.end)
-      counts_add_up(
-        range_list(0, duration),
-        tick => is_running(before, cause, tick),
-        tick => call.start <= tick < call.end,
-        tick => is_running(calls, cause, tick),
-      )
-    } else {
-      count_same(
-        range_list(0, duration),
-        tick => is_running(before, cause, tick),
-        tick => is_running(calls, cause, tick),
-      )
     }
   }
 }
@@ -92,7 +79,7 @@ proof fn idle_is_counted(frame: Frame) {
   claim total_time(frame, :idle) == frame.idle and own_time(frame, :idle) == frame.idle
 }
 
-pub proof fn idle_is_apart(frame: Frame) {
+proof fn idle_is_apart(frame: Frame) {
   claim time_inside(frame, :idle, :idle) == frame.idle
     and own_time_inside(frame, :idle, :idle) == frame.idle
   claim every function: FunctionId {

@@ -25,10 +25,7 @@ proof fn time_goes_to_top(running: [Size], calls: [Call], from: Int, to: Int) {
 
   decreases to - from
 
-  if from < to {
-    time_goes_to_top(running, calls, from, to - 1)
-    prove innermost_at(calls, to - 1) == top(running)
-  }
+  if from < to { time_goes_to_top(running, calls, from, to - 1) }
 }
 
 spec fn top(running: [Size]) -> Int {
@@ -54,51 +51,6 @@ proof fn past_is_kept(before: [Call], after: [Call], now: Int) {
   prove every tick in 0..now { innermost_at(after, tick) == innermost_at(before, tick) }
 }
 
-proof fn depths_decide(before: [Call], after: [Call]) {
-  require before.size <= after.size, every at, call in before { after[at].depth == call.depth }
-  claim every inner in 0..before.size {
-    every outer in 0..inner {
-      is_inside(after, inner, outer) == is_inside(before, inner, outer)
-    }
-  }
-}
-
-proof fn nesting_is_kept(before: [Call], after: [Call]) {
-  require is_nested(before), after.size == before.size
-  require every at, call in before {
-    after[at].depth == call.depth and after[at].start == call.start and after[at].end == call.end
-  }
-
-  claim is_nested(after)
-
-  depths_decide(before, after)
-}
-
-proof fn entering_nests(running: [Size], before: [Call], after: [Call], now: Int) {
-  require is_stack(running, before, now), is_nested(before)
-  require after.size == before.size + 1, every at, call in before { after[at] == call }
-  require after[before.size].depth == running.size,
-    after[before.size].start == now,
-    after[before.size].end == max_micros
-  claim is_nested(after)
-
-  depths_decide(before, after)
-  prove every at, call in before {
-    is_inside(after, before.size, at) == (call.depth < running.size and running[call.depth] == at)
-  }
-}
-
-proof fn exiting_nests(running: [Size], before: [Call], after: [Call], now: Micros) {
-  require is_stack(running, before, now), is_nested(before), running.size > 0
-  require after == before.with_item_at(top(running), Call { ..before[top(running)], end: now })
-  claim is_nested(after)
-
-  depths_decide(before, after)
-  prove every at in top(running) + 1..before.size {
-    before[at].end <= now and is_inside(before, at, top(running))
-  }
-}
-
 pub proof fn ticks_between(duration: Int, from: Int, to: Int) {
   require 0 <= from <= to, duration >= 0
   claim range_list(0, duration).count(tick => from <= tick < to)
@@ -111,18 +63,10 @@ pub proof fn own_times_of_run(frame: Frame, from: Int, to: Int) {
     == range_list(0, frame.duration).count(tick => from <= innermost_at(frame.calls, tick) < to)
   decreases to - from
 
-  if from < to {
-    own_times_of_run(frame, from, to - 1)
-    counts_add_up(
-      range_list(0, frame.duration),
-      tick => from <= innermost_at(frame.calls, tick) < to - 1,
-      tick => innermost_at(frame.calls, tick) == to - 1,
-      tick => from <= innermost_at(frame.calls, tick) < to,
-    )
-  }
+  if from < to { own_times_of_run(frame, from, to - 1) }
 }
 
-pub proof fn counts_add_up(
+proof fn counts_add_up(
   ticks: [Int],
   a: fn(Int) -> Bool,
   b: fn(Int) -> Bool,

@@ -56,10 +56,7 @@ proof fn last_end_is_latest(
     Cause.function(calls[earlier].function) == causes[outer] and start < calls[earlier].end
   }
 
-  if count > 0 {
-    one_more_span(calls, count, causes)
-    last_end_is_latest(calls, count - 1, causes, outer, start)
-  }
+  if count > 0 { last_end_is_latest(calls, count - 1, causes, outer, start) }
 }
 
 proof fn sweep_is_tally(
@@ -110,6 +107,5 @@ proof fn sweep_is_time_inside(frame: Frame, causes: [Cause], inner: Size, outer:
     )
   } else {
     nothing_is_swept(spans_of(frame.calls, causes), inner, outer)
-    costs.idle_is_apart(frame)
   }
 }

@@ -21,12 +21,6 @@ proof fn one_term_sums(causes: [Cause], cause: Cause, term: fn(Cause) -> Int) {
 proof fn own_time_is_inside(frame: Frame, inner: Cause, outer: Cause) {
   claim own_time_inside(frame, inner, outer) <= time_inside(frame, inner, outer)
   claim own_time_inside(frame, inner, inner) == own_time(frame, inner)
-
-  prove every tick in 0..frame.duration {
-    if owner_at(frame.calls, tick) == inner and is_running(frame.calls, outer, tick) {
-      runs_inside(frame.calls, inner, outer, tick)
-    }
-  }
 }
 
 proof fn slowdown_is_growth(
@@ -144,10 +138,6 @@ proof fn times_shift(function: FunctionId, a: Frame, b: Frame) {
 proof fn median_is_among(middle: Int, times: [Int]) {
   require is_median(middle, times)
   claim times.has(middle)
-
-  if not times.has(middle) {
-    count_same(times, time => time > middle, time => time >= middle)
-  }
 }
 
 proof fn median_shifts(middle: Int, times: [Int], shifted_middle: Int, shifted: [Int], shift: Int) {
