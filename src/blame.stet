@@ -207,7 +207,13 @@ pub fn account_for(frame: Frame, baseline: Baseline, overrun: Micros) -> List<Ch
       and change.usual == baseline.usual_for(change.cause).own
   }
 
+  // What's left out grew no more than what's listed.
   claim are_ranked(result)
+  claim every cause: Cause {
+    result.any(change => change.cause == cause) or every change in result {
+      own_time(frame, cause) - baseline.usual_for(cause).own <= change.time - change.usual
+    }
+  }
 
   // It stops when the overrun is covered, and no sooner unless it has everything that grew.
   claim result.is_empty()

@@ -69,6 +69,13 @@ pub spec fn is_nested(calls: [Call]) -> Bool {
   }
 }
 
+// The first call is at the top, and no row is skipped on the way down.
+spec fn has_true_depths(calls: [Call]) -> Bool {
+  every at, call in calls {
+    call.depth <= if at == 0 { 0 } else { calls[at - 1].depth + 1 }
+  }
+}
+
 pub type Frame {
   pub readonly duration: Micros,
   pub readonly idle: Micros,       // the time for which no call was running
@@ -77,7 +84,7 @@ pub type Frame {
   // The frame's time is divided exactly, as the starts and ends of its calls say.
   claim @idle + @calls.sum(call => call.own) == @duration
   claim is_divided(@calls, @duration, @idle)
-  claim is_nested(@calls)
+  claim is_nested(@calls) and has_true_depths(@calls)
   claim every call in @calls { call.end <= @duration }
 
 // A frame that's still being recorded. Until a call exits, its `end` is the latest time there is.
@@ -89,7 +96,7 @@ pub type OpenFrame {
 }
   claim @idle + @calls.sum(call => call.own) == @duration
   claim is_divided(@calls, @duration, @idle)
-  claim is_nested(@calls)
+  claim is_nested(@calls) and has_true_depths(@calls)
   claim is_stack(@running, @calls, @duration)
 
 pub fn OpenFrame.new() -> OpenFrame { OpenFrame {} }
