@@ -12,7 +12,11 @@ pub data SlowFrame {
   culprit: Change?,
 }
 
-pub fn SlowFrame.cause(self) -> Cause? { @culprit?.cause }
+pub fn SlowFrame.cause(self) -> Cause? {
+  claim if @culprit is some(culprit) { result == culprit.cause } else { result is none }
+
+  @culprit?.cause
+}
 
 spec fn SlowFrame.evidence(self, frames: [Frame], baseline: Baseline) -> Evidence {
   require @at < frames.size
@@ -100,7 +104,8 @@ pub fn Analysis.new(frames: [Frame], budget: Micros) -> Analysis {
   // No group is empty, and the costliest come first.
   claim every group in result.groups { not group.members.is_empty() }
   claim every at in 1..result.groups.size {
-    result.groups[at - 1].total_overrun() >= result.groups[at].total_overrun()
+    result.groups[at - 1].members.sum(slow => slow.overrun)
+      >= result.groups[at].members.sum(slow => slow.overrun)
   }
 
   // What's usual comes from these same frames.

@@ -23,7 +23,11 @@ pub fn Scale.width(self, micros: Int) -> F64 { plot_width * F64(micros) / F64(@s
 pub fn Scale.x(self, micros: Int) -> F64 { plot_left + @width(micros) }
 
 // Returns the shortest time that gets a bar of its own.
-fn Scale.min_width(self) -> Micros { (@span * min_call_pixels).ceil_div(drawing.plot_pixels) }
+fn Scale.min_width(self) -> Micros {
+  claim (result - 1) * drawing.plot_pixels < @span * 3 <= result * drawing.plot_pixels
+
+  (@span * min_call_pixels).ceil_div(drawing.plot_pixels)
+}
 
 // What an example and its ordinary frame have in common.
 pub data Style { scale: Scale, culprit: Cause?, color: Text }
