@@ -24,6 +24,7 @@ None.
 - A recursive function's time is counted once in its total.
 - A frame in which a function didn't run counts as 0 toward its median, so a job that runs in under half of the ordinary frames counts as growth when it runs. Of two middle values, a median is the higher.
 - A function only answers for growth that's matched by extra own time inside it, so a new caller of the usual work isn't blamed. That's the growth that's compared, both to find what grew most and to choose among the candidates.
+- A candidate has to have grown by a quarter of the overrun too, so blame never passes to a function that grew less.
 - If several tie for having grown most, blame starts from the one whose total grew most, and then from the one that the frame calls first. Idle time comes last.
 - A frame's account lists the own times that grew, most first, until they cover the overrun or none is left.
 - Groups are ordered by their total overrun. The ordinary frame that's drawn is the one of median length.

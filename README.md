@@ -38,16 +38,27 @@ A helper can run at many depths, so "innermost" goes by time. The *candidates* a
 - Of the candidates that are left, or of all if none is left, the one that grew most is blamed. A tie goes to the one that the recording names first.
 
 ## What's checked
+The proofs start from a frame's calls, and end at the blocks and the scale that are handed over to be drawn. They define each time by counting microseconds between the calls' starts and ends. The rules of blame that they use are in src/blame_rules.stet.
+
 Proved:
-- A frame's idle time and its calls' own times add up to exactly its length.
-- Nothing is blamed for a frame unless its total there is above its usual time, by at least a quarter of the overrun. Working out totals and usual times is only tested.
-- If one candidate was found to run inside each of the others, and its own time was found to grow more than theirs, it's the one that's chosen. Finding the candidates and those times is only tested, and so are the other cases of "innermost".
-- Each frame that's over the budget is in exactly one group, with all the others that share its culprit, and no other frame is in a group.
-- A group's example is one of its frames, with the median overrun.
-- A frame's blocks count as many calls as the frame has. The merged blocks together keep the thin calls' time, and any other block is one call at its true length.
+- Each microsecond of a frame goes to the innermost call that covers it, or else to idle time, so those times add up to exactly its length. Calls lie within their frame, and nest as their depths say.
+- The ordinary frames are those within the budget, or the fastest tenth if that's more. Each usual time is the median over them, and the one that's drawn is of median length.
+- Nothing is blamed for a frame unless its total there is above its usual time, by at least a quarter of the overrun. Something is always blamed if its total grew that much, with as much extra own time inside it.
+- The culprit is the one that "How blame works" gives. If two functions tie for having grown most, and their totals grew equally too, which one the blame starts from is only tested. So is numbering the functions in the order that the recording names them.
+- If the ordinary frames are within the budget, and a slow frame differs from them only in one function's own time, that function is the culprit, wherever it and its callers run.
+- A frame's account lists the own times that grew most, in order, until they cover the overrun or none is left.
+- Each frame that's over the budget is in exactly one group, with all the others that share its culprit. No other frame is in a group, no group is empty, and the groups are in order of total overrun.
+- A slow frame's overrun is its length less the budget, and a group's example is one of its frames, with the median overrun.
+- Each call is in exactly one block. A call under 3 pixels wide is in a merged block, and any other is a block by itself. Each block's total is exactly the time for which its calls were running.
+- Each group's example and then the ordinary frame are handed over to be drawn, with the ruler's scale, which fits both. Each of their blocks is handed over once, with that scale. Turning those into shapes is only tested.
 
-Only tested: reading and refusing recordings, which call each microsecond goes to, each merged block's own total, and all of the text and drawing, including the shared scale. One test plants stutters in the sample game, and expects just those to be found. Others make up games with shared helpers, and expect the only function that was slowed to be blamed, and every culprit to match a plain model of the rules.
+Only tested:
+- Reading and refusing recordings. Generated ones have to give the right call stack in every microsecond, and a bad line after any of them has to be refused with its number.
+- The SVG. For made-up recordings, every bar, merged total, idle gap and ruler mark is read back, and has to match the frame at one scale. The overview, the colors and the labels are tested mostly on fixed recordings.
+- Which thin calls share a block, the wording of the text, and the command line.
 
-Checked at run time: overflow and indexes.
+Blame is tested as well. One test plants stutters in the sample game, and expects just those to be found. Others make up games with shared helpers and ordinary frames that differ, and compare every culprit and account with a plain model.
+
+Checked at run time: overflow, indexes, and that what's looked up is there, such as a candidate to blame. The proofs cover the runs that finish, and don't rule out a stop at one of those checks.
 
 The whole recording is held in memory. One of 100,000 frames and 16 million calls took about 4 seconds and 1.2 GB.
