@@ -94,10 +94,7 @@ fn list_suspects(frame: Frame, baseline: Baseline, overrun: Micros) -> List<Susp
     invariant heaviest == 0 or suspects.any(suspect => suspect.weight == heaviest)
     invariant every done in changes[..at] { is_considered(done.cause, suspects, evidence) }
 
-    if not is_worth_blaming(change.growth(), overrun) or change.growth() <= heaviest / 2 {
-      prove every rest in changes { is_considered(rest.cause, suspects, evidence) }
-      break
-    }
+    if not is_worth_blaming(change.growth(), overrun) or change.growth() <= heaviest / 2 { break }
 
     part = costs.within(frame, change.cause)
     weight = min(change.growth(), extra_work(part, spent, baseline))

@@ -5,7 +5,7 @@ part proofs/sole_slowdown
 import ./baseline { is_median, own_times, total_times }
 import ./blame_rules { Evidence, causes_in }
 import ./costs { Cause, own_time, own_time_inside, time_inside, total_time }
-import ./frame { Frame, FunctionId, is_inside, is_within, own_times_where }
+import ./frame { Frame, FunctionId, is_within, own_times_where }
 import ./nesting
 
 // The two frames make the same calls, and differ only in this function's own time.

@@ -106,11 +106,6 @@ proof fn times_shift(function: FunctionId, a: Frame, b: Frame) {
 
   times_are_own_sums(a, function)
   times_are_own_sums(b, function)
-  prove every at in 0..a.calls.size {
-    every outer in 0..a.calls.size {
-      is_inside(a.calls, at, outer) == is_inside(b.calls, at, outer)
-    }
-  }
 
   chosen_make_the_difference(
     a,
