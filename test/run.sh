@@ -22,6 +22,26 @@ printf '0 frame\n1000 frame\n1000 enter gc\n21000 exit gc\n21000 end\n' > in
 expect_exit 0 "$PROGRAM" list in -o saved
 expect_text saved 'gc took 20.000 ms'
 
+# However the recording is reached, and whatever it's called, it's never replaced.
+cp in original
+ln -s in soft
+ln in hard
+for command in chart list; do
+  for input in in soft hard /dev/stdin -; do
+    for output in in ./in soft hard; do
+      expect_exit 2 "$PROGRAM" $command $input -o $output < in
+      expect_text err 'would replace the recording'
+      cmp original $output
+    done
+  done
+done
+
+# Another file can be made or replaced, even if it holds the same text.
+expect_exit 0 "$PROGRAM" list - -o new < in
+expect_exit 0 "$PROGRAM" list - -o original < in
+cmp saved new
+cmp saved original
+
 expect_exit 2 "$PROGRAM" list missing
 expect_text err 'no such file or folder'
 
