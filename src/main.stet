@@ -60,9 +60,17 @@ fn read_recording(file: cli.FileOrDash) -> Recording {
   recorded
 }
 
+// Standard input is a file too, after `< game.rec`.
+fn is_recording(output: Path, file: cli.FileOrDash) -> Bool {
+  if file.path() is some(input) { return io.is_same_file(input, output) }
+
+  :ok(redirected) = Stdin.stat_file() else return false
+  io.stat(output) is some(existing) and existing.is_same_file(redirected)
+}
+
 fn refuse_overwrite(file: cli.FileOrDash, out: cli.File?) {
-  (some(input), some(output)) = (file.path(), out?.path()) else return
-  is_same = io.is_same_file(input, output) catch e {
+  output = out?.path() else return
+  is_same = is_recording(output, file) catch e {
     fail Failure { code: :bad_request, message: "{e}" }
   }
 
