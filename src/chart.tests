@@ -105,6 +105,48 @@ test "thin calls are drawn as a hatched block that's as wide as their total" {
   expect number(shapes(svg, "spread")[0], "x2") == plot_left + 799.0
 }
 
+fn is_bar(shape: Str) -> Bool {
+  attribute(shape, "class").cut(' ').0 is "call" | "merged" | "idle"
+}
+
+// Returns how many pixels of a bar's width the bars that are painted after it cover.
+fn covered_width(bar: Str, later: [Str]) -> F64 {
+  left = number(bar, "x")
+  right = left + number(bar, "width")
+  later.filter(other => number(other, "y") == number(bar, "y")).sum(other => {
+    from = number(other, "x")
+    max(min(right, from + number(other, "width")) - max(left, from), 0.0)
+  })
+}
+
+// Returns the merged blocks that are painted over, and the other bars that have no pixel left.
+// Rounding can make two bars that only touch overlap by a little.
+fn hidden_bars(svg: Str) -> List<Text> {
+  bars = svg.lines().filter(line => is_bar(line))
+  var hidden = List<Text>()
+  for at, bar in bars {
+    spare = if attribute(bar, "class").starts_with("merged") {
+      0.0
+    } else {
+      number(bar, "width") - 1.0
+    }
+
+    if covered_width(bar, bars[at + 1..]) > spare + 0.05 { hidden.push(outline(bar)) }
+  }
+
+  hidden
+}
+
+test "a block that's widened to a pixel isn't hidden by what comes next" {
+  slow = each(
+    "input( 2 ) load( 20000 )",
+    "input( 2 ) 20000",
+    "update( 10000 log( 2 ) ) render( clear( 2 ) 10000 )",
+  )
+
+  expect hidden_bars(chart_of(["1", slow], 100)) == []
+}
+
 test "a block of several functions is named for the costliest" {
   svg = chart_of(["1", "a( 1 ) b( 2 ) a( 1 ) b( 2 ) a( 1 ) c( 1000 )"], 100)
   expect tooltip(shapes(svg, "merged")[0]) == "2× b + 3 more: 0.007 ms (5 thin calls merged)"
