@@ -309,3 +309,10 @@ test "every call and merged total is drawn, and both frames are at the ruler's s
     expect whole.is_at(shapes(lower, "budget")[0], "x1", budget)
   }
 }
+
+test "no bar is hidden by another, in any picture" (seed: u64) {
+  var rng = random.new(seed)
+  outlines = List.filled_by(rng.between(2, 7), _ => make_up_frame(edit rng))
+  svg = chart_of(outlines.map(each => each[..]), rng.between(1, 500))
+  expect (outlines, hidden_bars(svg)) == (outlines, [])
+}
