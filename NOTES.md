@@ -29,5 +29,6 @@ None.
 - A frame's account lists the own times that grew, most first, until they cover the overrun or none is left.
 - Groups are ordered by their total overrun. The ordinary frame that's drawn is the one of median length.
 - The overview's axis stops at four budgets, and a taller bar is marked. A slow frame's bar is at least 1.5 pixels wide.
-- A call under 3 pixels wide is thin. Thin calls merge if they're in one caller and under 3 pixels apart, and take in the calls inside them. A block is at least a pixel wide, and a line below it shows how far its calls are spread.
+- A call under 3 pixels wide is thin. Thin calls merge if they're in one caller and under 3 pixels apart, and take in the calls inside them. A line below a block shows how far its calls are spread.
+- A block is at least a pixel wide, and is painted in front of the bar beside it. If that pixel would stick out of its caller or the plot, it moves left until it fits.
 - `--out` may not name the recording, even if that's given as `- < FILE`. Where a pipe's text came from can't be seen.

@@ -240,39 +240,56 @@ fn gaps(calls: [Call], from: Int, to: Int) -> List<(Int, Int)> {
   found
 }
 
-fn Picture.expect_merged(self, bar: Str, hatching: Str, spread: Str, calls: [Call]) {
+fn Picture.expect_merged(self, bar: Str, hatching: Str, spread: Str, calls: [Call], limit: Int) {
   (start, end) = (calls[0].start, calls.map(call => Int(call.end)).max() else 0)
   total = end - start - gaps(calls, start, end).sum(((from, to)) => to - from)
   expect calls.all(call => @is_thin(call.end - call.start))
   expect tooltip(bar).contains(": {ms(total)} (")
-  expect @shows(bar, start, total) and @shows(hatching, start, total)
+
+  // A block that starts in the last pixel before `limit` fills that pixel.
+  x = plot_left + min(@pixels(start), @pixels(limit) - 1.0)
+  for shape in [bar, hatching] {
+    expect is_near(number(shape, "x"), x)
+    expect is_near(number(shape, "width"), max(@pixels(total), 1.0))
+  }
+
   expect number(hatching, "y") == number(bar, "y")
-  expect @is_at(spread, "x1", start)
+  expect is_near(number(spread, "x1"), x)
   expect is_near(number(spread, "x2") - number(spread, "x1"), max(@pixels(end - start), 1.0))
 }
 
-// Expects the bars to stand for all of the frame's calls, in order.
+// Expects the bars to stand for all of the frame's calls, with those of each kind in order.
 fn Picture.expect_calls(self, frame: Frame, names: [Text]) {
-  bars = @svg.lines().filter(line => attribute(line, "class").cut(' ').0 is "call" | "merged")
+  (bars, blocks) = (shapes(@svg, "call"), shapes(@svg, "merged"))
   (hatchings, spreads) = (shapes(@svg, "hatching"), shapes(@svg, "spread"))
-  var next = 0, merged = 0
-  for bar in bars {
+  var next = 0, wide = 0, merged = 0, top: F64? = none
+  while next < frame.calls.size {
     call = frame.calls[next]
-    expect number(bar, "y") == number(bars[0], "y") + 21.0 * F64(call.depth)
-    if attribute(bar, "class").starts_with("call") {
-      length = call.end - call.start
-      expect not @is_thin(length) and @shows(bar, call.start, length)
-      expect tooltip(bar) == "{names[call.function]}: {ms(length)} ({ms(call.own)} of its own)"
-      next += 1
-    } else {
+    length = call.end - call.start
+    bar = if @is_thin(length) { blocks[merged] } else { bars[wide] }
+    if top is none { top = number(bar, "y") }
+    expect top == number(bar, "y") - 21.0 * F64(call.depth)
+    if @is_thin(length) {
       count = tooltip(bar).cut('(').1?.cut(' ').0.to_int() else panic("it has a count")
-      @expect_merged(bar, hatchings[merged], spreads[merged], frame.calls[next..next + count])
+      limit = frame.calls[..next].last_where(caller => caller.depth < call.depth)?.end else @span
+      @expect_merged(
+        bar,
+        hatchings[merged],
+        spreads[merged],
+        frame.calls[next..next + count],
+        limit,
+      )
       next += count
       merged += 1
+    } else {
+      expect @shows(bar, call.start, length)
+      expect tooltip(bar) == "{names[call.function]}: {ms(length)} ({ms(call.own)} of its own)"
+      next += 1
+      wide += 1
     }
   }
 
-  expect next == frame.calls.size and merged == hatchings.size
+  expect wide == bars.size and merged == blocks.size and merged == hatchings.size
 }
 
 fn Picture.expect_idle(self, frame: Frame) {

@@ -47,11 +47,14 @@ type Flame {
   is_within_culprit: List<Bool>,
 }
 
-fn Flame.area(self, depth: Size, start: Int, length: Int) -> Rect {
+// An area that has to be widened grows to the right, as far as the time `limit`, and then to the
+// left.
+fn Flame.area(self, depth: Size, start: Int, length: Int, limit: Micros) -> Rect {
+  width = max(@style.scale.width(length), min_block_width)
   Rect {
-    x: @style.scale.x(start),
+    x: min(@style.scale.x(start), @style.scale.x(limit) - width),
     y: @top + F64(depth) * row_height,
-    width: max(@style.scale.width(length), min_block_width),
+    width,
     height: bar_height,
   }
 }
@@ -104,8 +107,9 @@ fn draw_label(edit page: Page, area: Rect, role: Role, name: Str, micros: Int) {
   }
 }
 
-fn Flame.draw_block(self, edit page: Page, block: Block) {
-  area = @area(block.depth, block.start, block.total)
+// A block stays under its caller, so that it can't run into one of the next caller's.
+fn Flame.draw_block(self, edit page: Page, block: Block, caller_end: Micros) {
+  area = @area(block.depth, block.start, block.total, caller_end)
   role = @role(block)
   shade = plain_colors[@frame.calls[block.first].function % plain_colors.size]
   color = if role is :other { shade } else { @style.color }
@@ -116,7 +120,7 @@ fn Flame.draw_block(self, edit page: Page, block: Block) {
   if block.is_merged {
     page.add(drawing.hatching(area))
     y = area.y + area.height + 0.75
-    spread = @area(block.depth, block.start, block.end - block.start)
+    spread = @area(block.depth, block.start, block.end - block.start, caller_end)
     page.add(drawing.line("spread", (spread.x, y), (spread.x + spread.width, y)))
   }
 
@@ -126,7 +130,7 @@ fn Flame.draw_block(self, edit page: Page, block: Block) {
 fn Flame.draw_idle(self, edit page: Page, from: Micros, to: Micros) {
   if to - from < @style.scale.min_width() { return }
 
-  area = @area(0, from, to - from)
+  area = @area(0, from, to - from, to)
   role: Role = if @style.culprit == Cause.idle { :culprit } else { :other }
   color = if role is :culprit { @style.color[..] } else { "#fff" }
   page.add(drawing.rect("idle", area, color, "idle: {ms(to - from)}"))
@@ -137,7 +141,7 @@ pub fn draw(edit page: Page, recording: Recording, frame: Frame, style: Style) {
   // Every block is drawn once, at the scale that was asked for.
   spec laid_out = blocks.lay_out(frame, style.scale.min_width())
   claim Flame.draw_block.calls.size == laid_out.size
-  claim before Flame.draw_block(drawn, _, block) {
+  claim before Flame.draw_block(drawn, _, block, _) {
     laid_out.get(Flame.draw_block.calls.size) == block and drawn.style.scale == style.scale
   }
 
@@ -148,16 +152,27 @@ pub fn draw(edit page: Page, recording: Recording, frame: Frame, style: Style) {
 
   flame = Flame { recording, frame, style, top: page.y, is_within_culprit }
   var rows = 1, busy_until: Micros = 0
+  var caller_ends = List<Micros>()  // by depth
+  var front = Page {}  // A merged block can be widened over the next bar, so it's painted last.
   for block in blocks.lay_out(frame, style.scale.min_width()) {
     if block.depth == 0 {
       flame.draw_idle(edit page, busy_until, block.start)
       busy_until = block.end
     }
 
-    flame.draw_block(edit page, block)
+    caller_ends.truncate(block.depth)
+    caller_end = caller_ends.last() else style.scale.span
+    if block.is_merged {
+      flame.draw_block(edit front, block, caller_end)
+    } else {
+      flame.draw_block(edit page, block, caller_end)
+    }
+
+    caller_ends.push(block.end)
     rows = max(rows, block.depth + 1)
   }
 
   flame.draw_idle(edit page, busy_until, frame.duration)
+  page.add(front.shapes)
   page.y += F64(rows) * row_height
 }
