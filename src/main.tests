@@ -68,6 +68,31 @@ test "a call that never exits gets a warning, since its `exit` may have been ski
   })
 }
 
+const cut_short_warning = "slowframes: left out the unfinished last frame\n"
+
+fn exit_warning(name: Str) -> Text {
+  "slowframes: `{name}` never exits, so it's taken to run to the end\n"
+}
+
+fn warnings_for(lines: Str) -> Text {
+  run_command("list -", input: lines.replace(";", "\n")).stderr
+}
+
+test "one warning doesn't hide another" with scenarios {
+  with_tool(() => {
+    expect warnings_for("0 frame; 1 enter load; 5 frame; 6 enter a")
+      == cut_short_warning + exit_warning("load")
+    expect warnings_for("0 frame; 1 enter load; 5 end; 6 enter vsync")
+      == exit_warning("load") + exit_warning("vsync")
+  })
+}
+
+test "a last frame is unfinished even if no time has passed in it" with scenarios {
+  with_tool(() => {
+    expect warnings_for("0 frame; 5 frame; 5 enter a") == cut_short_warning
+  })
+}
+
 test "each failure has its message and exit code, and leaves files alone" with scenarios {
   with_tool(() => {
     expect run_command("list - -o in", input: "0 frame\n1 exit a")
