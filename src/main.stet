@@ -56,7 +56,7 @@ fn read_recording(file: cli.FileOrDash) -> Recording {
     fail Failure { code: :bad_recording, message: "the recording has no complete frame" }
   }
 
-  if recorded.warning() is some(warning) { io.print_error("slowframes: {warning}") }
+  for warning in recorded.warnings() { io.print_error("slowframes: {warning}") }
   recorded
 }
 

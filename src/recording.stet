@@ -18,11 +18,11 @@ pub fn Recording.name_of(self, cause: Cause) -> Str {
 }
 
 // Says what was odd about the way that the recording ended.
-pub fn Recording.warning(self) -> Text? {
-  if @is_cut_short { return "left out the unfinished last frame" }
+pub fn Recording.warnings(self) -> List<Text> {
+  if @is_cut_short { return ["left out the unfinished last frame"] }
 
-  innermost = try @never_exited.last()
-  "`{@names[innermost]}` never exits, so it's taken to run to the end"
+  innermost = @never_exited.last() else return []
+  ["`{@names[innermost]}` never exits, so it's taken to run to the end"]
 }
 
 pub type Problem =

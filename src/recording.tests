@@ -88,6 +88,8 @@ type Recorder {
   stack: List<Text> = [],
   open: List<List<Text>>? = none,
   frames: List<List<List<Text>>> = [],
+  entered_at: List<Int> = [],  // the number of the line that began each call in `stack`
+  opened_at: Int = 0,          // the same for the last frame
 }
 
 fn Recorder.note(edit self, pause: Int, event: Str) {
@@ -100,6 +102,7 @@ fn Recorder.record(edit self, pause: Int, event: Event) {
   match event {
     :frame => {
       @note(pause, "frame")
+      @opened_at = @lines.size
       if replace(edit @open, some([])) is some(ended) { @frames.push(ended) }
     }
     :end => if @open is not none {
@@ -109,10 +112,12 @@ fn Recorder.record(edit self, pause: Int, event: Event) {
     :enter(name) => {
       @note(pause, "enter {name.name}")
       @stack.push(name.name)
+      @entered_at.push(@lines.size)
     }
     :exit => if @stack.last() is some(name) {
       @note(pause, "exit {name}")
       _ = @stack.pop()
+      _ = @entered_at.pop()
     }
     :comment => @lines.push("# 0 exit")
   }
@@ -139,6 +144,28 @@ test "in each microsecond, a frame's calls are the ones that were running" (
 
   expect stacks == recorder.frames
   expect recorded.never_exited.map(id => copy recorded.names[id]) == recorder.stack
+}
+
+// Leaves out the calls that began in an unfinished last frame.
+fn Recorder.never_exited(self) -> [Text] {
+  @stack[..@entered_at.count(line => @open is none or line < @opened_at)]
+}
+
+test "there's a warning for whatever was left out or never exited, and no other" (
+  events: List<(Pause, Event)>,
+) {
+  recorder = record(events)
+  var expected = List<Text>()
+  has_events = recorder.lines[recorder.opened_at..].any(line => not line.starts_with("#"))
+  if recorder.open is not none and has_events {
+    expected.push("left out the unfinished last frame")
+  }
+
+  for name in recorder.never_exited() {
+    expected.push_unique("`{name}` never exits, so it's taken to run to the end")
+  }
+
+  expect parse(recorder.lines.join("\n")).warnings() == expected
 }
 
 test "a bad line is refused with its number, wherever it is" (
