@@ -20,7 +20,7 @@ None.
 - A frame that takes exactly the budget isn't slow. Frames are numbered from 1.
 - A time has at most 18 digits. A budget needs a unit, and has to be a whole number of microseconds.
 - A call that crosses frames is cut at their edges. Time between `end` and `frame` belongs to no frame.
-- An unfinished last frame is left out, with a warning. Otherwise, a call that never exits gets a warning. A recording with no complete frame is refused.
+- An unfinished last frame is left out, with a warning. Each function with a call that never exits gets a warning too, unless that call began in the frame that's left out. A recording with no complete frame is refused.
 - A recursive function's time is counted once in its total.
 - A frame in which a function didn't run counts as 0 toward its median, so a job that runs in under half of the ordinary frames counts as growth when it runs. Of two middle values, a median is the higher.
 - A function only answers for growth that's matched by extra own time inside it, so a new caller of the usual work isn't blamed. That's the growth that's compared, both to find what grew most and to choose among the candidates.

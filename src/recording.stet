@@ -7,7 +7,7 @@ pub data Recording {
   names: List<Text>,  // indexed by FunctionId
   frames: List<Frame>,
   is_cut_short: Bool,              // whether it stopped partway through a frame, which is left out
-  never_exited: List<FunctionId>,  // what was still running at the end, with the innermost last
+  never_exited: List<FunctionId>,  // outermost first, and without calls that began in that frame
 }
 
 pub fn Recording.name_of(self, cause: Cause) -> Str {
@@ -19,10 +19,13 @@ pub fn Recording.name_of(self, cause: Cause) -> Str {
 
 // Says what was odd about the way that the recording ended.
 pub fn Recording.warnings(self) -> List<Text> {
-  if @is_cut_short { return ["left out the unfinished last frame"] }
+  var warnings = List<Text>()
+  if @is_cut_short { warnings.push("left out the unfinished last frame") }
+  for function in Set.of(@never_exited) {
+    warnings.push("`{@names[function]}` never exits, so it's taken to run to the end")
+  }
 
-  innermost = @never_exited.last() else return []
-  ["`{@names[innermost]}` never exits, so it's taken to run to the end"]
+  warnings
 }
 
 pub type Problem =
@@ -54,6 +57,7 @@ pub type Reader {
   names: List<Text> = [],
   ids: Map<Text, FunctionId> = Map(),
   stack: List<FunctionId> = [],  // the functions that are running, in a frame or between frames
+  carried: Size = 0,  // how many of those have been running since before the last `frame`
   frames: List<Frame> = [],
   open_frame: OpenFrame? = none,
 }
@@ -67,7 +71,8 @@ pub fn Reader.read_line(edit self, line: [u8]) {
 
 pub fn Reader.finish(take self) -> Recording {
   // A last line of `frame` only closes the frame before it, so nothing is lost.
-  is_cut_short = @open_frame is some(open) and (open.duration > 0 or open.calls.size > @stack.size)
+  is_cut_short = @open_frame is some(open) and (open.duration > 0 or open.calls.size > @carried)
+  if is_cut_short { @stack.truncate(@carried) }
   Recording { names: @names, frames: @frames, is_cut_short, never_exited: @stack }
 }
 
@@ -119,6 +124,7 @@ fn Reader.enter(edit self, name: Str) {
 fn Reader.exit(edit self, name: Str) {
   innermost = @stack.pop() else fail Problem.exit_without_enter(name)
   if @names[innermost] != name { fail Problem.wrong_exit(name, @names[innermost]) }
+  @carried = min(@carried, @stack.size)
   if edit @open_frame is some(open) { open.exit() }
 }
 
@@ -129,6 +135,7 @@ fn Reader.start_frame(edit self) {
   var next = OpenFrame.new()
   for function in @stack { next.enter(function) }
   @open_frame = next
+  @carried = @stack.size
 }
 
 // Returns false if no frame was open.

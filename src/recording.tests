@@ -143,7 +143,7 @@ test "in each microsecond, a frame's calls are the ones that were running" (
   })
 
   expect stacks == recorder.frames
-  expect recorded.never_exited.map(id => copy recorded.names[id]) == recorder.stack
+  expect recorded.never_exited.map(id => copy recorded.names[id]) == recorder.never_exited()
 }
 
 // Leaves out the calls that began in an unfinished last frame.
