@@ -93,6 +93,18 @@ test "a last frame is unfinished even if no time has passed in it" with scenario
   })
 }
 
+test "a recording that skips an `exit` in every frame is refused before its calls pile up"
+    with scenarios {
+  with_tool(() => {
+    frames =
+      List.filled_by(1500, at => "{at} enter tick\n{at} frame\n{at} exit tick\n{at} enter update\n")
+    expect run_command("list -", input: frames.join("")) == refusal(
+      1,
+      "line 4002: over 1,000 calls are running as this frame starts, so `update` may be missing an `exit`",
+    )
+  })
+}
+
 test "each failure has its message and exit code, and leaves files alone" with scenarios {
   with_tool(() => {
     expect run_command("list - -o in", input: "0 frame\n1 exit a")
