@@ -190,3 +190,31 @@ test "a bad line is refused with its number, wherever it is" (
   lines = recorder.lines + ["{recorder.now + pause} {event}", "{recorder.now} frame"]
   expect refusal(lines.join("\n")) == (lines.size - 1, problem)
 }
+
+type Routine = List<Event> where it.size <= 6
+
+// A game does much the same in every frame, so a slip in its script is repeated too.
+test "however a routine is repeated, no frame takes over more than 1,000 calls" (routine: Routine) {
+  var reader = Reader.new(), depth = 0, now = 0
+  for _ in 0..1100 {
+    for event in routine {
+      now += 1
+      if event is :enter(_) {
+        reader.read_line("{now} enter a")
+        depth += 1
+      } else if event is :exit and depth > 0 {
+        reader.read_line("{now} exit a")
+        depth -= 1
+      } else if event is :end and reader.open_frame is not none {
+        reader.read_line("{now} end")
+      } else if event is :frame {
+        reader.read_line("{now} frame") catch _ {
+          expect depth > 1000
+          return
+        }
+
+        expect reader.open_frame is some(open) and open.calls.size == depth and depth <= 1000
+      }
+    }
+  }
+}
