@@ -25,7 +25,7 @@ Have your script write a line for each event, beginning with the time in whole m
     16667 frame
     39000 end
 
-A name is the rest of its line. Times never go back, and `exit` names the innermost call that's running. A frame lasts until `end` or the next `frame`. Write `end` before you wait for the display, or that wait counts as part of the frame.
+A name is the rest of its line. Times never go back, and `exit` names the innermost call that's running. A frame lasts until `end` or the next `frame`. Write `end` before you wait for the display, or that wait counts as part of the frame. A call can run across frames, but over 1,000 at once are refused, since that's a sign of a skipped `exit`.
 
 ## How blame works
 A function's *total* time includes what it calls, and its *own* time doesn't. Its *usual* time is its median over the frames within the budget.

@@ -28,6 +28,10 @@ pub fn Recording.warnings(self) -> List<Text> {
   warnings
 }
 
+// Each frame gets a copy of the calls that are running as it starts. Without a limit, a script that
+// skips an `exit` in every frame would need memory for the square of its frames.
+const max_carried = 1000
+
 pub type Problem =
   | not_utf8
   | bad_time
@@ -36,6 +40,7 @@ pub type Problem =
   | exit_without_enter(name: Text)
   | wrong_exit(name: Text, innermost: Text)
   | end_without_frame
+  | calls_pile_up(commonest: Text)
 
 pub data BadLine { line_number: Int, problem: Problem }
 
@@ -48,6 +53,9 @@ pub fn Problem.message(self) -> Text {
     :exit_without_enter(name) => "`{name}` exits, but no call is running"
     :wrong_exit(name, innermost) => "`{name}` exits, but the innermost call is `{innermost}`"
     :end_without_frame => "`end` has no frame to end"
+    :calls_pile_up(commonest) =>
+      "over {max_carried.with_commas()} calls are running as this frame starts,"
+        + " so `{commonest}` may be missing an `exit`"
   }
 }
 
@@ -131,11 +139,20 @@ fn Reader.exit(edit self, name: Str) {
 // A call that's running across the boundary, such as the game's main loop, goes on in the new
 // frame.
 fn Reader.start_frame(edit self) {
+  if @stack.size > max_carried { fail Problem.calls_pile_up(@commonest_running()) }
+
   _ = @end_frame()
   var next = OpenFrame.new()
   for function in @stack { next.enter(function) }
   @open_frame = next
   @carried = @stack.size
+}
+
+// Names the function that has the most calls running.
+fn Reader.commonest_running(self) -> Str {
+  by_function = @stack.group_by(function => function).values()
+  most = by_function.max_by(calls => calls.size) else panic("a call is running")
+  @names[most[0]]
 }
 
 // Returns false if no frame was open.

@@ -27,6 +27,11 @@ test "a call that crosses frames is cut at their edges" {
   ]
 }
 
+test "1,000 calls can cross into a frame, and no more" {
+  expect parse("{"0 enter a;".repeat(1000)} 0 frame; 5 end").frames[0].calls.size == 1000
+  expect refusal("0 enter main; {"0 enter a;".repeat(1000)} 0 frame") == (1002, :calls_pile_up("a"))
+}
+
 test "a call between frames belongs to none" {
   frames = parse("0 frame; 5 end; 6 enter vsync; 9 exit vsync; 10 frame; 12 end").frames
   expect frames.all(each => each.calls.is_empty() and each.idle == each.duration)
