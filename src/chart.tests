@@ -105,33 +105,33 @@ test "thin calls are drawn as a hatched block that's as wide as their total" {
   expect number(shapes(svg, "spread")[0], "x2") == plot_left + 799.0
 }
 
-fn is_bar(shape: Str) -> Bool {
-  attribute(shape, "class").cut(' ').0 is "call" | "merged" | "idle"
+fn area_of(bar: Str) -> Rect {
+  Rect {
+    x: number(bar, "x"),
+    y: number(bar, "y"),
+    width: number(bar, "width"),
+    height: number(bar, "height"),
+  }
 }
 
-// Returns how many pixels of a bar's width the bars that are painted after it cover.
-fn covered_width(bar: Str, later: [Str]) -> F64 {
-  left = number(bar, "x")
-  right = left + number(bar, "width")
-  later.filter(other => number(other, "y") == number(bar, "y")).sum(other => {
-    from = number(other, "x")
-    max(min(right, from + number(other, "width")) - max(left, from), 0.0)
-  })
+// Returns how many pixels of width two bars share.
+fn overlap(a: Rect, b: Rect) -> F64 {
+  if a.y != b.y { return 0.0 }
+  max(min(a.x + a.width, b.x + b.width) - max(a.x, b.x), 0.0)
 }
 
 // Returns the merged blocks that are painted over, and the other bars that have no pixel left.
 // Rounding can make two bars that only touch overlap by a little.
 fn hidden_bars(svg: Str) -> List<Text> {
-  bars = svg.lines().filter(line => is_bar(line))
+  bars =
+    svg.lines().filter(line => attribute(line, "class").cut(' ').0 is "call" | "merged" | "idle")
+  areas = bars.map(bar => area_of(bar))
   var hidden = List<Text>()
-  for at, bar in bars {
-    spare = if attribute(bar, "class").starts_with("merged") {
-      0.0
-    } else {
-      number(bar, "width") - 1.0
+  for at, area in areas {
+    spare = if attribute(bars[at], "class").starts_with("merged") { 0.0 } else { area.width - 1.0 }
+    if areas[at + 1..].sum(later => overlap(area, later)) > spare + 0.05 {
+      hidden.push(outline(bars[at]))
     }
-
-    if covered_width(bar, bars[at + 1..]) > spare + 0.05 { hidden.push(outline(bar)) }
   }
 
   hidden
