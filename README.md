@@ -28,11 +28,11 @@ Have your script write a line for each event, beginning with the time in whole m
 A name is the rest of its line. Times never go back, and `exit` names the innermost call that's running. A frame lasts until `end` or the next `frame`. Write `end` before you wait for the display, or that wait counts as part of the frame. A call can run across frames, but over 1,000 at once are refused, since that's a sign of a skipped `exit`.
 
 ## How blame works
-A function's *total* time includes what it calls, and its *own* time doesn't. Its *usual* time is its median over the frames within the budget.
+A function's *total* time includes what it calls, and its *own* time doesn't. Its *usual* time is its median over the frames within the budget, counting 0 where it didn't run. So record the part of the game that stutters: if menus make up most of those frames, all the work of playing looks like growth.
 
-In a slow frame, the tool finds the function whose total grew most beyond the usual, over all its callers. If something inside it explains more than half of that growth, the blame passes to the innermost such function. So `update` isn't blamed for a garbage collection inside it, but `spawn_wave` is blamed for its many small calls. Idle time can be a culprit too. If nothing grew by a quarter of the overrun, the frame goes under "(no single culprit)".
+In a slow frame, the tool finds the function whose total grew most beyond the usual, over all its callers. Growth only counts as far as it's matched by extra own time in the function or what it calls, so a new caller of the usual work isn't blamed. If something inside it explains more than half of that growth, the blame passes to the innermost such function. So `update` isn't blamed for a garbage collection inside it, but `spawn_wave` is blamed for its many small calls. Idle time can be a culprit too. If nothing grew by a quarter of the overrun, the frame goes under "(no single culprit)".
 
-A helper can run at many depths, so "innermost" goes by time. The *candidates* are the functions that explain more than half of that growth, including the one that grew most.
+A helper can run at many depths, so "innermost" goes by time. The *candidates* are the functions that explain more than half of that growth, and grew by a quarter of the overrun too. They include the one that grew most.
 - A candidate is passed over if another ran inside its calls, at any depth, for more than half of that growth.
 - If each of two ran inside the other for that long, then between those two, only the one whose own time grew less is passed over. If their own times grew equally, neither is.
 - Of the candidates that are left, or of all if none is left, the one that grew most is blamed. A tie goes to the one that the recording names first.
@@ -45,7 +45,7 @@ Proved:
 - The ordinary frames are those within the budget, or the fastest tenth if that's more. Each usual time is the median over them, and the one that's drawn is of median length.
 - Nothing is blamed for a frame unless its total there is above its usual time, by at least a quarter of the overrun. Something is always blamed if its total grew that much, with as much extra own time inside it.
 - The culprit is the one that "How blame works" gives. If two functions tie for having grown most, and their totals grew equally too, which one the blame starts from is only tested. So is numbering the functions in the order that the recording names them.
-- If the ordinary frames are within the budget, and a slow frame differs from them only in one function's own time, that function is the culprit, wherever it and its callers run.
+- If the ordinary frames are within the budget, and a slow frame makes the same calls and differs only in one function's own time, that function is the culprit, wherever it and its callers run.
 - A frame's account lists the own times that grew most, in order, until they cover the overrun or none is left.
 - Each frame that's over the budget is in exactly one group, with all the others that share its culprit. No other frame is in a group, no group is empty, and the groups are in order of total overrun.
 - A slow frame's overrun is its length less the budget, and a group's example is one of its frames, with the median overrun.
@@ -53,8 +53,8 @@ Proved:
 - Each group's example and then the ordinary frame are handed over to be drawn, with the ruler's scale, which fits both. Each of their blocks is handed over once, with that scale. Turning those into shapes is only tested.
 
 Only tested:
-- Reading and refusing recordings. Generated ones have to give the right call stack in every microsecond, and a bad line after any of them has to be refused with its number.
-- The SVG. For made-up recordings, every bar, merged total, idle gap and ruler mark is read back, and has to match the frame at one scale. The overview, the colors and the labels are tested mostly on fixed recordings.
+- Reading and refusing recordings. Generated ones have to give the right call stack in every microsecond, and a bad line after any of them has to be refused with its number. Their warnings are checked too, and so is the limit on calls that run across frames.
+- The SVG. For made-up recordings, every bar, merged total, idle gap and ruler mark is read back, and has to match the frame at one scale, and no bar may hide another. The overview, the colors and the labels are tested mostly on fixed recordings.
 - Which thin calls share a block, the wording of the text, and the command line.
 
 Blame is tested as well. One test plants stutters in the sample game, and expects just those to be found. Others make up games with shared helpers and ordinary frames that differ, and compare every culprit and account with a plain model.
