@@ -39,9 +39,14 @@ table ExitCode  | number: u8 {
 
 data Failure { code: ExitCode, message: Text }
 
-fn read_recording(file: cli.FileOrDash) -> Recording {
+fn parse(file: cli.FileOrDash) -> Recording {
   var reader = Reader.new()
-  io.reader_or_stdin(file.path()).each_line(line => reader.read_line(line)) catch e {
+  for piece in io.reader_or_stdin(file.path()) { reader.read(piece) }
+  reader.finish()
+}
+
+fn read_recording(file: cli.FileOrDash) -> Recording {
+  recorded = parse(file) catch e {
     match e {
       BadLine(bad) => fail Failure {
         code: :bad_recording,
@@ -51,7 +56,6 @@ fn read_recording(file: cli.FileOrDash) -> Recording {
     }
   }
 
-  recorded = reader.finish()
   if recorded.frames.is_empty() {
     fail Failure { code: :bad_recording, message: "the recording has no complete frame" }
   }

@@ -61,6 +61,7 @@ pub fn Problem.message(self) -> Text {
 
 pub type Reader {
   line_number: Int = 0,
+  partial_line: List<u8> = [],  // what has come since the last line feed
   now: Micros = 0,
   names: List<Text> = [],
   ids: Map<Text, FunctionId> = Map(),
@@ -72,12 +73,33 @@ pub type Reader {
 
 pub fn Reader.new() -> Reader { Reader {} }
 
-pub fn Reader.read_line(edit self, line: [u8]) {
+// Reads the next piece of the recording, which may stop anywhere in a line.
+pub fn Reader.read(edit self, piece: [u8]) {
+  var rest = piece
+  while rest.cut('\n') is (line, some(after)) {
+    if @partial_line.is_empty() {
+      @read_line(line)
+    } else {
+      @read_line(replace(edit @partial_line, []) + line)
+    }
+
+    rest = after
+  }
+
+  @partial_line.extend(rest)
+}
+
+const byte_order_mark = "\u{feff}"
+
+fn Reader.read_line(edit self, line: [u8]) {
   @line_number += 1
-  @read_event(line.trim()) catch problem { fail BadLine { line_number: @line_number, problem } }
+  unmarked = if @line_number == 1 { line.strip_prefix(byte_order_mark) else line } else { line }
+  @read_event(unmarked.trim()) catch problem { fail BadLine { line_number: @line_number, problem } }
 }
 
 pub fn Reader.finish(take self) -> Recording {
+  @read_line(replace(edit @partial_line, []))
+
   // A last line of `frame` only closes the frame before it, so nothing is lost.
   is_cut_short = @open_frame is some(open) and (open.duration > 0 or open.calls.size > @carried)
   if is_cut_short { @stack.truncate(@carried) }

@@ -14,6 +14,22 @@ test "comments and blank lines are skipped, and a name is the rest of its line" 
   expect recorded.frames[0].calls == [Call { function: 0, depth: 0, start: 1, end: 4, own: 3 }]
 }
 
+fn read_in_pieces(input: [u8], piece_size: Int) -> Recording {
+  var reader = Reader.new()
+  for piece in input.chunks(piece_size) { reader.read(piece) }
+  reader.finish()
+}
+
+test "a byte-order mark and CR LF are skipped, however the input is split" {
+  input = "\u{feff}0 frame\r\n1 enter é\r\n\r\n4 exit é\n9 end"
+  piece_size = each(1..=input.size)
+  expect read_in_pieces(input, piece_size) == parse("0 frame; 1 enter é; 4 exit é; 9 end")
+  expect read_in_pieces("0 frame\r\n\n\u{feff}9 end\n", piece_size) fails BadLine {
+    line_number: 3,
+    problem: :bad_time,
+  }
+}
+
 test "a call that crosses frames is cut at their edges" {
   frames =
     parse("0 enter main; 5 frame; 8 enter load; 10 end; 20 frame; 24 exit load; 30 end").frames
