@@ -1,5 +1,5 @@
 // These tests run the real main on a simulated machine.
-import server/scenarios { CommandResult, read_file, run_command }
+import server/scenarios { CommandResult, read_file, run_command, write_file }
 import ./helpers { sketch_lines }
 
 const small_recording = """
@@ -90,6 +90,80 @@ test "one warning doesn't hide another" with scenarios {
 test "a last frame is unfinished even if no time has passed in it" with scenarios {
   with_tool(() => {
     expect warnings_for("0 frame; 5 frame; 5 enter a") == cut_short_warning
+  })
+}
+
+// These two frames take ten lines, and the last has no line feed.
+const two_frames = """
+  0 frame
+  0 enter update
+  9000 exit update
+  9000 end
+  16667 frame
+  16667 enter update
+  25667 enter gc
+  34667 exit gc
+  34667 exit update
+  34667 end
+  """
+
+const two_frames_list = """
+  1 of 2 frames went over the 16.667 ms budget.
+  Usual times are medians over the 1 frame within the budget.
+
+  1. gc: 1 slow frame, 1.333 ms over in all
+    frame 2: 18.000 ms, 1.333 ms over; gc took 9.000 ms, usually 0.000 ms
+      own time: gc +9.000 ms
+
+  """
+
+const killed_in_exit = "{two_frames}\n40000 frame\n40000 enter update\n49000 exit upd"
+
+fn cut_off_warning(line_number: Int) -> Text {
+  "slowframes: line {line_number} is cut off, so it's left out\n"
+}
+
+test "a last line that's cut off is left out, with a warning before the others" with scenarios {
+  with_tool(() => {
+    expect run_command("list -", input: "{two_frames}\n400")
+      == CommandResult { stdout: two_frames_list, stderr: cut_off_warning(11) }
+
+    write_file("game.rec", killed_in_exit)
+    expect run_command("list game.rec")
+      == CommandResult { stdout: two_frames_list, stderr: cut_off_warning(13) + cut_short_warning }
+
+    expect run_command("chart - -o game.svg", input: "{two_frames}\n40000 frame\n40000 enter ")
+      == CommandResult { stderr: cut_off_warning(12) }
+    expect read_file("game.svg") == run_command("chart -", input: two_frames).stdout
+  })
+}
+
+test "a line that's cut off doesn't end its frame" with scenarios {
+  first_frame_list = """
+    0 of 1 frame went over the 16.667 ms budget.
+    Usual times are medians over the 1 frame within the budget.
+
+    """
+  with_tool(() => {
+    expect run_command("list -", input: two_frames.replace("34667 end", "34667 fra"))
+      == CommandResult { stdout: first_frame_list, stderr: cut_off_warning(10) + cut_short_warning }
+  })
+}
+
+test "a last line that makes sense needs no line feed" with scenarios {
+  with_tool(() => {
+    expect run_command("list -", input: two_frames) == CommandResult { stdout: two_frames_list }
+  })
+}
+
+test "a bad line is refused if a line feed follows it, or no frame is complete" with scenarios {
+  with_tool(() => {
+    expect run_command("list -", input: "{killed_in_exit}\n")
+      == refusal(1, "line 13: `upd` exits, but the innermost call is `update`")
+    expect run_command("list -", input: "{two_frames}\n40000 exit gc\n400")
+      == refusal(1, "line 11: `gc` exits, but no call is running")
+    expect run_command("list -", input: "0 frame\n0 enter update\n9000 exit upd")
+      == refusal(1, "line 3: `upd` exits, but the innermost call is `update`")
   })
 }
 
