@@ -98,6 +98,10 @@ fn Reader.read_line(edit self, line: [u8]) {
 }
 
 pub fn Reader.finish(take self) -> Recording {
+  // Whatever follows the last line feed, it costs none of the frames before it.
+  claim if fails { (old @frames).is_empty() }
+  claim if succeeds { result.frames.starts_with(old @frames) }
+
   @read_line(replace(edit @partial_line, []))
 
   // A last line of `frame` only closes the frame before it, so nothing is lost.
@@ -114,6 +118,9 @@ fn split_first_word(text: Str) -> (Str, Str) {
 }
 
 fn Reader.read_event(edit self, line: [u8]) {
+  // A line that makes no sense changes nothing, so it can be left out whole.
+  claim if fails { identical(self, old self) }
+
   if line.is_empty() or line.starts_with("#") { return }
 
   (digits, event) = split_first_word(line.utf8() else fail Problem.not_utf8)

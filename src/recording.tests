@@ -20,6 +20,8 @@ fn read_in_pieces(input: [u8], piece_size: Int) -> Recording {
   reader.finish()
 }
 
+fn read_whole(input: [u8]) -> Recording { read_in_pieces(input, input.size) }
+
 test "a byte-order mark and CR LF are skipped, however the input is split" {
   input = "\u{feff}0 frame\r\n1 enter é\r\n\r\n4 exit é\n9 end"
   piece_size = each(1..=input.size)
@@ -96,8 +98,13 @@ test "a damaged recording is refused, or has calls that lie within their frames"
   }
 }
 
+// Cutting the longer name short leaves half a character, or the other name.
+table Name | text: Str {
+  short    | "a"
+  long     | "aé"
+}
+
 // Generated lines are mostly sound, or few recordings would get far.
-type Name = a | b
 type Pause = Int where 0 <= it <= 3
 type Event = frame | end | enter(Name) | exit | comment
 type Slip = goes_back | exits(Name) | ends | garbled
@@ -109,6 +116,7 @@ type Recorder {
   stack: List<Text> = [],
   open: List<List<Text>>? = none,
   frames: List<List<List<Text>>> = [],
+  ended_at: List<Int> = [],    // the number of the line that ended each of those
   entered_at: List<Int> = [],  // the number of the line that began each call in `stack`
   opened_at: Int = 0,          // the same for the last frame
 }
@@ -119,20 +127,25 @@ fn Recorder.note(edit self, pause: Int, event: Str) {
   @lines.push("{@now} {event}")
 }
 
+fn Recorder.keep(edit self, take ended: List<List<Text>>) {
+  @frames.push(ended)
+  @ended_at.push(@lines.size)
+}
+
 fn Recorder.record(edit self, pause: Int, event: Event) {
   match event {
     :frame => {
       @note(pause, "frame")
       @opened_at = @lines.size
-      if replace(edit @open, some([])) is some(ended) { @frames.push(ended) }
+      if replace(edit @open, some([])) is some(ended) { @keep(ended) }
     }
     :end => if @open is not none {
       @note(pause, "end")
-      @frames.push(@open.take() else [])
+      @keep(@open.take() else [])
     }
     :enter(name) => {
-      @note(pause, "enter {name.name}")
-      @stack.push(name.name)
+      @note(pause, "enter {name.text}")
+      @stack.push(name.text)
       @entered_at.push(@lines.size)
     }
     :exit => if @stack.last() is some(name) {
@@ -189,27 +202,95 @@ test "there's a warning for whatever was left out or never exited, and no other"
   expect parse(recorder.lines.join("\n")).warnings() == expected
 }
 
+// Writes a bad line, and returns what's wrong with it.
+fn Recorder.slip(edit self, pause: Int, slip: Slip) -> Problem {
+  (step, event, problem): (Int, Text, Problem) = match slip {
+    :goes_back => (-1, "frame", :time_goes_back(@now))
+    :exits(name) => match @stack.last() {
+      none => (pause, "exit {name.text}", :exit_without_enter(name.text))
+      some(innermost) =>
+        (pause, "exit {innermost}{name.text}", :wrong_exit("{innermost}{name.text}", innermost))
+    }
+    :ends => {
+      @record(0, :end)
+      (pause, "end", :end_without_frame)
+    }
+    :garbled => (pause, "enter", :bad_event)
+  }
+
+  @lines.push("{@now + step} {event}")
+  problem
+}
+
 test "a bad line is refused with its number, wherever it is" (
   events: List<(Pause, Event)>,
+  pause: Pause,
   slip: Slip,
 ) {
   var recorder = record(events)
-  (pause, event, problem): (Int, Text, Problem) = match slip {
-    :goes_back => (-1, "frame", :time_goes_back(recorder.now))
-    :exits(name) => match recorder.stack.last() {
-      none => (0, "exit {name.name}", :exit_without_enter(name.name))
-      some(innermost) =>
-        (0, "exit {innermost}{name.name}", :wrong_exit("{innermost}{name.name}", innermost))
+  problem = recorder.slip(pause, slip)
+  rest = each("", "{recorder.now} frame\n", "{recorder.now} fra")
+  expect read_whole("{recorder.lines.join("\n")}\n{rest}") fails BadLine {
+    line_number: recorder.lines.size,
+    problem,
+  }
+}
+
+test "a sound recording that's cut at any byte keeps just the frames that were complete" (
+  events: List<(Pause, Event)>,
+) {
+  recorder = record(events)
+  frames = parse(recorder.lines.join("\n")).frames
+  ending = each("\n", "\r\n")
+  var written = "", complete = 0
+  for at, line in recorder.lines {
+    start = written.size
+    written.add(line + ending)
+    for cut in start + 1..=written.size {
+      if cut == start + line.size and recorder.ended_at.has(at + 1) { complete += 1 }
+      if complete > 0 {
+        expect read_whole(written.bytes[..cut]).frames == frames[..complete]
+      }
     }
-    :ends => {
-      recorder.record(0, :end)
-      (0, "end", :end_without_frame)
+  }
+}
+
+// Checks how `last` is read if it follows these sound lines, and has no line feed.
+fn expect_last_line(sound: [Text], last: [u8]) {
+  before = "{sound.join("\n")}\n"
+  input = concat([before, last])
+  with_line_feed = read_whole(concat([input, "\n"])) catch bad {
+    without = read_whole(before)
+    if without.frames.is_empty() {
+      expect read_whole(input) fails bad
+      return
     }
-    :garbled => (0, "enter", :bad_event)
+
+    recorded = read_whole(input)
+    expect recorded.names == without.names and recorded.frames == without.frames
+    expect recorded.warnings()
+      == ["line {sound.size + 1} is cut off, so it's left out"] + without.warnings()
+    return
   }
 
-  lines = recorder.lines + ["{recorder.now + pause} {event}", "{recorder.now} frame"]
-  expect refusal(lines.join("\n")) == (lines.size - 1, problem)
+  expect read_whole(input) == with_line_feed
+}
+
+test "a last line with no line feed is used if it makes sense, or else left out whole" (
+  events: List<(Pause, Event)>,
+  pause: Pause,
+  slip: Slip,
+) {
+  var recorder = record(events)
+  _ = recorder.slip(pause, slip)
+  for at in 1..recorder.lines.size {
+    line = recorder.lines[at].bytes
+    for cut in 0..=line.size { expect_last_line(recorder.lines[..at], line[..cut]) }
+  }
+}
+
+test "a last `frame` with too many calls running is left out, and doesn't end the one before" {
+  expect_last_line(["0 frame", "1 frame"] + List.filled(1001, "2 enter a"), "3 frame")
 }
 
 type Routine = List<Event> where it.size <= 6
