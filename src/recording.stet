@@ -8,6 +8,7 @@ pub data Recording {
   frames: List<Frame>,
   is_cut_short: Bool,              // whether it stopped partway through a frame, which is left out
   never_exited: List<FunctionId>,  // outermost first, and without calls that began in that frame
+  cut_off_line: Int? = none,       // the number of a last line that was cut off, and is left out
 }
 
 pub fn Recording.name_of(self, cause: Cause) -> Str {
@@ -20,6 +21,7 @@ pub fn Recording.name_of(self, cause: Cause) -> Str {
 // Says what was odd about the way that the recording ended.
 pub fn Recording.warnings(self) -> List<Text> {
   var warnings = List<Text>()
+  if @cut_off_line is some(number) { warnings.push("line {number} is cut off, so it's left out") }
   if @is_cut_short { warnings.push("left out the unfinished last frame") }
   for function in Set.of(@never_exited) {
     warnings.push("`{@names[function]}` never exits, so it's taken to run to the end")
@@ -102,12 +104,16 @@ pub fn Reader.finish(take self) -> Recording {
   claim if fails { (old @frames).is_empty() }
   claim if succeeds { result.frames.starts_with(old @frames) }
 
-  @read_line(replace(edit @partial_line, []))
+  var cut_off_line: Int? = none
+  @read_line(replace(edit @partial_line, [])) catch bad {
+    if @frames.is_empty() { fail bad }
+    cut_off_line = bad.line_number
+  }
 
   // A last line of `frame` only closes the frame before it, so nothing is lost.
   is_cut_short = @open_frame is some(open) and (open.duration > 0 or open.calls.size > @carried)
   if is_cut_short { @stack.truncate(@carried) }
-  Recording { names: @names, frames: @frames, is_cut_short, never_exited: @stack }
+  Recording { names: @names, frames: @frames, is_cut_short, never_exited: @stack, cut_off_line }
 }
 
 const blanks = ascii_set(" \t")
@@ -125,20 +131,25 @@ fn Reader.read_event(edit self, line: [u8]) {
 
   (digits, event) = split_first_word(line.utf8() else fail Problem.not_utf8)
   number = digits.parse_digits(10) else fail Problem.bad_time
-  @advance(Micros.of(number) else fail Problem.bad_time)
+  time = Micros.of(number) else fail Problem.bad_time
+  if time < @now { fail Problem.time_goes_back(@now) }
 
   (word, name) = split_first_word(event)
   match (word, name.is_empty()) {
-    ("enter", false) => @enter(name)
-    ("exit", false) => @exit(name)
-    ("frame", true) => @start_frame()
-    ("end", true) => if not @end_frame() { fail Problem.end_without_frame }
+    ("enter", false) => @enter(time, name)
+    ("exit", false) => @exit(time, name)
+    ("frame", true) => @start_frame(time)
+    ("end", true) => {
+      if @open_frame is none { fail Problem.end_without_frame }
+      @end_frame(time)
+    }
     else => fail Problem.bad_event
   }
 }
 
 fn Reader.advance(edit self, time: Micros) {
-  if time < @now { fail Problem.time_goes_back(@now) }
+  require time >= @now
+
   if edit @open_frame is some(open) { open.advance(open.duration + (time - @now)) }
   @now = time
 }
@@ -152,25 +163,29 @@ fn Reader.id_for(edit self, name: Str) -> FunctionId {
   id
 }
 
-fn Reader.enter(edit self, name: Str) {
+fn Reader.enter(edit self, time: Micros, name: Str) {
+  @advance(time)
   function = @id_for(name)
   @stack.push(function)
   if edit @open_frame is some(open) { open.enter(function) }
 }
 
-fn Reader.exit(edit self, name: Str) {
-  innermost = @stack.pop() else fail Problem.exit_without_enter(name)
+fn Reader.exit(edit self, time: Micros, name: Str) {
+  innermost = @stack.last() else fail Problem.exit_without_enter(name)
   if @names[innermost] != name { fail Problem.wrong_exit(name, @names[innermost]) }
+
+  @advance(time)
+  _ = @stack.pop()
   @carried = min(@carried, @stack.size)
   if edit @open_frame is some(open) { open.exit() }
 }
 
 // A call that's running across the boundary, such as the game's main loop, goes on in the new
 // frame.
-fn Reader.start_frame(edit self) {
+fn Reader.start_frame(edit self, time: Micros) {
   if @stack.size > max_carried { fail Problem.calls_pile_up(@commonest_running()) }
 
-  _ = @end_frame()
+  @end_frame(time)
   var next = OpenFrame.new()
   for function in @stack { next.enter(function) }
   @open_frame = next
@@ -184,9 +199,7 @@ fn Reader.commonest_running(self) -> Str {
   @names[most[0]]
 }
 
-// Returns false if no frame was open.
-fn Reader.end_frame(edit self) -> Bool {
-  ended = @open_frame.take() else return false
-  @frames.push(ended.finish())
-  true
+fn Reader.end_frame(edit self, time: Micros) {
+  @advance(time)
+  if @open_frame.take() is some(ended) { @frames.push(ended.finish()) }
 }
