@@ -2,7 +2,6 @@
 
 ## Open questions about the spec
 - **Should a function be blamed for work that's normal whenever it runs?** Today a frame that it didn't run in counts as 0. After three menu frames and two with `render` at 12 ms, a frame with `render` at 12 ms and `gc` at 6 ms is blamed on `render`, "usually 0.000 ms". A job that runs in every third frame is treated the same way. The spec says that what's always expensive isn't blamed unless it grew. Taking the median over just the frames that it ran in would blame `gc` here, but would excuse a collector that always takes 6 ms and sometimes fits in the budget.
-- **Should half a last line be dropped, with a warning?** A game that's killed with its output buffered usually leaves one. Today the recording is refused unless what's left reads as an event, and the user has to delete that line.
 - **Is 1,000 enough for the calls that are running as a frame starts?** The spec has no limit. Each frame holds a copy of them, so without one, an `exit` that's skipped in every frame takes gigabytes. A game whose main loop calls itself for each frame is refused too.
 - **Should blame pass to a function that grew by under a quarter of the overrun?** Today it doesn't. In a game that always takes 40 ms, a new 9 ms job is blamed and not the 6 ms `gc` inside it, though in a game that's usually within the budget, `gc` would be.
 
@@ -13,8 +12,9 @@
 4. A group's example is a real frame of that group, and a typical one.
 5. An example and the ordinary frame below it are drawn at the same scale.
 6. No call vanishes from a picture. One that's too thin to draw is in a marked block, which keeps the total.
-7. A recording that makes no sense is refused with its line number, and never charted.
+7. Any line that makes no sense, other than a last one that's cut off, gets the recording refused with that line's number, and it's never charted.
 8. If the ordinary frames are all alike and within the budget, and a slow frame differs from them only in that one function's own time is longer, that function is the culprit, whoever calls it and wherever else it or its callers run.
+9. If a sound recording is cut at any byte after its first complete frame, it's never refused, and every frame that was complete before the cut keeps exactly its calls and times.
 
 ## Other rules
 - A recording is plain lines, for one thread. README.md gives their form.
@@ -23,6 +23,7 @@
 - A frame that takes exactly the budget isn't slow. Frames are numbered from 1.
 - A time has at most 18 digits. A budget needs a unit, and has to be a whole number of microseconds.
 - A call that crosses frames is cut at their edges. Time between `end` and `frame` belongs to no frame.
+- A last line with no line feed is cut off whatever is wrong with it, even half a character or too many calls running. Its warning comes before the others.
 - An unfinished last frame is left out, with a warning. Each function with a call that never exits gets a warning too, unless that call began in the frame that's left out. A recording with no complete frame is refused.
 - A function may be named `(idle)`. It's kept apart from idle time, though both are shown by that name.
 - A recursive function's time is counted once in its total.

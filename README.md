@@ -27,6 +27,8 @@ Have your script write a line for each event, beginning with the time in whole m
 
 A name is the rest of its line. Times never go back, and `exit` names the innermost call that's running. A frame lasts until `end` or the next `frame`. Write `end` before you wait for the display, or that wait counts as part of the frame. A call can run across frames, but over 1,000 at once are refused, since that's a sign of a skipped `exit`.
 
+A game that's killed often leaves a recording that stops in the middle of a line. If the last line has no line feed and makes no sense, it's *cut off*. It's left out whole, with a warning, and you get just what you would without it. If no frame is complete by then, the recording is refused for that line. A last line that makes sense is used, even if it's `enter` with half a name. A bad line with a line feed after it is always refused.
+
 ## How blame works
 A function's *total* time includes what it calls, and its *own* time doesn't. Its *usual* time is its median over the frames within the budget, counting 0 where it didn't run. So record the part of the game that stutters: if menus make up most of those frames, all the work of playing looks like growth.
 
@@ -38,7 +40,7 @@ A helper can run at many depths, so "innermost" goes by time. The *candidates* a
 - Of the candidates that are left, or of all if none is left, the one that grew most is blamed. A tie goes to the one that the recording names first.
 
 ## What's checked
-The proofs start from a frame's calls, and end at the blocks and the scale that are handed over to be drawn. They define each time by counting microseconds between the calls' starts and ends. The rules of blame that they use are in src/blame_rules.stet.
+Apart from the last one below, the proofs start from a frame's calls, and end at the blocks and the scale that are handed over to be drawn. They define each time by counting microseconds between the calls' starts and ends. The rules of blame that they use are in src/blame_rules.stet.
 
 Proved:
 - Each microsecond of a frame goes to the innermost call that covers it, or else to idle time, so those times add up to exactly its length. Calls lie within their frame, and nest as their depths say.
@@ -51,9 +53,10 @@ Proved:
 - A slow frame's overrun is its length less the budget, and a group's example is one of its frames, with the median overrun.
 - Each call is in exactly one block. A call under 3 pixels wide is in a merged block, and any other is a block by itself. Each block's total is exactly the time for which its calls were running.
 - Each group's example and then the ordinary frame are handed over to be drawn, with the ruler's scale, which fits both. Each of their blocks is handed over once, with that scale. Turning those into shapes is only tested.
+- Once the reader has a complete frame, nothing that it reads later changes that frame, and it never refuses a last line that has no line feed. A line that makes no sense changes no time, call or name. Splitting the input into lines, and deciding which make sense, are only tested.
 
 Only tested:
-- Reading and refusing recordings. Generated ones have to give the right call stack in every microsecond, and a bad line after any of them has to be refused with its number. Their warnings are checked too, and so is the limit on calls that run across frames.
+- Reading and refusing recordings. Generated ones have to give the right call stack in every microsecond, and a bad line after any of them has to be refused with its number. They're also cut at every byte, and have to keep just the frames that were complete. Their warnings are checked too, and so is the limit on calls that run across frames.
 - The SVG. For made-up recordings, every bar, merged total, idle gap and ruler mark is read back, and has to match the frame at one scale, and no bar may hide another. The overview, the colors and the labels are tested mostly on fixed recordings.
 - Which thin calls share a block, the wording of the text, and the command line.
 

@@ -77,6 +77,9 @@ pub fn Reader.new() -> Reader { Reader {} }
 
 // Reads the next piece of the recording, which may stop anywhere in a line.
 pub fn Reader.read(edit self, piece: [u8]) {
+  // Nothing that comes later changes a frame that's complete.
+  claim @frames.starts_with(old @frames)
+
   var rest = piece
   while rest.cut('\n') is (line, some(after)) {
     if @partial_line.is_empty() {
@@ -104,6 +107,7 @@ pub fn Reader.finish(take self) -> Recording {
   claim if fails { (old @frames).is_empty() }
   claim if succeeds { result.frames.starts_with(old @frames) }
 
+  // A last line with no line feed is cut off if it makes no sense.
   var cut_off_line: Int? = none
   @read_line(replace(edit @partial_line, [])) catch bad {
     if @frames.is_empty() { fail bad }
