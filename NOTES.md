@@ -1,9 +1,7 @@
 # Notes
 
 ## Open questions about the spec
-- **Should a function be blamed for work that's normal whenever it runs?** Today a frame that it didn't run in counts as 0. After three menu frames and two with `render` at 12 ms, a frame with `render` at 12 ms and `gc` at 6 ms is blamed on `render`, "usually 0.000 ms". A job that runs in every third frame is treated the same way. The spec says that what's always expensive isn't blamed unless it grew. Taking the median over just the frames that it ran in would blame `gc` here, but would excuse a collector that always takes 6 ms and sometimes fits in the budget.
-- **Is 1,000 enough for the calls that are running as a frame starts?** The spec has no limit. Each frame holds a copy of them, so without one, an `exit` that's skipped in every frame takes gigabytes. A game whose main loop calls itself for each frame is refused too.
-- **Should blame pass to a function that grew by under a quarter of the overrun?** Today it doesn't. In a game that always takes 40 ms, a new 9 ms job is blamed and not the 6 ms `gc` inside it, though in a game that's usually within the budget, `gc` would be.
+None.
 
 ## Rules that must always hold
 1. Every microsecond of a frame belongs to exactly one call, or to idle time.
@@ -22,12 +20,13 @@
 - Ordinary frames are those within the budget. If that's fewer than a tenth of all frames, the fastest tenth are ordinary, and the output says so.
 - A frame that takes exactly the budget isn't slow. Frames are numbered from 1.
 - A time has at most 18 digits. A budget needs a unit, and has to be a whole number of microseconds.
+- At most 1,000 calls may be running as a frame starts.
 - A call that crosses frames is cut at their edges. Time between `end` and `frame` belongs to no frame.
 - A last line with no line feed is cut off whatever is wrong with it, even half a character or too many calls running. Its warning comes before the others.
 - An unfinished last frame is left out, with a warning. Each function with a call that never exits gets a warning too, unless that call began in the frame that's left out. A recording with no complete frame is refused.
 - A function may be named `(idle)`. It's kept apart from idle time, though both are shown by that name.
 - A recursive function's time is counted once in its total.
-- A frame in which a function didn't run counts as 0 toward its median, so a job that runs in under half of the ordinary frames counts as growth when it runs. Of two middle values, a median is the higher.
+- A frame in which a function didn't run counts as 0 toward its median, so a job that runs in under half of the ordinary frames counts as growth when it runs. That's so that a collector that always takes 6 ms is blamed. Of two middle values, a median is the higher.
 - A function only answers for growth that's matched by extra own time inside it, so a new caller of the usual work isn't blamed. That's the growth that's compared, both to find what grew most and to choose among the candidates.
 - A candidate has to have grown by a quarter of the overrun too, so blame never passes to a function that grew less.
 - If several tie for having grown most, blame starts from the one whose total grew most, and then from the one that the frame calls first. Idle time comes last.

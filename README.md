@@ -25,16 +25,16 @@ Have your script write a line for each event, beginning with the time in whole m
     16667 frame
     39000 end
 
-A name is the rest of its line. Times never go back, and `exit` names the innermost call that's running. A frame lasts until `end` or the next `frame`. Write `end` before you wait for the display, or that wait counts as part of the frame. A call can run across frames, but over 1,000 at once are refused, since that's a sign of a skipped `exit`.
+A name is the rest of its line. Times never go back, and `exit` names the innermost call that's running. A frame lasts until `end` or the next `frame`. Write `end` before you wait for the display, or that wait counts as part of the frame. A call can run across frames, but at most 1,000 may be running as a frame starts, since more is a sign of a skipped `exit`.
 
 A game that's killed often leaves a recording that stops in the middle of a line. If the last line has no line feed and makes no sense, it's *cut off*. It's left out whole, with a warning, and you get just what you would without it. If no frame is complete by then, the recording is refused for that line. A last line that makes sense is used, even if it's `enter` with half a name. A bad line with a line feed after it is always refused.
 
 ## How blame works
-A function's *total* time includes what it calls, and its *own* time doesn't. Its *usual* time is its median over the frames within the budget, counting 0 where it didn't run. So record the part of the game that stutters: if menus make up most of those frames, all the work of playing looks like growth.
+A function's *total* time includes what it calls, and its *own* time doesn't. Its *usual* time is its median over the frames within the budget, counting 0 where it didn't run, so that a collector that always takes 6 ms is blamed. So record the part of the game that stutters: if menus make up most of those frames, all the work of playing looks like growth. In the same way, a steady job that runs in under half of the ordinary frames can take the blame from a smaller stutter on top of it.
 
 In a slow frame, the tool finds the function whose total grew most beyond the usual, over all its callers. Growth only counts as far as it's matched by extra own time in the function or what it calls, so a new caller of the usual work isn't blamed. If something inside it explains more than half of that growth, the blame passes to the innermost such function. So `update` isn't blamed for a garbage collection inside it, but `spawn_wave` is blamed for its many small calls. Idle time can be a culprit too. If nothing grew by a quarter of the overrun, the frame goes under "(no single culprit)".
 
-A helper can run at many depths, so "innermost" goes by time. The *candidates* are the functions that explain more than half of that growth, and grew by a quarter of the overrun too. They include the one that grew most.
+A helper can run at many depths, so "innermost" goes by time. The *candidates* are the functions that explain more than half of that growth, and grew by a quarter of the overrun too. They include the one that grew most. Among them, too, only growth that's matched by extra own time counts.
 - A candidate is passed over if another ran inside its calls, at any depth, for more than half of that growth.
 - If each of two ran inside the other for that long, then between those two, only the one whose own time grew less is passed over. If their own times grew equally, neither is.
 - Of the candidates that are left, or of all if none is left, the one that grew most is blamed. A tie goes to the one that the recording names first.

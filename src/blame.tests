@@ -90,6 +90,11 @@ test "nobody is blamed for noise in a game that's always slow" {
   expect verdict("render( 153 ) gc( 40 )", "render( 150 )") == "gc +40"
 }
 
+test "blame doesn't pass to a function that grew by under a quarter of the overrun" {
+  expect verdict("render( 150 ) job( 10 gc( 20 ) )", "render( 150 )") == "gc +20"
+  expect verdict("render( 150 ) job( 11 gc( 19 ) )", "render( 150 )") == "job +30"
+}
+
 test "an account lists the largest growths, until they cover the overrun" {
   recorded = sketch([usual_frame, "update( 11 ai( 16 ) physics( 20 gc( 9 ) ) ) render( 50 ) 5"])
   account = account_for(recorded.frames[1], Baseline.new(recorded.frames, 100), 11)
@@ -212,4 +217,9 @@ test "a job is growth when it runs, unless half of the ordinary frames run it" {
   (plain, busy, slow) = ("a( 10 )", "a( 10 ) job( 50 )", "a( 70 ) job( 90 )")
   expect findings([plain, busy, plain, slow], 100)[0].verdict == "job +90"
   expect findings([plain, busy, plain, busy, slow], 100)[0].verdict == "a +60"
+}
+
+test "a steady job that seldom runs takes the blame from a smaller stutter on top of it" {
+  (plain, busy) = ("a( 10 )", "a( 10 ) job( 80 )")
+  expect findings([plain, busy, plain, "{busy} gc( 40 )"], 100)[0].verdict == "job +80"
 }
