@@ -56,7 +56,7 @@ Proved:
 - Once the reader has a complete frame, nothing that it reads later changes that frame, and it never refuses a last line that has no line feed. A line that makes no sense changes no time, call or name. Splitting the input into lines, and deciding which make sense, are only tested.
 
 Only tested:
-- Reading and refusing recordings. Generated ones have to give the right call stack in every microsecond, and a bad line after any of them has to be refused with its number. They're also cut at every byte, and have to keep just the frames that were complete. Their warnings are checked too, and so is the limit on calls that run across frames.
+- Reading and refusing recordings. Generated ones have to give the right call stack in every microsecond, and a bad line after any of them has to be refused with its number, unless it's cut off. They're also cut at every byte, and have to keep just the frames that were complete. Their warnings are checked too, and so is the limit on calls that run across frames.
 - The SVG. For made-up recordings, every bar, merged total, idle gap and ruler mark is read back, and has to match the frame at one scale, and no bar may hide another. The overview, the colors and the labels are tested mostly on fixed recordings.
 - Which thin calls share a block, the wording of the text, and the command line.
 
