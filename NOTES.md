@@ -6,24 +6,29 @@ None.
 ## Rules that must always hold
 1. Every microsecond of a frame belongs to exactly one call, or to idle time.
 2. A function is never blamed for a frame in which it took no longer than usual, however expensive it is.
-3. Every frame that's over the budget is in exactly one group, with the others that share its culprit. No other frame is in a group.
+3. Every frame that's over the budget and isn't skipped is in exactly one group, with the others that share its culprit, whatever their scenes. No other frame is in a group.
 4. A group's example is a real frame of that group, and a typical one.
 5. An example and the ordinary frame below it are drawn at the same scale.
 6. No call vanishes from a picture. One that's too thin to draw is in a marked block, which keeps the total.
 7. Any line that makes no sense, other than a last one that's cut off, gets the recording refused with that line's number, and it's never charted.
-8. If the ordinary frames are all alike and within the budget, and a slow frame differs from them only in that one function's own time is longer, that function is the culprit, whoever calls it and wherever else it or its callers run.
+8. If a scene's ordinary frames are all alike and within the budget, and a slow frame of that scene differs from them only in that one function's own time is longer, that function is the culprit, whoever calls it and wherever else it or its callers run.
 9. If a sound recording is cut at any byte after its first complete frame, it's never refused, and every frame that was complete before the cut keeps exactly its calls and times.
+10. A slow frame's usual times, and the ordinary frame drawn below it, come from its own scene alone. No other scene, skipped or not, changes its culprit, except where a tie goes to the function that the recording names first.
 
 ## Other rules
 - A recording is plain lines, for one thread. README.md gives their form.
 - A culprit is a function and not a call stack, so a garbage collection is one cause wherever it strikes.
-- Ordinary frames are those within the budget. If that's fewer than a tenth of all frames, the fastest tenth are ordinary, and the output says so.
+- A scene's ordinary frames are those within the budget. If that's fewer than a tenth of its frames, its fastest tenth are ordinary, and the output says so.
+- Scenes and functions have separate names, so a `scene` line never decides a tie between functions.
+- If every complete frame is in `(no scene)`, the output doesn't mention scenes. Otherwise the list has a line for each scene with a complete frame, in the order of their first frames.
+- A skipped frame's lines are still checked, and it keeps its number and its place in the overview. It has no bar, and no effect on the time axis or the note about the longest frame.
+- `--skip` takes a scene's exact name. A name that no complete frame has gets one warning, after the others, in the order given. The warnings are printed even if every frame is skipped.
 - A frame that takes exactly the budget isn't slow. Frames are numbered from 1.
 - A time has at most 18 digits. A budget needs a unit, and has to be a whole number of microseconds.
 - At most 1,000 calls may be running as a frame starts.
 - A call that crosses frames is cut at their edges. Time between `end` and `frame` belongs to no frame.
 - A last line with no line feed is cut off whatever is wrong with it, even half a character or too many calls running. Its warning comes before the others.
-- An unfinished last frame is left out, with a warning. Each function with a call that never exits gets a warning too, unless that call began in the frame that's left out. A recording with no complete frame is refused.
+- An unfinished last frame is left out, with a warning. A `scene` line in it only brings that warning if time has passed. Each function with a call that never exits gets a warning too, unless that call began in the frame that's left out. A recording with no complete frame is refused.
 - A function may be named `(idle)`. It's kept apart from idle time, though both are shown by that name.
 - A recursive function's time is counted once in its total.
 - A frame in which a function didn't run counts as 0 toward its median, so a job that runs in under half of the ordinary frames counts as growth when it runs. That's so that a collector that always takes 6 ms is blamed. Of two middle values, a median is the higher.
@@ -31,8 +36,9 @@ None.
 - A candidate has to have grown by a quarter of the overrun too, so blame never passes to a function that grew less.
 - If several tie for having grown most, blame starts from the one whose total grew most, and then from the one that the frame calls first. Idle time comes last.
 - A frame's account lists the own times that grew, most first, until they cover the overrun or none is left.
-- Groups are ordered by their total overrun. The ordinary frame that's drawn is the one of median length.
+- Groups are ordered by their total overrun. The ordinary frame that's drawn is the one of median length in the example's scene.
 - The overview's axis stops at four budgets, and a taller bar is marked. A slow frame's bar is at least 1.5 pixels wide.
+- In the strip of scenes, a stretch is exactly as wide as its frames, however thin that is. A skipped one is hatched.
 - A call under 3 pixels wide is thin. Thin calls merge if they're in one caller and under 3 pixels apart, and take in the calls inside them. A line below a block shows how far its calls are spread.
 - A block is at least a pixel wide, and is painted in front of the bar beside it. If that pixel would stick out of its caller or the plot, it moves left until it fits.
 - `--out` may not name the recording, even if that's given as `- < FILE`. Where a pipe's text came from can't be seen.
