@@ -9,6 +9,12 @@ pub type Micros = Int where 0 <= it <= max_micros
 // A position in the recording's list of function names.
 pub type FunctionId = Size
 
+// A position in the recording's list of scene names.
+pub type SceneId = Size
+
+// The scene that frames are in until the recording names one.
+pub const no_scene: SceneId = 0
+
 // `start` and `end` count from the start of the frame.
 pub data Call {
   function: FunctionId,
@@ -77,6 +83,7 @@ spec fn has_true_depths(calls: [Call]) -> Bool {
 }
 
 pub type Frame {
+  pub readonly scene: SceneId,
   pub readonly duration: Micros,
   pub readonly idle: Micros,       // the time for which no call was running
   pub readonly calls: List<Call>,  // in the order that they started
@@ -89,6 +96,7 @@ pub type Frame {
 
 // A frame that's still being recorded. Until a call exits, its `end` is the latest time there is.
 pub type OpenFrame {
+  pub readonly scene: SceneId,
   pub readonly duration: Micros = 0,
   pub readonly idle: Micros = 0,
   pub readonly calls: List<Call> = [],
@@ -99,7 +107,7 @@ pub type OpenFrame {
   claim is_nested(@calls) and has_true_depths(@calls)
   claim is_stack(@running, @calls, @duration)
 
-pub fn OpenFrame.new() -> OpenFrame { OpenFrame {} }
+pub fn OpenFrame.new(scene: SceneId = no_scene) -> OpenFrame { OpenFrame { scene } }
 
 // Extends the frame to `now`, and gives the time that passed to the innermost call, or to idle
 // time.
@@ -142,7 +150,7 @@ pub fn OpenFrame.finish(take self) -> Frame {
   claim result.duration == old @duration and result.idle == old @idle
 
   while not @running.is_empty() { @exit() }
-  Frame { duration: @duration, idle: @idle, calls: @calls }
+  Frame { scene: @scene, duration: @duration, idle: @idle, calls: @calls }
 }
 
 // The call at `at` is a call of `function`, or is inside one.

@@ -1,10 +1,13 @@
-// Reads a recording, which has a line for each event: `TIME frame`, `TIME end`, `TIME enter NAME`
-// or `TIME exit NAME`.
+// Reads a recording, which has a line for each event: `TIME frame`, `TIME end`, `TIME enter NAME`,
+// `TIME exit NAME` or `TIME scene NAME`.
 import ./costs { Cause }
-import ./frame { Frame, FunctionId, Micros, OpenFrame }
+import ./frame { Frame, FunctionId, Micros, OpenFrame, SceneId, no_scene }
+
+const no_scene_name = "(no scene)"
 
 pub data Recording {
-  names: List<Text>,  // indexed by FunctionId
+  names: List<Text>,                          // indexed by FunctionId
+  scene_names: List<Text> = [no_scene_name],  // indexed by SceneId
   frames: List<Frame>,
   is_cut_short: Bool,              // whether it stopped partway through a frame, which is left out
   never_exited: List<FunctionId>,  // outermost first, and without calls that began in that frame
@@ -50,7 +53,8 @@ pub fn Problem.message(self) -> Text {
   match self {
     :not_utf8 => "the line isn't UTF-8"
     :bad_time => "expected a time in whole microseconds, of at most 18 digits"
-    :bad_event => "expected `frame`, `end`, `enter NAME` or `exit NAME` after the time"
+    :bad_event =>
+      "expected `frame`, `end`, `enter NAME`, `exit NAME` or `scene NAME` after the time"
     :time_goes_back(previous) => "the time is before {previous}, the time of the last event"
     :exit_without_enter(name) => "`{name}` exits, but no call is running"
     :wrong_exit(name, innermost) => "`{name}` exits, but the innermost call is `{innermost}`"
@@ -67,6 +71,8 @@ pub type Reader {
   now: Micros = 0,
   names: List<Text> = [],
   ids: Map<Text, FunctionId> = Map(),
+  scene_ids: Map<Text, SceneId> = Map.of_pairs([(no_scene_name, no_scene)]),  // in order of id
+  scene: SceneId = no_scene,  // the one last named, which the next frame will be in
   stack: List<FunctionId> = [],  // the functions that are running, in a frame or between frames
   carried: Size = 0,  // how many of those have been running since before the last `frame`
   frames: List<Frame> = [],
@@ -117,7 +123,14 @@ pub fn Reader.finish(take self) -> Recording {
   // A last line of `frame` only closes the frame before it, so nothing is lost.
   is_cut_short = @open_frame is some(open) and (open.duration > 0 or open.calls.size > @carried)
   if is_cut_short { @stack.truncate(@carried) }
-  Recording { names: @names, frames: @frames, is_cut_short, never_exited: @stack, cut_off_line }
+  Recording {
+    names: @names,
+    scene_names: @scene_ids.keys(),
+    frames: @frames,
+    is_cut_short,
+    never_exited: @stack,
+    cut_off_line,
+  }
 }
 
 const blanks = ascii_set(" \t")
@@ -142,6 +155,7 @@ fn Reader.read_event(edit self, line: [u8]) {
   match (word, name.is_empty()) {
     ("enter", false) => @enter(time, name)
     ("exit", false) => @exit(time, name)
+    ("scene", false) => @set_scene(time, name)
     ("frame", true) => @start_frame(time)
     ("end", true) => {
       if @open_frame is none { fail Problem.end_without_frame }
@@ -184,13 +198,19 @@ fn Reader.exit(edit self, time: Micros, name: Str) {
   if edit @open_frame is some(open) { open.exit() }
 }
 
+// A frame that's open stays in the scene that it started in.
+fn Reader.set_scene(edit self, time: Micros, name: Str) {
+  @advance(time)
+  @scene = @scene_ids.get_or_insert(name, @scene_ids.size)
+}
+
 // A call that's running across the boundary, such as the game's main loop, goes on in the new
 // frame.
 fn Reader.start_frame(edit self, time: Micros) {
   if @stack.size > max_carried { fail Problem.calls_pile_up(@commonest_running()) }
 
   @end_frame(time)
-  var next = OpenFrame.new()
+  var next = OpenFrame.new(@scene)
   for function in @stack { next.enter(function) }
   @open_frame = next
   @carried = @stack.size

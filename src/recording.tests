@@ -45,6 +45,23 @@ test "a call that crosses frames is cut at their edges" {
   ]
 }
 
+fn scenes_of(recorded: Recording) -> List<Text> {
+  recorded.frames.map(each => copy recorded.scene_names[each.scene])
+}
+
+test "a frame is in the scene last named before it starts" {
+  recorded = parse("0 frame; 1 scene a; 2 scene level 1; 3 frame; 4 frame; 4 scene b; 5 end")
+  expect scenes_of(recorded) == ["(no scene)", "level 1", "level 1"]
+  expect recorded.frames.map(each => Int(each.duration)) == [3, 1, 1]
+}
+
+test "the same name is always the same scene, and never a function" {
+  recorded =
+    parse("0 frame; 0 scene a; 0 frame; 0 scene (no scene); 0 frame; 0 scene a; 0 frame; 0 end")
+  expect recorded.frames.map(each => Int(each.scene)) == [0, 1, 0, 1]
+  expect recorded.names == []
+}
+
 test "1,000 calls can cross into a frame, and no more" {
   expect parse("{"0 enter a;".repeat(1000)} 0 frame; 5 end").frames[0].calls.size == 1000
   expect refusal("0 enter main; {"0 enter a;".repeat(1000)} 0 frame") == (1002, :calls_pile_up("a"))
@@ -69,9 +86,11 @@ fn refusal(text: Str) -> (Int, Problem)? {
 test "a line that makes no sense is refused" {
   expect refusal("{each("-1", "1.5", "x", "1000000000000000000", "99999999999999999999")} frame")
     == (1, :bad_time)
-  expect refusal("#; 1 {each("", "enter", "exit", "frame 3", "end a", "start a")}")
+  expect refusal("#; 1 {each("", "enter", "exit", "scene", "frame 3", "end a", "start a")}")
     == (2, :bad_event)
   expect refusal("5 frame; 4 end") == (2, :time_goes_back(5))
+  expect refusal("5 frame; 4 scene a") == (2, :time_goes_back(5))
+  expect refusal("5 scene a; 4 frame") == (2, :time_goes_back(5))
   expect refusal("0 frame; 1 exit a") == (2, :exit_without_enter("a"))
   expect refusal("0 enter a; 0 enter b; 1 exit a") == (3, :wrong_exit("a", "b"))
   expect refusal("0 frame; 1 end; 2 end") == (3, :end_without_frame)
@@ -106,7 +125,7 @@ table Name | text: Str {
 
 // Generated lines are mostly sound, or few recordings would get far.
 type Pause = Int where 0 <= it <= 3
-type Event = frame | end | enter(Name) | exit | comment
+type Event = frame | end | enter(Name) | exit | scene(Name) | comment
 type Slip = goes_back | exits(Name) | ends | garbled
 
 // Writes a recording, and keeps the call stack in each microsecond of each complete frame.
@@ -119,6 +138,8 @@ type Recorder {
   ended_at: List<Int> = [],    // the number of the line that ended each of those
   entered_at: List<Int> = [],  // the number of the line that began each call in `stack`
   opened_at: Int = 0,          // the same for the last frame
+  scene: Text = "(no scene)",
+  scenes: List<Text> = [],  // of each frame that has started
 }
 
 fn Recorder.note(edit self, pause: Int, event: Str) {
@@ -137,6 +158,7 @@ fn Recorder.record(edit self, pause: Int, event: Event) {
     :frame => {
       @note(pause, "frame")
       @opened_at = @lines.size
+      @scenes.push(@scene)
       if replace(edit @open, some([])) is some(ended) { @keep(ended) }
     }
     :end => if @open is not none {
@@ -152,6 +174,10 @@ fn Recorder.record(edit self, pause: Int, event: Event) {
       @note(pause, "exit {name}")
       _ = @stack.pop()
       _ = @entered_at.pop()
+    }
+    :scene(name) => {
+      @note(pause, "scene {name.text}")
+      @scene = name.text
     }
     :comment => @lines.push("# 0 exit")
   }
@@ -177,6 +203,7 @@ test "in each microsecond, a frame's calls are the ones that were running" (
   })
 
   expect stacks == recorder.frames
+  expect scenes_of(recorded) == recorder.scenes[..stacks.size]
   expect recorded.never_exited.map(id => copy recorded.names[id]) == recorder.never_exited()
 }
 
@@ -190,8 +217,10 @@ test "there's a warning for whatever was left out or never exited, and no other"
 ) {
   recorder = record(events)
   var expected = List<Text>()
-  has_events = recorder.lines[recorder.opened_at..].any(line => not line.starts_with("#"))
-  if recorder.open is not none and has_events {
+  has_calls = recorder.lines[recorder.opened_at..].any(
+    line => line.words().get(1) is some("enter" | "exit") and not line.starts_with("#")
+  )
+  if recorder.open is some(stacks) and (has_calls or not stacks.is_empty()) {
     expected.push("left out the unfinished last frame")
   }
 
@@ -268,6 +297,7 @@ fn expect_last_line(sound: [Text], last: [u8]) {
 
     recorded = read_whole(input)
     expect recorded.names == without.names and recorded.frames == without.frames
+    expect recorded.scene_names == without.scene_names
     expect recorded.warnings()
       == ["line {sound.size + 1} is cut off, so it's left out"] + without.warnings()
     return
