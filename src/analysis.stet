@@ -1,9 +1,9 @@
-// Finds the slow frames of a recording, and groups those that share a culprit.
-import ./baseline { Baseline, are_ordinary, is_slow }
+// Compares each slow frame with its own scene, and groups those that share a culprit.
+import ./baseline { Baseline, are_ordinary, is_selection, is_slow }
 import ./blame { Change }
 import ./blame_rules { Evidence }
 import ./costs { Cause }
-import ./frame { Frame, Micros }
+import ./frame { Frame, Micros, SceneId, no_scene }
 import ./sole_slowdown { blames_sole_slowdown, sole_slowdown_is_blamed }
 
 pub data SlowFrame {
@@ -18,10 +18,10 @@ pub fn SlowFrame.cause(self) -> Cause? {
   @culprit?.cause
 }
 
-spec fn SlowFrame.evidence(self, frames: [Frame], baseline: Baseline) -> Evidence {
-  require @at < frames.size
+spec fn SlowFrame.evidence(self, frames: [Frame], baselines: Baselines) -> Evidence {
+  require @at < frames.size, baselines.has(frames[@at].scene)
 
-  Evidence { frame: frames[@at], baseline, overrun: @overrun }
+  Evidence { frame: frames[@at], baseline: baselines[frames[@at].scene], overrun: @overrun }
 }
 
 // The frames that have no culprit make a group too, whose `cause` is none.
@@ -38,14 +38,52 @@ pub fn Group.example(self) -> SlowFrame {
   @members.sorted_by(member => member.overrun)[@members.size / 2]
 }
 
+// The positions of each scene's frames, with the scenes in the order of their first frames.
+pub type Scenes = Map<SceneId, List<Size>>
+
+pub type Baselines = Map<SceneId, Baseline>
+
 pub data Analysis {
   budget: Micros,
-  baseline: Baseline,
+  scenes: Scenes,
+  baselines: Baselines,
   slow_frames: List<SlowFrame>,  // in time order
   groups: List<Group>,           // the greatest total overrun first
 }
 
-fn find_slow_frames(frames: [Frame], baseline: Baseline, budget: Micros) -> List<SlowFrame> {
+// Whether any frame is outside `(no scene)`.
+pub fn Analysis.has_named_scenes(self) -> Bool { @scenes.any((scene, _) => scene != no_scene) }
+
+// Returns what the frame is compared with.
+pub fn Analysis.baseline_for(self, frame: Frame) -> read Baseline { @baselines[frame.scene] }
+
+// Each frame is listed once, under its own scene.
+spec fn are_scenes_of(scenes: Scenes, frames: [Frame]) -> Bool {
+  (every at, frame in frames { scenes.get(frame.scene) is some(members) and members.has(at) })
+    and every scene, members in scenes {
+      not members.is_empty()
+        and is_selection(members, frames)
+        and every at in members { frames[at].scene == scene }
+    }
+}
+
+fn group_by_scene(frames: [Frame]) -> Scenes {
+  claim are_scenes_of(result, frames)
+
+  var scenes: Scenes = Map()
+  for at, frame in frames { scenes.get_or_insert(frame.scene, []).push(at) }
+  scenes
+}
+
+fn find_baselines(frames: [Frame], scenes: Scenes, budget: Micros) -> Baselines {
+  proved require are_scenes_of(scenes, frames)
+
+  var baselines: Baselines = Map()
+  for scene, members in scenes { baselines[scene] = Baseline.new(frames, members, budget) }
+  baselines
+}
+
+fn find_slow_frames(frames: [Frame], baselines: Baselines, budget: Micros) -> List<SlowFrame> {
   claim every at, frame in frames {
     result.count(slow => slow.at == at) == if frame.duration > budget { 1 } else { 0 }
   }
@@ -56,7 +94,8 @@ fn find_slow_frames(frames: [Frame], baseline: Baseline, budget: Micros) -> List
 
     if not is_slow(frame, budget) { continue }
     overrun = frame.duration - budget
-    found.push(SlowFrame { at, overrun, culprit: blame.find_culprit(frame, baseline, overrun) })
+    culprit = blame.find_culprit(frame, baselines[frame.scene], overrun)
+    found.push(SlowFrame { at, overrun, culprit })
   }
 
   found
@@ -108,21 +147,40 @@ pub fn Analysis.new(frames: [Frame], budget: Micros) -> Analysis {
       >= result.groups[at].members.sum(slow => slow.overrun)
   }
 
-  // What's usual comes from these same frames.
-  claim are_ordinary(result.baseline.ordinary, frames, budget)
-  claim result.baseline.has_medians_of(frames)
+  // What's usual in a scene comes from that scene's frames.
+  claim are_scenes_of(result.scenes, frames)
+  claim every scene, baseline in result.baselines {
+    result.scenes.get(scene) is some(members)
+      and are_ordinary(baseline.ordinary, frames, members, budget)
+      and baseline.has_medians_of(frames)
+  }
+
+  // So a slow frame is never compared with a frame of another scene.
+  claim every slow in result.slow_frames {
+    slow.at < frames.size
+      and result.baselines.get(frames[slow.at].scene) is some(baseline)
+      and not baseline.ordinary.is_empty()
+      and every at in baseline.ordinary {
+        at < frames.size and frames[at].scene == frames[slow.at].scene
+      }
+  }
 
   // Nothing is blamed for a frame unless it grew in that frame.
   claim every slow in result.slow_frames {
     slow.at < frames.size
       and if slow.culprit is some(culprit) {
-        blame.is_fair(culprit, frames[slow.at], result.baseline, frames[slow.at].duration - budget)
+        blame.is_fair(
+          culprit,
+          frames[slow.at],
+          result.baselines[frames[slow.at].scene],
+          frames[slow.at].duration - budget,
+        )
       }
   }
 
   // Each verdict follows the rules of blame, even if it's that there's no culprit.
   claim every slow in result.slow_frames {
-    slow.at < frames.size and slow.evidence(frames, result.baseline).allows(slow.cause())
+    slow.at < frames.size and slow.evidence(frames, result.baselines).allows(slow.cause())
   }
 
   // If just one function slowed down, it's the culprit.
@@ -132,19 +190,26 @@ pub fn Analysis.new(frames: [Frame], budget: Micros) -> Analysis {
         slow.cause(),
         frames[slow.at],
         frames,
-        result.baseline.ordinary,
+        result.baselines[frames[slow.at].scene].ordinary,
         budget,
       )
   }
 
-  baseline = Baseline.new(frames, budget)
-  slow_frames = find_slow_frames(frames, baseline, budget)
+  scenes = group_by_scene(frames)
+  baselines = find_baselines(frames, scenes, budget)
+  slow_frames = find_slow_frames(frames, baselines, budget)
   prove every slow in slow_frames {
-    blames_sole_slowdown(slow.cause(), frames[slow.at], frames, baseline.ordinary, budget)
+    blames_sole_slowdown(
+      slow.cause(),
+      frames[slow.at],
+      frames,
+      baselines[frames[slow.at].scene].ordinary,
+      budget,
+    )
   } by {
-    sole_slowdown_is_blamed(slow.evidence(frames, baseline), slow.cause(), frames, budget)
+    sole_slowdown_is_blamed(slow.evidence(frames, baselines), slow.cause(), frames, budget)
   }
 
   groups = group_by_culprit(slow_frames).sorted_by(group => -group.total_overrun())
-  Analysis { budget, baseline, slow_frames, groups }
+  Analysis { budget, scenes, baselines, slow_frames, groups }
 }

@@ -1,4 +1,4 @@
-import ./helpers { Step, play, sketch }
+import ./helpers { FewScenes, Step, play_scenes, sketch }
 
 test "slow frames are grouped by culprit, with the costliest group first" {
   recorded = sketch([
@@ -38,10 +38,10 @@ test "when every frame is equally slow, they make one group with no culprit" {
 }
 
 test "each slow frame is in one group, whose example is typical" (
-  plays: List<List<Step>>,
+  plays: List<(FewScenes, List<Step>)>,
   budget: u8,
 ) {
-  frames = plays.map(steps => play(steps))
+  frames = play_scenes(plays)
   groups = Analysis.new(frames, Int(budget)).groups
   for at, each in frames {
     homes = groups.sum(group => group.members.count(member => member.at == at))
@@ -76,17 +76,37 @@ fn time_running(frame: Frame, cause: Cause) -> Int {
 }
 
 test "a culprit ran for longer than it did in most ordinary frames" (
-  plays: List<List<Step>>,
+  plays: List<(FewScenes, List<Step>)>,
   budget: u8,
 ) {
-  frames = plays.map(steps => play(steps))
+  frames = play_scenes(plays)
   found = Analysis.new(frames, Int(budget))
   for slow in found.slow_frames {
     culprit = slow.culprit else continue
     expect culprit.time == time_running(frames[slow.at], culprit.cause)
 
-    ordinary = found.baseline.ordinary
+    ordinary = found.baseline_for(frames[slow.at]).ordinary
     beaten = ordinary.count(at => time_running(frames[at], culprit.cause) < culprit.time)
     expect beaten * 2 > ordinary.size
+  }
+}
+
+// Returns each of the scene's slow frames, with its culprit and the ordinary frame that's drawn.
+fn verdicts_in(scene: SceneId, frames: [Frame], found: Analysis) -> List<(Frame, Change?, Frame)> {
+  found.slow_frames.filter(slow => frames[slow.at].scene == scene).map(slow => {
+    (copy frames[slow.at], slow.culprit, copy frames[found.baseline_for(frames[slow.at]).example()])
+  })
+}
+
+test "a scene's verdicts are the same without the other scenes" (
+  plays: List<(FewScenes, List<Step>)>,
+  budget: u8,
+) {
+  frames = play_scenes(plays)
+  found = Analysis.new(frames, Int(budget))
+  for scene in 0..3 {
+    alone = frames.filter(frame => frame.scene == scene)
+    expect verdicts_in(scene, frames, found)
+      == verdicts_in(scene, alone, Analysis.new(alone, Int(budget)))
   }
 }

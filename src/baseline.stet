@@ -1,4 +1,4 @@
-// Works out what's ordinary, so that slow frames have something to be compared with.
+// Works out what's ordinary in a scene, so that its slow frames have something to be compared with.
 part proofs/baseline
 
 import ./costs { Cause, Costs, cost_in, own_time, total_time }
@@ -13,23 +13,31 @@ pub data Baseline {
 
 pub fn is_slow(frame: Frame, budget: Micros) -> Bool { frame.duration > budget }
 
-// These are the fastest frames, in order. They're those within the budget, unless that's under a
-// tenth.
-pub spec fn are_ordinary(positions: [Size], frames: [Frame], budget: Int) -> Bool {
-  within_budget = frames.count(frame => frame.duration <= budget)
-  (every at in positions { at < frames.size })
+// These are positions of frames, in time order.
+pub spec fn is_selection(members: [Size], frames: [Frame]) -> Bool {
+  every later, at in members {
+    at < frames.size and every earlier in 0..later { members[earlier] < at }
+  }
+}
+
+// These are the fastest of a scene's `members`, in order. They're those within the budget, unless
+// that's under a tenth.
+pub spec fn are_ordinary(positions: [Size], frames: [Frame], members: [Size], budget: Int) -> Bool {
+  within_budget = members.count(at => length_at(frames, at) <= budget)
+  (every at in positions { at < frames.size and members.has(at) })
     and (every later, at in positions {
       every earlier in positions[..later] {
         earlier != at and frames[earlier].duration <= frames[at].duration
       }
     })
-    and (every other, frame in frames {
-      positions.has(other) or every at in positions { frames[at].duration <= frame.duration }
+    and (every other in members {
+      positions.has(other)
+        or every at in positions { frames[at].duration <= length_at(frames, other) }
     })
-    and if within_budget * 10 >= frames.size {
-      every at, frame in frames { positions.has(at) == (frame.duration <= budget) }
+    and if within_budget * 10 >= members.size {
+      every at in members { positions.has(at) == (length_at(frames, at) <= budget) }
     } else {
-      positions.size == frames.size.ceil_div(10)
+      positions.size == members.size.ceil_div(10)
     }
 }
 
@@ -54,15 +62,15 @@ pub spec fn Baseline.has_medians_of(self, frames: [Frame]) -> Bool {
   }
 }
 
-// Returns the frames that are within the budget, or the fastest tenth if that's more.
-fn ordinary_frames(frames: [Frame], budget: Micros) -> List<Size> {
-  claim are_ordinary(result, frames, budget)
+// Returns the members that are within the budget, or their fastest tenth if that's more.
+fn ordinary_frames(frames: [Frame], members: [Size], budget: Micros) -> List<Size> {
+  proved require is_selection(members, frames)
+  claim are_ordinary(result, frames, members, budget)
 
-  within_budget = frames.count(frame => not is_slow(frame, budget))
-  var positions: List<Size> = List.filled_by(frames.size, at => at)
-  positions.sort_by(at => frames[at].duration)
-  proof fastest_are_ordinary(positions, frames, budget)
-  positions.truncate(max(within_budget, frames.size.ceil_div(10)))
+  within_budget = members.count(at => not is_slow(frames[at], budget))
+  var positions = members.sorted_by(at => frames[at].duration)
+  proof fastest_are_ordinary(positions, frames, members, budget)
+  positions.truncate(max(within_budget, members.size.ceil_div(10)))
   positions
 }
 
@@ -90,11 +98,13 @@ fn add_samples(edit samples: Map<Cause, Samples>, spent: Costs) {
   }
 }
 
-pub fn Baseline.new(frames: [Frame], budget: Micros) -> Baseline {
-  claim are_ordinary(result.ordinary, frames, budget)
+// `members` has the positions of the scene's frames.
+pub fn Baseline.new(frames: [Frame], members: [Size], budget: Micros) -> Baseline {
+  proved require is_selection(members, frames)
+  claim are_ordinary(result.ordinary, frames, members, budget)
   claim result.has_medians_of(frames)
 
-  ordinary = ordinary_frames(frames, budget)
+  ordinary = ordinary_frames(frames, members, budget)
   var samples = Map<Cause, Samples>()
   for done, at in ordinary {
     invariant every cause: Cause { has_samples(samples, frames, ordinary[..done], cause) }
@@ -145,8 +155,8 @@ spec fn length_at(frames: [Frame], at: Int) -> Int {
   if 0 <= at < frames.size { Int(frames[at].duration) } else { 0 }
 }
 
-pub proof fn example_is_typical(baseline: Baseline, frames: [Frame], budget: Int) {
-  require are_ordinary(baseline.ordinary, frames, budget), not frames.is_empty()
+pub proof fn example_is_typical(baseline: Baseline, frames: [Frame], members: [Size], budget: Int) {
+  require are_ordinary(baseline.ordinary, frames, members, budget), not members.is_empty()
   claim not baseline.ordinary.is_empty() and baseline.ordinary.has(baseline.example())
   claim is_median(
     length_at(frames, baseline.example()),

@@ -1,9 +1,9 @@
-import ./helpers { sketch }
+import ./helpers { baseline_of, sketch }
 
 test "what's usual is the median of the frames that are within the budget" {
   recorded =
     sketch(["a( 10 b( 5 ) ) 1", "a( 90 b( 90 ) )", "a( 12 b( 1 ) c( 7 ) )", "a( 2 b( 4 ) ) 3"])
-  baseline = Baseline.new(recorded.frames, 20)
+  baseline = baseline_of(recorded.frames, 20)
   expect baseline.ordinary == [3, 0, 2]
   expect baseline.usual_for(:function(0)) == Usual { total: 15, own: 10 }
   expect baseline.usual_for(:function(1)) == Usual { total: 4, own: 4 }
@@ -13,7 +13,7 @@ test "what's usual is the median of the frames that are within the budget" {
 
 test "one empty frame doesn't set what's usual for a game that's always slow" {
   recorded = sketch(List.filled_by(21, at => if at == 5 { "1" } else { "render( 30 )"[..] }))
-  baseline = Baseline.new(recorded.frames, 20)
+  baseline = baseline_of(recorded.frames, 20)
   expect baseline.ordinary == [5, 0, 1]
   expect baseline.usual_for(:function(0)).total == 30
 }

@@ -1,7 +1,7 @@
 import random { Rng }
 import ./analysis { Analysis }
 import ./blame_model { Finding }
-import ./helpers { sketch }
+import ./helpers { baseline_of, sketch }
 
 const usual_frame = "update( 10 ai( 10 ) physics( 20 ) ) render( 50 ) 5"
 
@@ -9,7 +9,7 @@ const usual_frame = "update( 10 ai( 10 ) physics( 20 ) ) render( 50 ) 5"
 fn verdict(slow: Str, ordinary: Str = usual_frame, budget: Micros = 100) -> Text {
   recorded = sketch([ordinary, slow])
   overrun = recorded.frames[1].duration - budget
-  baseline = Baseline.new(recorded.frames, budget)
+  baseline = baseline_of(recorded.frames, budget)
   culprit = find_culprit(recorded.frames[1], baseline, overrun) else return "nobody"
   "{recorded.name_of(culprit.cause)} +{culprit.growth()}"
 }
@@ -97,7 +97,7 @@ test "blame doesn't pass to a function that grew by under a quarter of the overr
 
 test "an account lists the largest growths, until they cover the overrun" {
   recorded = sketch([usual_frame, "update( 11 ai( 16 ) physics( 20 gc( 9 ) ) ) render( 50 ) 5"])
-  account = account_for(recorded.frames[1], Baseline.new(recorded.frames, 100), 11)
+  account = account_for(recorded.frames[1], baseline_of(recorded.frames, 100), 11)
   expect account.map(change => "{recorded.name_of(change.cause)} +{change.growth()}")
     == ["gc +9", "ai +6"]
 }
@@ -179,7 +179,8 @@ fn findings(outlines: [Str], budget: Micros) -> List<Finding> {
   recorded = sketch(outlines)
   found = Analysis.new(recorded.frames, budget)
   found.slow_frames.map(slow => {
-    account = account_for(recorded.frames[slow.at], found.baseline, slow.overrun)
+    frame = recorded.frames[slow.at]
+    account = account_for(frame, found.baseline_for(frame), slow.overrun)
     Finding {
       at: slow.at,
       verdict: slow.culprit.map(culprit => "{recorded.name_of(culprit.cause)} +{culprit.growth()}")
@@ -209,6 +210,23 @@ test "every finding is the plain model's, when the ordinary frames differ" (seed
 
   // Under the first two budgets, the fastest tenth usually have to stand in for ordinary frames.
   budget = each(lengths[0] / 2, lengths[0], lengths[rng.below(lengths.size)])
+  expect (outlines, budget, findings(outlines, budget))
+    == (outlines, budget, blame_model.findings(outlines, budget))
+}
+
+test "every finding is the plain model's, in a game that moves between scenes" (seed: u64) {
+  var rng = random.new(seed)
+  frames = make_up_frames(edit rng, rng.between(2, 40)).map(frame => {
+    if rng.chance(0.3) {
+      "{["(no scene)", "a", "level 1"][rng.below(3)]}: {frame}"
+    } else {
+      copy frame
+    }
+  })
+
+  outlines = frames.map(frame => frame[..])
+  lengths = outlines.map(outline => length_of(outline.cut(':').1 else outline)).sorted()
+  budget = each(lengths[0], lengths[rng.below(lengths.size)])
   expect (outlines, budget, findings(outlines, budget))
     == (outlines, budget, blame_model.findings(outlines, budget))
 }

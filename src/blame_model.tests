@@ -3,11 +3,12 @@
 
 // A frame as the call stack in each of its microseconds, with the innermost call last.
 type Timeline {
+  scene: Text,
   stacks: List<List<Text>>,
   names: List<Text>,  // in the order that they're first called, and then idle time
 }
 
-fn Timeline.new(outline: Str) -> Timeline {
+fn Timeline.new(scene: Str, outline: Str) -> Timeline {
   var stacks = List<List<Text>>(), names = List<Text>(), stack = List<Text>()
   for word in outline.words() {
     if word.strip_suffix("(") is some(name) {
@@ -20,7 +21,7 @@ fn Timeline.new(outline: Str) -> Timeline {
     }
   }
 
-  Timeline { stacks, names: names + ["(idle)"] }
+  Timeline { scene, stacks, names: names + ["(idle)"] }
 }
 
 fn Timeline.total(self, name: Text) -> Int { @stacks.count(stack => stack.has(name)) }
@@ -30,12 +31,13 @@ fn Timeline.time_inside(self, inner: Text, outer: Text) -> Int {
   @stacks.count(stack => stack.find(outer) is some(at) and stack[at..].has(inner))
 }
 
-// What a whole recording says of each name, in the order that it first names them.
+// What one scene says of each name, in the order that the whole recording first names them.
 type Usual { totals: Map<Text, Int>, owns: Map<Text, Int> }
 
 fn median(times: [Int]) -> Int { times.sorted()[times.size / 2] }
 
-fn Usual.new(frames: [Timeline], budget: Int) -> Usual {
+fn Usual.new(recorded: [Timeline], scene: Str, budget: Int) -> Usual {
+  frames = recorded.filter(frame => frame.scene == scene)
   var ordinary = frames.filter(frame => frame.stacks.size <= budget)
   if ordinary.size * 10 < frames.size {
     ordinary = []
@@ -44,7 +46,7 @@ fn Usual.new(frames: [Timeline], budget: Int) -> Usual {
     }
   }
 
-  names = frames.flat_map(frame => frame.names.filter(name => name != "(idle)")) + ["(idle)"]
+  names = recorded.flat_map(frame => frame.names.filter(name => name != "(idle)")) + ["(idle)"]
   var usual = Usual { totals: Map(), owns: Map() }
   for name in Set.of(names) {
     usual.totals[name] = median(ordinary.map(frame => frame.total(name)))
@@ -116,10 +118,15 @@ pub data Finding { at: Int, verdict: Text, account: List<Text> }
 
 // Returns what the rules say of each slow frame, in time order.
 pub fn findings(outlines: [Str], budget: Int) -> List<Finding> {
-  frames = outlines.map(outline => Timeline(outline))
-  usual = Usual(frames, budget)
+  var frames = List<Timeline>(), scene = "(no scene)"
+  for outline in outlines {
+    if outline.cut(':') is (name, some(_)) { scene = name }
+    frames.push(Timeline(scene, outline.cut(':').1 else outline))
+  }
+
   var found = List<Finding>()
   for at, slow in frames {
+    usual = Usual(frames, slow.scene, budget)
     (model, overrun) = (Model { usual, slow }, slow.stacks.size - budget)
     if overrun > 0 {
       found.push(Finding { at, verdict: model.verdict(overrun), account: model.account(overrun) })

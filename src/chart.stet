@@ -24,7 +24,8 @@ fn draw_heading(edit page: Page, recording: Recording, analysis: Analysis, group
   page.add(drawing.text("note end", plot_right, page.y, wording.group_size(group)))
 
   example = group.example()
-  account = blame.account_for(recording.frames[example.at], analysis.baseline, example.overrun)
+  frame = recording.frames[example.at]
+  account = blame.account_for(frame, analysis.baseline_for(frame), example.overrun)
   verdict = wording.verdict(recording, example.culprit)
   var notes: List<Text> = ["In {wording.frame_name(example.at)}, a typical one, {verdict}."]
   if not account.is_empty() {
@@ -63,8 +64,8 @@ fn draw_frame(edit page: Page, recording: Recording, at: Size, kind: Str, style:
 }
 
 fn draw_example(edit page: Page, recording: Recording, analysis: Analysis, group_at: Size) {
-  // It draws the group's example and then the ordinary frame, at the ruler's scale, which fits
-  // both.
+  // It draws the group's example and then the ordinary frame of that example's scene, at the
+  // ruler's scale, which fits both.
   claim flame.draw.calls.size == 2 and draw_ruler.calls.size == 1
   claim before flame.draw(_, _, frame, _) {
     frame
@@ -72,7 +73,9 @@ fn draw_example(edit page: Page, recording: Recording, analysis: Analysis, group
         if flame.draw never called {
           analysis.groups[group_at].example().at
         } else {
-          analysis.baseline.example()
+          analysis.baselines[
+            recording.frames[analysis.groups[group_at].example().at].scene
+          ].example()
         }
       ]
   }
@@ -82,7 +85,8 @@ fn draw_example(edit page: Page, recording: Recording, analysis: Analysis, group
   }
 
   group = analysis.groups[group_at]
-  (slow_at, ordinary_at) = (group.example().at, analysis.baseline.example())
+  slow_at = group.example().at
+  ordinary_at = analysis.baseline_for(recording.frames[slow_at]).example()
 
   // The ordinary frame can be the longer one, if nearly every frame is slow.
   span = max(recording.frames[slow_at].duration, recording.frames[ordinary_at].duration)

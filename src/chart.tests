@@ -97,6 +97,15 @@ test "a group's typical frame is drawn in time order, above an ordinary one at t
   expect number(shapes(svg, "budget")[1], "x1") == plot_left + 500.0
 }
 
+test "the ordinary frame below an example is the median one of the example's scene" {
+  svg = chart_of(
+    ["menu: 1", "2", "3", "4", "cave: 70", "50", "50 gc( 90 )", "menu: 5", "cave: 60"],
+    100,
+  )
+  expect shapes(svg, "tick").map(tick => content(tick)).filter(label => label.starts_with("frame "))
+    == ["frame 7", "frame 9"]
+}
+
 test "thin calls are drawn as a hatched block that's as wide as their total" {
   svg = three_stutters()
   expect shapes(svg, "merged").map(shape => outline(shape))
@@ -311,7 +320,8 @@ test "every call and merged total is drawn, and both frames are at the ruler's s
   for at, section in sections {
     (ruler, some(both)) = section.cut_text(">slow</text>") else panic("a slow frame is drawn")
     (upper, some(lower)) = both.cut_text(">ordinary</text>") else panic("another is below it")
-    (example, ordinary) = (found.groups[at].example().at, found.baseline.example())
+    example = found.groups[at].example().at
+    ordinary = found.baseline_for(recorded.frames[example]).example()
     span = max(recorded.frames[example].duration, recorded.frames[ordinary].duration)
     for (svg, frame_at) in [(upper, example), (lower, ordinary)] {
       picture = Picture { svg, span }

@@ -1,4 +1,5 @@
-import ./frame { Frame, OpenFrame }
+import ./baseline { Baseline }
+import ./frame { Frame, Micros, OpenFrame, SceneId, no_scene }
 import ./recording { Reader, Recording }
 
 // Reads a recording whose lines are separated by line breaks or semicolons.
@@ -12,8 +13,8 @@ pub fn parse(text: Str) -> Recording {
 pub type FewFunctions = Int where 0 <= it <= 2
 pub type Step = enter(FewFunctions) | exit | wait(u8)
 
-pub fn play(steps: [Step]) -> Frame {
-  var played = OpenFrame.new(), depth = 0
+pub fn play(steps: [Step], scene: SceneId = no_scene) -> Frame {
+  var played = OpenFrame.new(scene), depth = 0
   for step in steps {
     match step {
       :enter(function) => {
@@ -32,10 +33,14 @@ pub fn play(steps: [Step]) -> Frame {
 }
 
 // Writes a recording from a sketch of each frame. In "update( 5 gc( 3 ) ) 2", update runs for 5
-// microseconds and then calls gc for 3, and the frame ends with 2 of idle time.
+// microseconds and then calls gc for 3, and the frame ends with 2 of idle time. A sketch that
+// begins like "level 1:" names a scene, for that frame and those after it.
 pub fn sketch_lines(frames: [Str]) -> Text {
   var text = "", now = 0, stack = List<Str>()
-  for outline in frames {
+  for sketched in frames {
+    (before, after) = sketched.cut(':')
+    if after is not none { text.add("{now} scene {before}\n") }
+    outline = after else before
     text.add("{now} frame\n")
     for word in outline.words() {
       if word.strip_suffix("(") is some(name) {
@@ -55,3 +60,14 @@ pub fn sketch_lines(frames: [Str]) -> Text {
 }
 
 pub fn sketch(frames: [Str]) -> Recording { parse(sketch_lines(frames)) }
+
+// Takes all the frames as one scene.
+pub fn baseline_of(frames: [Frame], budget: Micros) -> Baseline {
+  Baseline.new(frames, List.filled_by(frames.size, at => at), budget)
+}
+
+pub type FewScenes = Int where 0 <= it <= 2
+
+pub fn play_scenes(plays: [(FewScenes, List<Step>)]) -> List<Frame> {
+  plays.map(((scene, steps)) => play(steps, scene))
+}

@@ -12,7 +12,7 @@ fn describe(recording: Recording, analysis: Analysis, slow: SlowFrame) -> List<T
     "  {wording.frame_name(slow.at)}: {ms(frame.duration)}, {ms(slow.overrun)} over; {verdict}",
   ]
 
-  account = blame.account_for(frame, analysis.baseline, slow.overrun)
+  account = blame.account_for(frame, analysis.baseline_for(frame), slow.overrun)
   if not account.is_empty() {
     lines.push("    own time: {wording.growths(recording, account)}")
   }

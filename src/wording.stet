@@ -1,6 +1,7 @@
 // Phrases that the list and the chart share.
 import ./analysis { Analysis, Group }
 import ./blame { Change }
+import ./frame { no_scene }
 import ./recording { Recording }
 
 // Shows a time in milliseconds, to the exact microsecond.
@@ -43,7 +44,11 @@ pub fn headline(recording: Recording, analysis: Analysis) -> Text {
 
 // Says which frames count as ordinary.
 pub fn comparison(recording: Recording, analysis: Analysis) -> Text {
-  ordinary = analysis.baseline.ordinary.size
+  if analysis.has_named_scenes() {
+    return "Each frame is compared with the ordinary frames of its own scene."
+  }
+
+  ordinary = analysis.baselines[no_scene].ordinary.size
   if ordinary + analysis.slow_frames.size == recording.frames.size {
     "Usual times are medians over the {count_of(ordinary, "frame")} within the budget."
   } else {

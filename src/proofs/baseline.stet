@@ -1,9 +1,10 @@
 // Why the samples give true medians, though they leave out the frames that a cause didn't run in.
 part of baseline
 
-proof fn fastest_are_ordinary(positions: [Size], frames: [Frame], budget: Int) {
-  require positions.size == frames.size, every at in positions { at < frames.size }
-  require every at in 0..frames.size { positions.has(at) }
+proof fn fastest_are_ordinary(positions: [Size], frames: [Frame], members: [Size], budget: Int) {
+  require positions.size == members.size,
+    every at in positions { at < frames.size and members.has(at) }
+  require every at in members { positions.has(at) }
   require every later, at in positions {
     every earlier in 0..later {
       positions[earlier] != at and frames[positions[earlier]].duration <= frames[at].duration
@@ -11,10 +12,13 @@ proof fn fastest_are_ordinary(positions: [Size], frames: [Frame], budget: Int) {
   }
 
   require positions.count(at => length_at(frames, at) <= budget)
-    == frames.count(frame => frame.duration <= budget)
+    == members.count(at => length_at(frames, at) <= budget)
   claim are_ordinary(
-    positions[..max(frames.count(frame => frame.duration <= budget), frames.size.ceil_div(10))],
+    positions[
+      ..max(members.count(at => length_at(frames, at) <= budget), members.size.ceil_div(10))
+    ],
     frames,
+    members,
     budget,
   )
 
