@@ -54,6 +54,11 @@ pub data Analysis {
 // Whether any frame is outside `(no scene)`.
 pub fn Analysis.has_named_scenes(self) -> Bool { @scenes.any((scene, _) => scene != no_scene) }
 
+// Whether too few of the scene's frames are within the budget, so that slow ones are ordinary too.
+pub fn Analysis.uses_fastest_tenth(self, scene: SceneId, frames: [Frame]) -> Bool {
+  @baselines[scene].ordinary.any(at => is_slow(frames[at], @budget))
+}
+
 // Returns what the frame is compared with.
 pub fn Analysis.baseline_for(self, frame: Frame) -> read Baseline { @baselines[frame.scene] }
 

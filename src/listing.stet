@@ -1,16 +1,31 @@
 // Lists every slow frame as text, under its group.
 import printf
 import ./analysis { Analysis, SlowFrame }
+import ./baseline { is_slow }
 import ./blame
+import ./frame { SceneId }
 import ./recording { Recording }
-import ./wording { ms }
+import ./wording { count_of, ms }
+
+fn summarize(recording: Recording, analysis: Analysis, scene: SceneId) -> Text {
+  members = analysis.scenes[scene]
+  slow = members.count(at => is_slow(recording.frames[at], analysis.budget)).with_commas()
+  ordinary = analysis.baselines[scene].ordinary.size.with_commas()
+  aside = if analysis.uses_fastest_tenth(scene, recording.frames) {
+    " (the fastest tenth)"
+  } else {
+    ""
+  }
+
+  "{slow} of {count_of(members.size, "frame")} over, {ordinary} ordinary{aside}"
+}
 
 fn describe(recording: Recording, analysis: Analysis, slow: SlowFrame) -> List<Text> {
   frame = recording.frames[slow.at]
+  var name = wording.frame_name(slow.at)
+  if analysis.has_named_scenes() { name.add(" ({recording.scene_names[frame.scene]})") }
   verdict = wording.verdict(recording, slow.culprit)
-  var lines: List<Text> = [
-    "  {wording.frame_name(slow.at)}: {ms(frame.duration)}, {ms(slow.overrun)} over; {verdict}",
-  ]
+  var lines: List<Text> = ["  {name}: {ms(frame.duration)}, {ms(slow.overrun)} over; {verdict}"]
 
   account = blame.account_for(frame, analysis.baseline_for(frame), slow.overrun)
   if not account.is_empty() {
@@ -25,6 +40,12 @@ pub fn write(recording: Recording, analysis: Analysis) -> Text {
     "{wording.headline(recording, analysis)}.",
     wording.comparison(recording, analysis),
   ]
+
+  if analysis.has_named_scenes() {
+    for scene, _ in analysis.scenes {
+      lines.push("  {recording.scene_names[scene]}: {summarize(recording, analysis, scene)}")
+    }
+  }
 
   for at, group in analysis.groups {
     lines.push("")

@@ -302,3 +302,146 @@ test "a callee that explains just over half of the growth takes the blame" with 
       """,
   )
 }
+
+test "a level's stutter isn't blamed on work that its menu never does" with scenarios {
+  level = "physics( 4000 ) render( 9000 )"
+  recorded = sketch_lines([
+    "menu: menu( 2000 )",
+    "menu( 2000 )",
+    "menu( 2000 )",
+    "level 1: {level}",
+    "{level} gc( 6000 )",
+    level,
+  ])
+  listed = """
+    1 of 6 frames went over the 16.667 ms budget.
+    Each frame is compared with the ordinary frames of its own scene.
+      menu: 0 of 3 frames over, 3 ordinary
+      level 1: 1 of 3 frames over, 2 ordinary
+
+    1. gc: 1 slow frame, 2.333 ms over in all
+      frame 5 (level 1): 19.000 ms, 2.333 ms over; gc took 6.000 ms, usually 0.000 ms
+        own time: gc +6.000 ms
+
+    """
+  with_tool(() => {
+    expect run_command("list -", input: recorded) == CommandResult { stdout: listed }
+  })
+}
+
+test "each scene has its own usual times, and a group can span scenes" with scenarios {
+  world = "render( 6000 ) stream( 8000 )"
+  recorded = sketch_lines([
+    "world: {world}",
+    world,
+    "cave: render( 11000 ) gc( 1000 )",
+    "render( 11000 ) stream( 8000 ) gc( 1000 )",
+    "render( 11000 ) gc( 7000 )",
+    "world: {world} gc( 4000 )",
+  ])
+  listed = """
+    3 of 6 frames went over the 16.667 ms budget.
+    Each frame is compared with the ordinary frames of its own scene.
+      world: 1 of 3 frames over, 2 ordinary
+      cave: 2 of 3 frames over, 1 ordinary
+
+    1. stream: 1 slow frame, 3.333 ms over in all
+      frame 4 (cave): 20.000 ms, 3.333 ms over; stream took 8.000 ms, usually 0.000 ms
+        own time: stream +8.000 ms
+
+    2. gc: 2 slow frames, 2.666 ms over in all
+      frame 5 (cave): 18.000 ms, 1.333 ms over; gc took 7.000 ms, usually 1.000 ms
+        own time: gc +6.000 ms
+      frame 6 (world): 18.000 ms, 1.333 ms over; gc took 4.000 ms, usually 0.000 ms
+        own time: gc +4.000 ms
+
+    """
+  with_tool(() => {
+    write_file("game.rec", recorded)
+    expect run_command("list game.rec") == CommandResult { stdout: listed }
+  })
+}
+
+test "a change of scene counts from the next frame, and `(no scene)` can be named" with scenarios {
+  recorded = """
+    0 frame
+    0 enter update
+    3000 exit update
+    3000 end
+    3000 frame
+    3000 enter update
+    6000 scene fade
+    6000 enter load
+    26000 exit load
+    26000 scene town
+    26000 exit update
+    26000 end
+    26000 frame
+    26000 enter update
+    38000 exit update
+    38000 end
+    38000 scene (no scene)
+    38000 frame
+    38000 enter update
+    43000 exit update
+    43000 end
+
+    """
+  listed = """
+    1 of 4 frames went over the 16.667 ms budget.
+    Each frame is compared with the ordinary frames of its own scene.
+      (no scene): 1 of 3 frames over, 2 ordinary
+      town: 0 of 1 frame over, 1 ordinary
+
+    1. load: 1 slow frame, 6.333 ms over in all
+      frame 2 ((no scene)): 23.000 ms, 6.333 ms over; load took 20.000 ms, usually 0.000 ms
+        own time: load +20.000 ms
+
+    """
+  with_tool(() => {
+    expect run_command("list -", input: recorded) == CommandResult { stdout: listed }
+  })
+}
+
+test "a scene with no complete frame changes no output" with scenarios {
+  recorded = """
+    0 frame
+    0 enter update
+    9000 exit update
+    9000 end
+    9000 frame
+    9000 enter update
+    18000 enter gc
+    27000 exit gc
+    27000 exit update
+    27000 end
+    40000 scene level 2
+    40000 frame
+    40000 enter update
+    45000 sce
+    """
+  with_tool(() => {
+    stderr = cut_off_warning(14) + cut_short_warning
+    expect run_command("list -", input: recorded)
+      == CommandResult { stdout: two_frames_list, stderr }
+    expect run_command("chart -", input: recorded).stdout
+      == run_command("chart -", input: two_frames).stdout
+  })
+}
+
+test "a scene's counts have commas, and say when slow frames are ordinary too" with scenarios {
+  recorded = sketch_lines(
+    List.filled(1000, "a: 1"[..])
+      + ["b: 1"]
+      + List.filled(9, "3"[..])
+      + ["c: 1"]
+      + List.filled(10, "3"[..])
+  )
+  with_tool(() => {
+    expect run_command("list - -b 2us", input: recorded).stdout.lines()[2..5] == [
+      "  a: 0 of 1,000 frames over, 1,000 ordinary",
+      "  b: 9 of 10 frames over, 1 ordinary",
+      "  c: 10 of 11 frames over, 2 ordinary (the fastest tenth)",
+    ]
+  })
+}

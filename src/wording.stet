@@ -49,7 +49,7 @@ pub fn comparison(recording: Recording, analysis: Analysis) -> Text {
   }
 
   ordinary = analysis.baselines[no_scene].ordinary.size
-  if ordinary + analysis.slow_frames.size == recording.frames.size {
+  if not analysis.uses_fastest_tenth(no_scene, recording.frames) {
     "Usual times are medians over the {count_of(ordinary, "frame")} within the budget."
   } else {
     "Under a tenth were within it, so usual times are medians over the fastest"
