@@ -3,12 +3,23 @@ import ./analysis { Analysis, Group }
 import ./blame
 import ./drawing { Page, Rect, margin, plot_left, plot_right, plot_width }
 import ./flame { Scale, Style }
+import ./frame { SceneId }
 import ./overview
 import ./recording { Recording }
 import ./wording { ms }
 
 const key = "Time runs left to right, with calls below their callers and the culprit in color."
   + " A hatched block merges calls too thin to draw, and is as wide as their total."
+
+// A long name is shortened here, so that it can't push out what follows it.
+fn scene_note(recording: Recording, analysis: Analysis, scene: SceneId) -> Text {
+  name = drawing.fit(recording.scene_names[scene], plot_width * 0.6)
+  if analysis.uses_fastest_tenth(scene, recording.frames) {
+    "Its scene is {name}, whose ordinary frames are the fastest tenth."
+  } else {
+    "Its scene is {name}."
+  }
+}
 
 fn draw_heading(edit page: Page, recording: Recording, analysis: Analysis, group_at: Size) {
   group = analysis.groups[group_at]
@@ -28,6 +39,7 @@ fn draw_heading(edit page: Page, recording: Recording, analysis: Analysis, group
   account = blame.account_for(frame, analysis.baseline_for(frame), example.overrun)
   verdict = wording.verdict(recording, example.culprit)
   var notes: List<Text> = ["In {wording.frame_name(example.at)}, a typical one, {verdict}."]
+  if analysis.has_named_scenes() { notes.push(scene_note(recording, analysis, frame.scene)) }
   if not account.is_empty() {
     notes.push("Own time that grew most: {wording.growths(recording, account)}.")
   }

@@ -106,6 +106,37 @@ test "the ordinary frame below an example is the median one of the example's sce
     == ["frame 7", "frame 9"]
 }
 
+fn labels(svg: Str) -> List<Str> { shapes(svg, "label").map(label => content(label)) }
+
+test "an example names its scene, and says if its ordinary frames are the fastest tenth" {
+  svg = chart_of(["cave: 1", "gc( 900 )", "{"W".repeat(200)}: 200", "200 save( 200 )"], 100)
+  expect content(shapes(svg, "note")[0])
+    == "Each frame is compared with the ordinary frames of its own scene."
+
+  shortened = "Its scene is {"W".repeat(92)}…, whose ordinary frames are the fastest tenth."
+  expect labels(svg).filter(label => label.starts_with("Its scene"))
+    == ["Its scene is cave.", shortened, shortened]
+}
+
+test "a strip shows each stretch of frames in one scene, with the name where it fits" {
+  svg = chart_of(
+    List.filled(25, "1"[..]) + ["<boss>: 1"] + List.filled(26, "(no scene): 1"[..]),
+    100,
+  )
+  expect shapes(svg, "scene").map(shape => outline(shape)) == [
+    "(no scene): frames 1 to 25 at 0 for 500",
+    "&lt;boss&gt;: frame 26 at 500 for 20",
+    "(no scene): frames 27 to 52 at 520 for 520",
+  ]
+  expect labels(svg) == ["(no scene)", "(no scene)"]
+}
+
+test "a chart doesn't mention scenes if every frame is in `(no scene)`" {
+  svg = chart_of(["menu: 1", "gc( 200 )"], 100)
+  expect shapes(svg, "scene").size == 1
+  expect not chart_of(["(no scene): 1", "gc( 200 )"], 100).contains("scene")
+}
+
 test "thin calls are drawn as a hatched block that's as wide as their total" {
   svg = three_stutters()
   expect shapes(svg, "merged").map(shape => outline(shape))
@@ -342,4 +373,34 @@ test "no bar is hidden by another, in any picture" (seed: u64) {
   outlines = List.filled_by(rng.between(2, 7), _ => make_up_frame(edit rng))
   svg = chart_of(outlines.map(each => each[..]), rng.between(1, 500))
   expect (outlines, hidden_bars(svg)) == (outlines, [])
+}
+
+// Returns the middle of each frame's bar, from left to right.
+fn bar_centers(svg: Str) -> List<F64> {
+  slow = shapes(svg, "slow").map(bar => number(bar, "x") + number(bar, "width") / 2.0)
+  fast = attribute(shapes(svg, "fast")[0], "d").split('M').filter_map(bar => {
+    (try bar.cut(' ').0.to_float() + try bar.cut('H').1?.cut('V').0.to_float()) / 2.0
+  })
+
+  (slow + fast).sorted_by(center => center)
+}
+
+test "each bar is above one stretch of the strip, which has its scene" (seed: u64) {
+  var rng = random.new(seed)
+  scenes = List.filled_by(rng.between(1, 40), _ => ["a", "b", "c"][rng.below(3)][..])
+  outlines = scenes.map(scene => "{scene}: {rng.below(200)}")
+  svg = chart_of(outlines.map(each => each[..]), 100)
+  stretches = shapes(svg, "scene")
+  var visited = copy scenes
+  visited.dedup()
+  expect stretches.size == visited.size
+
+  below = bar_centers(svg).map(center => {
+    stretches
+      .filter(shape => 0.0 < center - number(shape, "x") < number(shape, "width"))
+      .map(shape => tooltip(shape).cut(':').0)
+      .join(" ")
+  })
+
+  expect below == scenes.map(scene => copy scene)
 }

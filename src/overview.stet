@@ -1,4 +1,5 @@
-// Draws a bar for every frame against the budget, and below that, when each group struck.
+// Draws a bar for every frame against the budget, and below that, the scenes and when each group
+// struck.
 import ./analysis { Analysis, SlowFrame }
 import ./baseline { is_slow }
 import ./drawing { Page, Rect, plot_left, plot_right, plot_width, px }
@@ -7,6 +8,10 @@ import ./wording { ms }
 
 const plot_height = 220.0
 const lane_height = 12.0
+const strip_height = 18.0
+
+// The strip's stretches take these in turn, so that neighbors differ.
+const strip_colors: List<Text> = ["#dde2e9", "#c2cad6"]
 
 // A slow frame has to be seen, however many frames there are.
 const min_slow_width = 1.5
@@ -86,6 +91,32 @@ fn draw_slow_bars(edit page: Page, plot: Plot, recording: Recording, analysis: A
   }
 }
 
+fn draw_strip(edit page: Page, plot: Plot, recording: Recording) {
+  page.add(drawing.text("tick end", plot_left - 8.0, page.y + 13.0, "scene"))
+  var first = 0, shade = 0
+  for stretch in recording.frames.chunks_by(frame => frame.scene) {
+    area = Rect {
+      x: plot_left + F64(first) * plot.slot_width(),
+      y: page.y,
+      width: F64(stretch.size) * plot.slot_width(),
+      height: strip_height,
+    }
+
+    name = recording.scene_names[stretch[0].scene]
+    frames = wording.frame_range(first, first + stretch.size - 1)
+    page.add(drawing.rect("scene", area, strip_colors[shade], "{name}: {frames}"))
+    label = drawing.fit(name, area.width - 6.0)
+    if not label.is_empty() {
+      page.add(drawing.text("label", area.x + 3.0, area.y + 13.0, label))
+    }
+
+    first += stretch.size
+    shade = (shade + 1) % strip_colors.size
+  }
+
+  page.y += strip_height + 4.0
+}
+
 fn draw_lanes(edit page: Page, plot: Plot, recording: Recording, analysis: Analysis) {
   for group_at, group in analysis.groups {
     color = drawing.group_color(group_at)
@@ -124,5 +155,6 @@ pub fn draw(edit page: Page, recording: Recording, analysis: Analysis) {
   page.add(drawing.text("tick strong end", plot_left - 8.0, budget_y + 4.0, "budget"))
 
   page.y = plot.bottom + 28.0
+  if analysis.has_named_scenes() { draw_strip(edit page, plot, recording) }
   draw_lanes(edit page, plot, recording, analysis)
 }

@@ -29,6 +29,10 @@ pub fn count_of(count: Int, noun: Str) -> Text {
 // Frames are numbered from 1.
 pub fn frame_name(at: Size) -> Text { "frame {at + 1}" }
 
+pub fn frame_range(first: Size, last: Size) -> Text {
+  if first == last { frame_name(first) } else { "frames {first + 1} to {last + 1}" }
+}
+
 pub fn group_name(recording: Recording, group: Group) -> Str {
   if group.cause is some(cause) { recording.name_of(cause) } else { "(no single culprit)" }
 }
