@@ -41,6 +41,7 @@ pub fn Group.example(self) -> SlowFrame {
 // The positions of each scene's frames, with the scenes in the order of their first frames.
 pub type Scenes = Map<SceneId, List<Size>>
 
+// A scene that's skipped has none.
 pub type Baselines = Map<SceneId, Baseline>
 
 pub data Analysis {
@@ -53,6 +54,8 @@ pub data Analysis {
 
 // Whether any frame is outside `(no scene)`.
 pub fn Analysis.has_named_scenes(self) -> Bool { @scenes.any((scene, _) => scene != no_scene) }
+
+pub fn Analysis.is_skipped(self, scene: SceneId) -> Bool { not @baselines.has(scene) }
 
 // Whether too few of the scene's frames are within the budget, so that slow ones are ordinary too.
 pub fn Analysis.uses_fastest_tenth(self, scene: SceneId, frames: [Frame]) -> Bool {
@@ -80,17 +83,26 @@ fn group_by_scene(frames: [Frame]) -> Scenes {
   scenes
 }
 
-fn find_baselines(frames: [Frame], scenes: Scenes, budget: Micros) -> Baselines {
+fn find_baselines(
+  frames: [Frame],
+  scenes: Scenes,
+  budget: Micros,
+  skipped: Set<SceneId>,
+) -> Baselines {
   proved require are_scenes_of(scenes, frames)
 
   var baselines: Baselines = Map()
-  for scene, members in scenes { baselines[scene] = Baseline.new(frames, members, budget) }
+  for scene, members in scenes {
+    if not skipped.has(scene) { baselines[scene] = Baseline.new(frames, members, budget) }
+  }
+
   baselines
 }
 
 fn find_slow_frames(frames: [Frame], baselines: Baselines, budget: Micros) -> List<SlowFrame> {
   claim every at, frame in frames {
-    result.count(slow => slow.at == at) == if frame.duration > budget { 1 } else { 0 }
+    result.count(slow => slow.at == at)
+      == if frame.duration > budget and baselines.has(frame.scene) { 1 } else { 0 }
   }
 
   var found = List<SlowFrame>()
@@ -98,8 +110,9 @@ fn find_slow_frames(frames: [Frame], baselines: Baselines, budget: Micros) -> Li
     invariant every slow in found { slow.at < at }
 
     if not is_slow(frame, budget) { continue }
+    baseline = baselines.get(frame.scene) else continue
     overrun = frame.duration - budget
-    culprit = blame.find_culprit(frame, baselines[frame.scene], overrun)
+    culprit = blame.find_culprit(frame, baseline, overrun)
     found.push(SlowFrame { at, overrun, culprit })
   }
 
@@ -124,10 +137,11 @@ fn group_by_culprit(slow_frames: [SlowFrame]) -> List<Group> {
   causes.map(cause => Group { cause, members: slow_frames.filter(slow => slow.cause() == cause) })
 }
 
-pub fn Analysis.new(frames: [Frame], budget: Micros) -> Analysis {
-  // A frame is listed once if it's over the budget, and otherwise not at all.
+pub fn Analysis.new(frames: [Frame], budget: Micros, skipped: Set<SceneId> = Set()) -> Analysis {
+  // A frame is listed once if it's over the budget and isn't skipped, and otherwise not at all.
   claim every at, frame in frames {
-    result.slow_frames.count(slow => slow.at == at) == if frame.duration > budget { 1 } else { 0 }
+    result.slow_frames.count(slow => slow.at == at)
+      == if frame.duration > budget and not skipped.has(frame.scene) { 1 } else { 0 }
   }
 
   // Its overrun, which picks a group's example, is how far it went over.
@@ -152,8 +166,9 @@ pub fn Analysis.new(frames: [Frame], budget: Micros) -> Analysis {
       >= result.groups[at].members.sum(slow => slow.overrun)
   }
 
-  // What's usual in a scene comes from that scene's frames.
+  // What's usual in a scene comes from that scene's frames. A skipped scene has no ordinary frames.
   claim are_scenes_of(result.scenes, frames)
+  claim every frame in frames { result.is_skipped(frame.scene) == skipped.has(frame.scene) }
   claim every scene, baseline in result.baselines {
     result.scenes.get(scene) is some(members)
       and are_ordinary(baseline.ordinary, frames, members, budget)
@@ -201,7 +216,7 @@ pub fn Analysis.new(frames: [Frame], budget: Micros) -> Analysis {
   }
 
   scenes = group_by_scene(frames)
-  baselines = find_baselines(frames, scenes, budget)
+  baselines = find_baselines(frames, scenes, budget, skipped)
   slow_frames = find_slow_frames(frames, baselines, budget)
   prove every slow in slow_frames {
     blames_sole_slowdown(

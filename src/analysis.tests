@@ -37,15 +37,19 @@ test "when every frame is equally slow, they make one group with no culprit" {
   expect groups.size == 1 and groups[0].cause is none and groups[0].members.size == 2
 }
 
-test "each slow frame is in one group, whose example is typical" (
+fn scene_set(scenes: [FewScenes]) -> Set<SceneId> { Set.of(scenes.map(scene => SceneId(scene))) }
+
+test "each slow frame that isn't skipped is in one group, whose example is typical" (
   plays: List<(FewScenes, List<Step>)>,
   budget: u8,
+  skipped: List<FewScenes>,
 ) {
   frames = play_scenes(plays)
-  groups = Analysis.new(frames, Int(budget)).groups
+  groups = Analysis.new(frames, Int(budget), scene_set(skipped.first_items(2))).groups
   for at, each in frames {
     homes = groups.sum(group => group.members.count(member => member.at == at))
-    expect homes == if each.duration > budget { 1 } else { 0 }
+    expect homes
+      == if each.duration > budget and not skipped.first_items(2).has(each.scene) { 1 } else { 0 }
   }
 
   for group in groups {
@@ -98,7 +102,7 @@ fn verdicts_in(scene: SceneId, frames: [Frame], found: Analysis) -> List<(Frame,
   })
 }
 
-test "a scene's verdicts are the same without the other scenes" (
+test "a scene's verdicts are the same if the other scenes are removed or skipped" (
   plays: List<(FewScenes, List<Step>)>,
   budget: u8,
 ) {
@@ -108,5 +112,9 @@ test "a scene's verdicts are the same without the other scenes" (
     alone = frames.filter(frame => frame.scene == scene)
     expect verdicts_in(scene, frames, found)
       == verdicts_in(scene, alone, Analysis.new(alone, Int(budget)))
+
+    others = scene_set([(scene + 1) % 3, (scene + 2) % 3])
+    expect verdicts_in(scene, frames, found)
+      == verdicts_in(scene, frames, Analysis.new(frames, Int(budget), others))
   }
 }

@@ -3,9 +3,11 @@ import ./drawing { Rect, plot_left, plot_width }
 import ./frame { Call, Frame }
 import ./helpers { Step, play, sketch }
 
-fn chart_of(frames: [Str], budget: Int) -> Text {
+fn chart_of(frames: [Str], budget: Int, skip: Str = "") -> Text {
   recorded = sketch(frames)
-  draw(recorded, Analysis.new(recorded.frames, budget))
+  var skipped = Set<SceneId>()
+  if recorded.scenes().get(skip) is some(scene) { skipped.add(scene) }
+  draw(recorded, Analysis.new(recorded.frames, budget, skipped))
 }
 
 // Returns the shapes that have this class. Each is on a line of its own.
@@ -129,6 +131,29 @@ test "a strip shows each stretch of frames in one scene, with the name where it 
     "(no scene): frames 27 to 52 at 520 for 520",
   ]
   expect labels(svg) == ["(no scene)", "(no scene)"]
+}
+
+fn with_loading(length: Int) -> Text {
+  chart_of(["play: 50", "load: {length}", "{length}", "play: gc( 200 )"], 100, skip: "load")
+}
+
+test "a skipped stretch keeps its place, and is marked and has no bars" {
+  svg = with_loading(10)
+  expect shapes(svg, "scene").map(shape => outline(shape)) == [
+    "play: frame 1 at 0 for 260",
+    "load (skipped): frames 2 to 3 at 260 for 520",
+    "play: frame 4 at 780 for 260",
+  ]
+  expect shapes(svg, "hatching").map(shape => outline(shape)) == [" at 260 for 520"]
+  expect labels(svg)[..3] == ["play", "load (skipped)", "play"]
+  expect bar_centers(svg) == [plot_left + 130.0, plot_left + 910.0]
+}
+
+test "how long a skipped frame took changes nothing in the chart" {
+  expect with_loading(each(0, 300, 900_000)) == with_loading(10)
+
+  svg = chart_of(["play: 50", "500", "load: 900"], 100, skip: "load")
+  expect svg.contains("The longest is 0.500 ms.")
 }
 
 test "a chart doesn't mention scenes if every frame is in `(no scene)`" {

@@ -9,6 +9,8 @@ import ./wording { count_of, ms }
 
 fn summarize(recording: Recording, analysis: Analysis, scene: SceneId) -> Text {
   members = analysis.scenes[scene]
+  if analysis.is_skipped(scene) { return "{count_of(members.size, "frame")} skipped" }
+
   slow = members.count(at => is_slow(recording.frames[at], analysis.budget)).with_commas()
   ordinary = analysis.baselines[scene].ordinary.size.with_commas()
   aside = if analysis.uses_fastest_tenth(scene, recording.frames) {

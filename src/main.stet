@@ -4,7 +4,7 @@ import io
 import system
 import ./analysis { Analysis }
 import ./chart
-import ./frame { Micros, max_micros }
+import ./frame { Micros, SceneId, max_micros }
 import ./listing
 import ./recording { BadLine, Reader, Recording }
 import ./sample
@@ -20,6 +20,7 @@ type Budget = Duration where 1 <= it.micros() <= max_micros, "must be from 1us t
 data Options {
   budget: Budget = 16667us,  // the time that a frame may take, such as 33.3ms
   out: cli.File?,            // save to this file, and don't print
+  skip: List<Text>,          // leave out this scene's frames
 }
 
 type FrameCount = Int where it >= 1, "must be at least 1"
@@ -29,7 +30,10 @@ data SampleOptions {
 }
 
 Command is cli.Cli
-Options is cli.Cli { budget as "-b --budget TIME", out as "-o --out FILE" }
+
+Options is cli.Cli {
+  budget as "-b --budget TIME", out as "-o --out FILE", skip as "--skip NAME"
+}
 
 table ExitCode  | number: u8 {
   bad_recording | 1
@@ -64,6 +68,24 @@ fn read_recording(file: cli.FileOrDash) -> Recording {
   recorded
 }
 
+fn scenes_to_skip(recorded: Recording, names: [Text]) -> Set<SceneId> {
+  scenes = recorded.scenes()
+  var skipped = Set<SceneId>()
+  for name in Set.of(names) {
+    if scenes.get(name) is some(scene) {
+      skipped.add(scene)
+    } else {
+      io.print_error("slowframes: no frame is in scene `{name}`")
+    }
+  }
+
+  if skipped.size == scenes.size {
+    fail Failure { code: :bad_request, message: "every frame is skipped" }
+  }
+
+  skipped
+}
+
 // Standard input is a file too, after `< game.rec`.
 fn is_recording(output: Path, file: cli.FileOrDash) -> Bool {
   if file.path() is some(input) { return io.is_same_file(input, output) }
@@ -92,7 +114,8 @@ fn write_output(out: cli.File?, text: Str) {
 fn report(file: cli.FileOrDash, options: Options, present: fn(Recording, Analysis) -> Text) {
   refuse_overwrite(file, options.out)
   recorded = read_recording(file)
-  found = Analysis.new(recorded.frames, options.budget.micros())
+  skipped = scenes_to_skip(recorded, options.skip)
+  found = Analysis.new(recorded.frames, options.budget.micros(), skipped)
   write_output(options.out, present(recorded, found))
 }
 

@@ -445,3 +445,103 @@ test "a scene's counts have commas, and say when slow frames are ordinary too" w
     ]
   })
 }
+
+fn boss_fight() -> Text {
+  boss = "render( 9000 ) particles( 12000 )"
+  sketch_lines([
+    "menu: menu( 2000 )",
+    "loading: load( 900000 )",
+    "load( 4000 )",
+    "boss: {boss}",
+    boss,
+    "{boss} gc( 6000 )",
+  ])
+}
+
+fn scene_warning(name: Str) -> Text { "slowframes: no frame is in scene `{name}`\n" }
+
+test "a skipped scene's frames aren't counted, and the others keep their numbers" with scenarios {
+  listed = """
+    3 of 4 frames went over the 16.667 ms budget.
+    Each frame is compared with the ordinary frames of its own scene.
+      menu: 0 of 1 frame over, 1 ordinary
+      loading: 2 frames skipped
+      boss: 3 of 3 frames over, 1 ordinary (the fastest tenth)
+
+    1. gc: 1 slow frame, 10.333 ms over in all
+      frame 6 (boss): 27.000 ms, 10.333 ms over; gc took 6.000 ms, usually 0.000 ms
+        own time: gc +6.000 ms
+
+    2. (no single culprit): 2 slow frames, 8.666 ms over in all
+      frame 4 (boss): 21.000 ms, 4.333 ms over; nothing grew enough to be blamed
+      frame 5 (boss): 21.000 ms, 4.333 ms over; nothing grew enough to be blamed
+
+    """
+  with_tool(() => {
+    expect run_command("list - --skip loading", input: boss_fight())
+      == CommandResult { stdout: listed }
+  })
+}
+
+test "several scenes can be skipped" with scenarios {
+  listed = """
+    1 of 2 frames went over the 20.000 ms budget.
+    Each frame is compared with the ordinary frames of its own scene.
+      menu: 1 frame skipped
+      loading: 1 of 2 frames over, 1 ordinary
+      boss: 3 frames skipped
+
+    1. load: 1 slow frame, 880.000 ms over in all
+      frame 2 (loading): 900.000 ms, 880.000 ms over; load took 900.000 ms, usually 4.000 ms
+        own time: load +896.000 ms
+
+    """
+  with_tool(() => {
+    expect run_command(
+      "list - --skip menu --skip credits --skip boss --budget 20ms",
+      input: boss_fight(),
+    ) == CommandResult { stdout: listed, stderr: scene_warning("credits") }
+  })
+}
+
+test "a name that no complete frame has gets one warning, after the others" with scenarios {
+  recorded = "{two_frames}\n40000 scene late\n40000 frame\n40000 enter update\n"
+  with_tool(() => {
+    expect run_command("list - --skip late --skip gc --skip late --skip a,b", input: recorded)
+      == CommandResult {
+        stdout: two_frames_list,
+        stderr: cut_short_warning
+          + scene_warning("late")
+          + scene_warning("gc")
+          + scene_warning("a,b"),
+      }
+
+    expect run_command("list - --skip '(no scene)'", input: boss_fight()).stderr
+      == scene_warning("(no scene)")
+  })
+}
+
+test "nothing is written if every frame is skipped" with scenarios {
+  recorded = sketch_lines(["menu( 2000 )", "loading: load( 900000 )"])
+  with_tool(() => {
+    expect run_command("chart - --skip '(no scene)' --skip loading", input: recorded)
+      == refusal(2, "every frame is skipped")
+    expect run_command("list in -o out --skip '(no scene)' --skip x") == CommandResult {
+      exit_code: 2,
+      stderr: scene_warning("x") + "slowframes: every frame is skipped\n",
+    }
+
+    expect read_file("out") is none
+  })
+}
+
+test "a skipped scene's lines are still checked" with scenarios {
+  recorded =
+    "0 scene menu\n0 frame\n2000 end\n2000 scene loading\n2000 frame\n3000 scene\n9000 end\n"
+  with_tool(() => {
+    expect run_command("list - --skip loading", input: recorded) == refusal(
+      1,
+      "line 6: expected `frame`, `end`, `enter NAME`, `exit NAME` or `scene NAME` after the time",
+    )
+  })
+}

@@ -58,7 +58,7 @@ fn draw_axes(edit page: Page, plot: Plot, budget: Int) {
 fn draw_fast_bars(edit page: Page, plot: Plot, recording: Recording, analysis: Analysis) {
   var outline = ""
   for at, frame in recording.frames {
-    if is_slow(frame, analysis.budget) { continue }
+    if is_slow(frame, analysis.budget) or analysis.is_skipped(frame.scene) { continue }
     bar = plot.bar(at, frame.duration)
     (left, right) = (bar.x.to_fixed(3), (bar.x + bar.width).to_fixed(3))
     outline.add("M{left} {px(plot.bottom)}V{px(bar.y)}H{right}V{px(plot.bottom)}z")
@@ -91,7 +91,7 @@ fn draw_slow_bars(edit page: Page, plot: Plot, recording: Recording, analysis: A
   }
 }
 
-fn draw_strip(edit page: Page, plot: Plot, recording: Recording) {
+fn draw_strip(edit page: Page, plot: Plot, recording: Recording, analysis: Analysis) {
   page.add(drawing.text("tick end", plot_left - 8.0, page.y + 13.0, "scene"))
   var first = 0, shade = 0
   for stretch in recording.frames.chunks_by(frame => frame.scene) {
@@ -102,10 +102,21 @@ fn draw_strip(edit page: Page, plot: Plot, recording: Recording) {
       height: strip_height,
     }
 
-    name = recording.scene_names[stretch[0].scene]
+    scene = stretch[0].scene
+    is_skipped = analysis.is_skipped(scene)
+    name = recording.scene_names[scene] + if is_skipped { " (skipped)" } else { "" }
     frames = wording.frame_range(first, first + stretch.size - 1)
     page.add(drawing.rect("scene", area, strip_colors[shade], "{name}: {frames}"))
-    label = drawing.fit(name, area.width - 6.0)
+    if is_skipped { page.add(drawing.hatching(area)) }
+
+    // If there's no room for more than the name, the hatching has to say that it's skipped.
+    room = area.width - 6.0
+    label = if drawing.fit(name, room) == name {
+      name
+    } else {
+      drawing.fit(recording.scene_names[scene], room)
+    }
+
     if not label.is_empty() {
       page.add(drawing.text("label", area.x + 3.0, area.y + 13.0, label))
     }
@@ -139,7 +150,11 @@ fn draw_lanes(edit page: Page, plot: Plot, recording: Recording, analysis: Analy
 
 pub fn draw(edit page: Page, recording: Recording, analysis: Analysis) {
   budget: Int = analysis.budget
-  longest = recording.frames.map(frame => Int(frame.duration)).max() else panic("there are frames")
+  heights = recording.frames.filter_map(frame => {
+    if analysis.is_skipped(frame.scene) { none } else { Int(frame.duration) }
+  })
+
+  longest = heights.max() else panic("some frame isn't skipped")
   ceiling = longest.clamp(budget + budget / 4, budget * max_budgets)
   if longest > ceiling {
     page.write("note", 19.0, "Bars with a ▲ run off the chart. The longest is {ms(longest)}.")
@@ -155,6 +170,6 @@ pub fn draw(edit page: Page, recording: Recording, analysis: Analysis) {
   page.add(drawing.text("tick strong end", plot_left - 8.0, budget_y + 4.0, "budget"))
 
   page.y = plot.bottom + 28.0
-  if analysis.has_named_scenes() { draw_strip(edit page, plot, recording) }
+  if analysis.has_named_scenes() { draw_strip(edit page, plot, recording, analysis) }
   draw_lanes(edit page, plot, recording, analysis)
 }

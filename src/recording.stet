@@ -21,6 +21,12 @@ pub fn Recording.name_of(self, cause: Cause) -> Str {
   }
 }
 
+// Returns the scenes that have a complete frame, by name.
+pub fn Recording.scenes(self) -> Map<Text, SceneId> {
+  ids = Set.of(@frames.map(frame => frame.scene))
+  Map.of(ids.keys(), id => (copy @scene_names[id], id))
+}
+
 // Says what was odd about the way that the recording ended.
 pub fn Recording.warnings(self) -> List<Text> {
   var warnings = List<Text>()

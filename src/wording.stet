@@ -43,7 +43,8 @@ pub fn group_size(group: Group) -> Text {
 
 pub fn headline(recording: Recording, analysis: Analysis) -> Text {
   slow = analysis.slow_frames.size.with_commas()
-  "{slow} of {count_of(recording.frames.size, "frame")} went over the {ms(analysis.budget)} budget"
+  counted = recording.frames.count(frame => not analysis.is_skipped(frame.scene))
+  "{slow} of {count_of(counted, "frame")} went over the {ms(analysis.budget)} budget"
 }
 
 // Says which frames count as ordinary.
