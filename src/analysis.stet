@@ -1,5 +1,5 @@
 // Compares each slow frame with its own scene, and groups those that share a culprit.
-import ./baseline { Baseline, are_ordinary, is_selection, is_slow }
+import ./baseline { Baseline, are_ordinary, example_is_typical, is_selection, is_slow }
 import ./blame { Change }
 import ./blame_rules { Evidence }
 import ./costs { Cause }
@@ -90,6 +90,14 @@ fn find_baselines(
   skipped: Set<SceneId>,
 ) -> Baselines {
   proved require are_scenes_of(scenes, frames)
+  claim every scene: SceneId {
+    result.has(scene) == (scenes.has(scene) and not skipped.has(scene))
+  }
+
+  claim every scene, baseline in result {
+    are_ordinary(baseline.ordinary, frames, scenes[scene], budget)
+      and baseline.has_medians_of(frames)
+  }
 
   var baselines: Baselines = Map()
   for scene, members in scenes {
@@ -217,6 +225,10 @@ pub fn Analysis.new(frames: [Frame], budget: Micros, skipped: Set<SceneId> = Set
 
   scenes = group_by_scene(frames)
   baselines = find_baselines(frames, scenes, budget, skipped)
+  prove every scene, baseline in baselines { not baseline.ordinary.is_empty() } by {
+    example_is_typical(baseline, frames, scenes[scene], budget)
+  }
+
   slow_frames = find_slow_frames(frames, baselines, budget)
   prove every slow in slow_frames {
     blames_sole_slowdown(
