@@ -10,7 +10,7 @@ Build it with `stet release -o out/slowframes`, and try it on a made-up game:
 
 `chart` makes the SVG. Open it in a browser, where hovering over a bar gives its exact time. `list` gives every slow frame as text, with its culprit and the functions that account for its overrun. Both read standard input if the file is `-`, and print unless you give `-o`. The budget is 16.667ms unless you set it.
 
-The exit code is 1 for a recording that makes no sense, 2 for a wrong option or a file that can't be read, and 3 if the output can't be saved.
+The exit code is 1 for a recording that makes no sense, 2 for a wrong option, a file that can't be read or skipping every frame, and 3 if the output can't be saved.
 
 ## Recording a game
 Have your script write a line for each event, beginning with the time in whole microseconds:
@@ -29,8 +29,30 @@ A name is the rest of its line. Times never go back, and `exit` names the innerm
 
 A game that's killed often leaves a recording that stops in the middle of a line. If the last line has no line feed and makes no sense, it's *cut off*. It's left out whole, with a warning, and you get just what you would without it. If no frame is complete by then, the recording is refused for that line. A last line that makes sense is used, even if it's `enter` with half a name. A bad line with a line feed after it is always refused.
 
+## Scenes
+A menu and a level do different work, so have the game say where it is:
+
+    0 scene menu
+    0 frame
+    2000 end
+    16667 scene level 1
+    16667 frame
+    30000 end
+
+A `scene` line may come anywhere, and its time and name follow the rules for `enter`. A frame is in the scene last named before its `frame` line, so a change partway through a frame counts from the next one. Until one is named, the scene is `(no scene)`. The same name always means the same scene.
+
+Each slow frame is compared with the ordinary frames of its own scene, and those that share a culprit are one group, whatever their scenes. `list` gives each scene's counts, and `chart` has a strip of scenes below the bars, where hovering gives a stretch's name and frames.
+
+Nobody minds a slow loading screen, so both commands take `--skip NAME`, any number of times:
+
+    out/slowframes chart game.rec --skip loading --skip '(no scene)' -o game.svg
+
+A skipped scene's frames are neither slow nor ordinary, and the headline doesn't count them. Their lines are still checked, and every frame keeps its number. In the chart they have no bars, and their stretch of the strip is hatched. A name that no complete frame has gets a warning.
+
+A scene that's slow throughout is only compared with itself, so its steady cost isn't blamed. Its frames go under "(no single culprit)" unless something grew in them.
+
 ## How blame works
-A function's *total* time includes what it calls, and its *own* time doesn't. Its *usual* time is its median over the frames within the budget, counting 0 where it didn't run, so that a collector that always takes 6 ms is blamed. So record the part of the game that stutters: if menus make up most of those frames, all the work of playing looks like growth. In the same way, a steady job that runs in under half of the ordinary frames can take the blame from a smaller stutter on top of it.
+A function's *total* time includes what it calls, and its *own* time doesn't. Its *usual* time is its median over the scene's *ordinary* frames, counting 0 where it didn't run, so that a collector that always takes 6 ms is blamed. Those are the scene's frames within the budget, or its fastest tenth if that's more. So mark your scenes: if menus make up most of the ordinary frames, all the work of playing looks like growth. In the same way, a steady job that runs in under half of the ordinary frames can take the blame from a smaller stutter on top of it.
 
 In a slow frame, the tool finds the function whose total grew most beyond the usual, over all its callers. Growth only counts as far as it's matched by extra own time in the function or what it calls, so a new caller of the usual work isn't blamed. If something inside it explains more than half of that growth, the blame passes to the innermost such function. So `update` isn't blamed for a garbage collection inside it, but `spawn_wave` is blamed for its many small calls. Idle time can be a culprit too. If nothing grew by a quarter of the overrun, the frame goes under "(no single culprit)".
 
@@ -40,28 +62,28 @@ A helper can run at many depths, so "innermost" goes by time. The *candidates* a
 - Of the candidates that are left, or of all if none is left, the one that grew most is blamed. A tie goes to the one that the recording names first.
 
 ## What's checked
-Apart from the last one below, the proofs start from a frame's calls, and end at the blocks and the scale that are handed over to be drawn. They define each time by counting microseconds between the calls' starts and ends. The rules of blame that they use are in src/blame_rules.stet.
+Apart from the last one below, the proofs start from a frame's calls and scene, and which scenes are skipped. They end at the blocks and the scale that are handed over to be drawn. They define each time by counting microseconds between the calls' starts and ends. The rules of blame that they use are in src/blame_rules.stet.
 
 Proved:
 - Each microsecond of a frame goes to the innermost call that covers it, or else to idle time, so those times add up to exactly its length. Calls lie within their frame, and nest as their depths say.
-- The ordinary frames are those within the budget, or the fastest tenth if that's more. Each usual time is the median over them, and the one that's drawn is of median length.
+- A scene's ordinary frames are those of its own that are within the budget, or its fastest tenth if that's more, and a skipped scene has none. Each usual time for a slow frame is the median over those of its own scene, and the one that's drawn is of median length among them.
 - Nothing is blamed for a frame unless its total there is above its usual time, by at least a quarter of the overrun. Something is always blamed if its total grew that much, with as much extra own time inside it.
 - The culprit is the one that "How blame works" gives. If two functions tie for having grown most, and their totals grew equally too, which one the blame starts from is only tested. So is numbering the functions in the order that the recording names them.
-- If the ordinary frames are within the budget, and a slow frame makes the same calls and differs only in one function's own time, that function is the culprit, wherever it and its callers run.
+- If a scene's ordinary frames are within the budget, and a slow frame in it makes the same calls and differs only in one function's own time, that function is the culprit, wherever it and its callers run.
 - A frame's account lists the own times that grew most, in order, until they cover the overrun or none is left.
-- Each frame that's over the budget is in exactly one group, with all the others that share its culprit. No other frame is in a group, no group is empty, and the groups are in order of total overrun.
+- Each frame that's over the budget and isn't skipped is in exactly one group, with all the others that share its culprit, whatever their scenes. No other frame is in a group, no group is empty, and the groups are in order of total overrun.
 - A slow frame's overrun is its length less the budget, and a group's example is one of its frames, with the median overrun.
 - Each call is in exactly one block. A call under 3 pixels wide is in a merged block, and any other is a block by itself. Each block's total is exactly the time for which its calls were running.
-- Each group's example and then the ordinary frame are handed over to be drawn, with the ruler's scale, which fits both. Each of their blocks is handed over once, with that scale. Turning those into shapes is only tested.
-- Once the reader has a complete frame, nothing that it reads later changes that frame, and it never refuses a last line that has no line feed. A line that makes no sense changes no time, call or name. Splitting the input into lines, and deciding which make sense, are only tested.
+- Each group's example and then the ordinary frame of its scene are handed over to be drawn, with the ruler's scale, which fits both. Each of their blocks is handed over once, with that scale. Turning those into shapes is only tested.
+- Once the reader has a complete frame, nothing that it reads later changes that frame or moves it to another scene, and it never refuses a last line that has no line feed. A line that makes no sense changes no time, call or name. Splitting the input into lines, and deciding which make sense, are only tested.
 
 Only tested:
-- Reading and refusing recordings. Generated ones have to give the right call stack in every microsecond, and a bad line after any of them has to be refused with its number, unless it's cut off. They're also cut at every byte, and have to keep just the frames that were complete. Their warnings are checked too, and so is the limit on calls that run across frames.
-- The SVG. For made-up recordings, every bar, merged total, idle gap and ruler mark is read back, and has to match the frame at one scale, and no bar may hide another. The overview, the colors and the labels are tested mostly on fixed recordings.
-- Which thin calls share a block, the wording of the text, and the command line.
+- Reading and refusing recordings. Generated ones have to give the right call stack in every microsecond and the right scene for every frame, and a bad line after any of them has to be refused with its number, unless it's cut off. They're also cut at every byte, and have to keep just the frames that were complete. Their warnings are checked too, and so is the limit on calls that run across frames.
+- The SVG. For made-up recordings, every bar, merged total, idle gap and ruler mark is read back, and has to match the frame at one scale, and no bar may hide another. Each bar of the overview has to be above its scene in the strip. The rest of the overview, the colors and the labels are tested mostly on fixed recordings.
+- Which thin calls share a block, the wording and counts of the text, and the command line, which includes finding the scenes that `--skip` names.
 
-Blame is tested as well. One test plants stutters in the sample game, and expects just those to be found. Others make up games with shared helpers and ordinary frames that differ, and compare every culprit and account with a plain model.
+Blame is tested as well. One test plants stutters in the sample game, and expects just those to be found. Others make up games with shared helpers, several scenes and ordinary frames that differ, and compare every culprit and account with a plain model. That a scene's culprits stay exactly the same when the other scenes are removed or skipped is only tested, since the proofs leave some ties open.
 
 Checked at run time: overflow, indexes, and that what's looked up is there, such as a candidate to blame. The proofs cover the runs that finish, and don't rule out a stop at one of those checks.
 
-The whole recording is held in memory. One of 100,000 frames and 16 million calls took about 4 seconds and 1.2 GB.
+The whole recording is held in memory. One of 100,000 frames and 16 million calls took about 2 seconds and 1.2 GB, whether it had one scene or 5,000.
