@@ -1,7 +1,8 @@
 # Notes
 
 ## Open questions about the spec
-None.
+- Should a library function's caller be blamed if its own total didn't grow, as when it did less of its other work? The `--library` ticket would blame it, but rule 2 forbids that. For now it's left out, so the blame goes to the next best caller, or stays with the library function.
+- Should a caller have to explain some share of the library function's growth? The ticket sets no minimum, so there's none. If the calls that grew have no caller that can be blamed, the blame can go to one whose calls didn't grow, and whose total is only just above the usual.
 
 ## Rules that must always hold
 1. Every microsecond of a frame belongs to exactly one call, or to idle time.
@@ -11,9 +12,10 @@ None.
 5. An example and the ordinary frame below it are drawn at the same scale.
 6. No call vanishes from a picture. One that's too thin to draw is in a marked block, which keeps the total.
 7. Any line that makes no sense, other than a last one that's cut off, gets the recording refused with that line's number, and it's never charted.
-8. If a scene's ordinary frames are all alike and within the budget, and a slow frame of that scene differs from them only in that one function's own time is longer, that function is the culprit, whoever calls it and wherever else it or its callers run.
+8. If a scene's ordinary frames are all alike and within the budget, and a slow frame of that scene differs from them only in that one function's own time is longer, that function is the culprit, whoever calls it and wherever else it or its callers run. If it's a library function, the blame then moves up to its caller.
 9. If a sound recording is cut at any byte after its first complete frame, it's never refused, and every frame that was complete before the cut keeps exactly its calls and times.
 10. A slow frame's usual times, and the ordinary frame drawn below it, come from its own scene alone. No other scene, skipped or not, changes its culprit, except where a tie goes to the function that the recording names first.
+11. `--library` only moves blame from a library function to one of its callers in that frame. Any other culprit is kept, even if it ran inside a library function.
 
 ## Other rules
 - A recording is plain lines, for one thread. README.md gives their form.
@@ -22,7 +24,8 @@ None.
 - Scenes and functions have separate names, so a `scene` line never decides a tie between functions.
 - If every complete frame is in `(no scene)`, the output doesn't mention scenes. Otherwise the list has a line for each scene with a complete frame, in the order of their first frames.
 - A skipped frame's lines are still checked, and it keeps its number and its place in the overview. It has no bar, and no effect on the time axis or the note about the longest frame.
-- `--skip` takes a scene's exact name. A name that no complete frame has gets one warning, after the others, in the order given. The warnings are printed even if every frame is skipped.
+- `--skip` takes a scene's exact name. A name that no complete frame has gets one warning, after the recording's, in the order given. The warnings are printed even if every frame is skipped.
+- `--library` takes a function's exact name, and never means idle time. A name that no complete frame calls, skipped or not, gets one warning, after those for `--skip`, in the order given.
 - A frame that takes exactly the budget isn't slow. Frames are numbered from 1.
 - A time has at most 18 digits. A budget needs a unit, and has to be a whole number of microseconds.
 - At most 1,000 calls may be running as a frame starts.
@@ -33,7 +36,9 @@ None.
 - A recursive function's time is counted once in its total.
 - A frame in which a function didn't run counts as 0 toward its median, so a job that runs in under half of the ordinary frames counts as growth when it runs. That's so that a collector that always takes 6 ms is blamed. Of two middle values, a median is the higher.
 - A function only answers for growth that's matched by extra own time inside it, so a new caller of the usual work isn't blamed. That's the growth that's compared, both to find what grew most and to choose among the candidates.
-- A candidate has to have grown by a quarter of the overrun too, so blame never passes to a function that grew less.
+- A candidate has to have grown by a quarter of the overrun too, so blame never passes inward to a function that grew less. A library function's caller only has to have taken longer than usual.
+- A call's caller is the nearest function above it that isn't a library function. Even a call that takes no time has one. A library function's blame goes to the caller for which its time grew most, and in a tie to the one that the recording names first.
+- A library function's time for a caller includes all that it calls. So if it calls back a function that calls it again, the inner call counts once for each of the two callers.
 - If several tie for having grown most, blame starts from the one whose total grew most, and then from the one that the frame calls first. Idle time comes last.
 - A frame's account lists the own times that grew, most first, until they cover the overrun or none is left.
 - Groups are ordered by their total overrun. The ordinary frame that's drawn is the one of median length in the example's scene.
