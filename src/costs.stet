@@ -2,7 +2,7 @@
 part proofs/costs
 
 import ./frame {
-  Call, Frame, FunctionId, covers, innermost_at, is_within, own_times_where, ticks_between,
+  Call, Frame, FunctionId, Library, covers, innermost_at, is_within, own_times_where, ticks_between,
 }
 
 // Anything that a frame's time can go to.
@@ -142,4 +142,24 @@ pub fn within(frame: Frame, outer: Cause) -> Costs {
   }
 
   of_calls(calls)
+}
+
+// A library function, as one caller uses it.
+pub data Use { function: FunctionId, caller: FunctionId }
+
+// Returns how long each library function ran for each of its callers.
+pub fn of_uses(frame: Frame, library: Library) -> Map<Use, Int> {
+  if library.is_empty() { return Map() }
+
+  callers = frame.find_callers(library)
+  var tallies = Map<Use, Tally>()
+  for at, call in frame.calls {
+    if library.has(call.function) and callers[at] is some(caller) {
+      tallies.get_or_insert(Use { function: call.function, caller }, Tally {}).add(call)
+    }
+  }
+
+  var times = Map<Use, Int>()
+  for use, tally in tallies { times[use] = tally.cost.total }
+  times
 }

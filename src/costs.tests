@@ -1,4 +1,4 @@
-import ./helpers { parse }
+import ./helpers { library_of, parse, sketch }
 
 test "a recursive function's time is counted once" {
   recorded = parse(
@@ -31,4 +31,24 @@ test "the own times add up to the frame, and a total is the time spent on the st
 
     expect cost.total == ticks
   }
+}
+
+// The library is `json` and `pcall`.
+fn uses_in(outline: Str) -> List<Text> {
+  recorded = sketch([outline])
+  of_uses(recorded.frames[0], library_of(recorded, ["json", "pcall"]))
+    .map((use, time) => "{recorded.names[use.function]} for {recorded.names[use.caller]}: {time}")
+}
+
+test "a library function runs for the nearest function above it that isn't in the library" {
+  expect uses_in("update( save( 1 pcall( 2 json( 4 ) ) ) json( 8 ) save( json( 16 ) ) )")
+    == ["pcall for save: 6", "json for save: 20", "json for update: 8"]
+  expect uses_in("save( 1 ) pcall( json( 2 ) )").is_empty()
+  expect uses_in("save( json( ) )") == ["json for save: 0"]
+}
+
+test "recursion is counted once for each caller" {
+  expect uses_in("save( json( 1 json( 2 save( json( 4 ) ) ) ) )") == ["json for save: 7"]
+  expect uses_in("save( json( 1 item( 2 json( 4 ) ) ) )")
+    == ["json for save: 7", "json for item: 4"]
 }

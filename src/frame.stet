@@ -9,6 +9,9 @@ pub type Micros = Int where 0 <= it <= max_micros
 // A position in the recording's list of function names.
 pub type FunctionId = Size
 
+// The functions that the programmer can't change.
+pub type Library = Set<FunctionId>
+
 // A position in the recording's list of scene names.
 pub type SceneId = Size
 
@@ -189,4 +192,17 @@ pub fn Frame.mark_within(self, function: FunctionId) -> List<Bool> {
   }
 
   marks
+}
+
+// Returns each call's caller, which is the nearest function above it that isn't in the library.
+pub fn Frame.find_callers(self, library: Library) -> List<FunctionId?> {
+  var callers = List<FunctionId?>()
+  var above = List<Size>()  // positions of running calls outside the library, the innermost last
+  for at, call in @calls {
+    while above.last() is some(outer) and @calls[outer].depth >= call.depth { _ = above.pop() }
+    callers.push(above.last().map(outer => @calls[outer].function))
+    if not library.has(call.function) { above.push(at) }
+  }
+
+  callers
 }

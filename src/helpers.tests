@@ -1,5 +1,5 @@
 import ./baseline { Baseline }
-import ./frame { Frame, Micros, OpenFrame, SceneId, no_scene }
+import ./frame { Frame, Library, Micros, OpenFrame, SceneId, no_scene }
 import ./recording { Reader, Recording }
 
 // Reads a recording whose lines are separated by line breaks or semicolons.
@@ -60,6 +60,10 @@ pub fn sketch_lines(frames: [Str]) -> Text {
 }
 
 pub fn sketch(frames: [Str]) -> Recording { parse(sketch_lines(frames)) }
+
+pub fn library_of(recorded: Recording, names: [Str]) -> Library {
+  Set.of(names.filter_map(name => Size.of(try recorded.names.find_where(each => each == name))))
+}
 
 // Takes all the frames as one scene.
 pub fn baseline_of(frames: [Frame], budget: Micros) -> Baseline {
