@@ -3,7 +3,7 @@ import ./baseline { Baseline, are_ordinary, example_is_typical, is_selection, is
 import ./blame { Change }
 import ./blame_rules { Evidence }
 import ./costs { Cause }
-import ./frame { Frame, Micros, SceneId, no_scene }
+import ./frame { Frame, Library, Micros, SceneId, no_scene }
 import ./sole_slowdown { blames_sole_slowdown, sole_slowdown_is_blamed }
 
 pub data SlowFrame {
@@ -88,6 +88,7 @@ fn find_baselines(
   scenes: Scenes,
   budget: Micros,
   skipped: Set<SceneId>,
+  library: Library,
 ) -> Baselines {
   proved require are_scenes_of(scenes, frames)
   claim every scene: SceneId {
@@ -101,7 +102,9 @@ fn find_baselines(
 
   var baselines: Baselines = Map()
   for scene, members in scenes {
-    if not skipped.has(scene) { baselines[scene] = Baseline.new(frames, members, budget) }
+    if not skipped.has(scene) {
+      baselines[scene] = Baseline.new(frames, members, budget, library)
+    }
   }
 
   baselines
@@ -145,7 +148,12 @@ fn group_by_culprit(slow_frames: [SlowFrame]) -> List<Group> {
   causes.map(cause => Group { cause, members: slow_frames.filter(slow => slow.cause() == cause) })
 }
 
-pub fn Analysis.new(frames: [Frame], budget: Micros, skipped: Set<SceneId> = Set()) -> Analysis {
+pub fn Analysis.new(
+  frames: [Frame],
+  budget: Micros,
+  skipped: Set<SceneId> = Set(),
+  library: Library = Set(),
+) -> Analysis {
   // A frame is listed once if it's over the budget and isn't skipped, and otherwise not at all.
   claim every at, frame in frames {
     result.slow_frames.count(slow => slow.at == at)
@@ -224,7 +232,7 @@ pub fn Analysis.new(frames: [Frame], budget: Micros, skipped: Set<SceneId> = Set
   }
 
   scenes = group_by_scene(frames)
-  baselines = find_baselines(frames, scenes, budget, skipped)
+  baselines = find_baselines(frames, scenes, budget, skipped, library)
   prove every scene, baseline in baselines { not baseline.ordinary.is_empty() } by {
     example_is_typical(baseline, frames, scenes[scene], budget)
   }

@@ -1,14 +1,15 @@
 // Works out what's ordinary in a scene, so that its slow frames have something to be compared with.
 part proofs/baseline
 
-import ./costs { Cause, Costs, cost_in, own_time, total_time }
-import ./frame { Frame, Micros }
+import ./costs { Cause, Costs, Use, cost_in, own_time, total_time }
+import ./frame { Frame, Library, Micros }
 
 pub data Usual { total: Micros = 0, own: Micros = 0 }
 
 pub data Baseline {
   ordinary: List<Size>,  // positions among the frames, fastest first
   usual: Map<Cause, Usual>,
+  usual_uses: Map<Use, Micros>,
 }
 
 pub fn is_slow(frame: Frame, budget: Micros) -> Bool { frame.duration > budget }
@@ -98,8 +99,27 @@ fn add_samples(edit samples: Map<Cause, Samples>, spent: Costs) {
   }
 }
 
+// Returns how long each library function usually runs for each of its callers.
+fn find_usual_uses(frames: [Frame], ordinary: [Size], library: Library) -> Map<Use, Micros> {
+  var samples = Map<Use, List<Int>>()
+  for at in ordinary {
+    for use, time in costs.of_uses(frames[at], library) {
+      samples.get_or_insert(use, []).push(time)
+    }
+  }
+
+  var usual = Map<Use, Micros>()
+  for use, times in samples { usual[use] = median(times, ordinary.size) }
+  usual
+}
+
 // `members` has the positions of the scene's frames.
-pub fn Baseline.new(frames: [Frame], members: [Size], budget: Micros) -> Baseline {
+pub fn Baseline.new(
+  frames: [Frame],
+  members: [Size],
+  budget: Micros,
+  library: Library,
+) -> Baseline {
   proved require is_selection(members, frames)
   claim are_ordinary(result.ordinary, frames, members, budget)
   claim result.has_medians_of(frames)
@@ -142,11 +162,12 @@ pub fn Baseline.new(frames: [Frame], members: [Size], budget: Micros) -> Baselin
     samples_give_medians(Usual {}, samples, frames, ordinary, cause)
   }
 
-  Baseline { ordinary, usual }
+  Baseline { ordinary, usual, usual_uses: find_usual_uses(frames, ordinary, library) }
 }
 
 // What never ran in an ordinary frame usually takes no time.
 pub fn Baseline.usual_for(self, cause: Cause) -> Usual { @usual.get(cause) else Usual {} }
+pub fn Baseline.usual_for_use(self, use: Use) -> Micros { @usual_uses.get(use) else 0 }
 
 // Returns the position of the ordinary frame of median length.
 pub fn Baseline.example(self) -> Size { @ordinary[@ordinary.size / 2] }

@@ -1,4 +1,4 @@
-import ./helpers { baseline_of, sketch }
+import ./helpers { baseline_of, library_of, sketch }
 
 test "what's usual is the median of the frames that are within the budget" {
   recorded =
@@ -9,6 +9,21 @@ test "what's usual is the median of the frames that are within the budget" {
   expect baseline.usual_for(:function(1)) == Usual { total: 4, own: 4 }
   expect baseline.usual_for(:function(2)) == Usual { total: 0, own: 0 }
   expect baseline.usual_for(:idle) == Usual { total: 1, own: 1 }
+}
+
+test "a library function has a usual time for each caller, counting 0 where it didn't run for it" {
+  recorded = sketch([
+    "hud( json( 9 ) ) save( json( 5 ) )",
+    "hud( json( 1 ) json( 2 ) ) save( 5 )",
+    "hud( json( 90 ) ) save( json( 90 ) )",
+    "hud( json( 4 ) ) json( 5 )",
+    "1",
+  ])
+
+  (hud, json, save) = (0, 1, 2)
+  baseline = baseline_of(recorded.frames, 20, library_of(recorded, ["json"]))
+  expect baseline.usual_for_use(Use { function: json, caller: hud }) == 4
+  expect baseline.usual_for_use(Use { function: json, caller: save }) == 0
 }
 
 test "one empty frame doesn't set what's usual for a game that's always slow" {

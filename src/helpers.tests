@@ -66,8 +66,8 @@ pub fn library_of(recorded: Recording, names: [Str]) -> Library {
 }
 
 // Takes all the frames as one scene.
-pub fn baseline_of(frames: [Frame], budget: Micros) -> Baseline {
-  Baseline.new(frames, List.filled_by(frames.size, at => at), budget)
+pub fn baseline_of(frames: [Frame], budget: Micros, library: Library = Set()) -> Baseline {
+  Baseline.new(frames, List.filled_by(frames.size, at => at), budget, library)
 }
 
 pub type FewScenes = Int where 0 <= it <= 2
