@@ -110,7 +110,12 @@ fn find_baselines(
   baselines
 }
 
-fn find_slow_frames(frames: [Frame], baselines: Baselines, budget: Micros) -> List<SlowFrame> {
+fn find_slow_frames(
+  frames: [Frame],
+  baselines: Baselines,
+  budget: Micros,
+  library: Library,
+) -> List<SlowFrame> {
   claim every at, frame in frames {
     result.count(slow => slow.at == at)
       == if frame.duration > budget and baselines.has(frame.scene) { 1 } else { 0 }
@@ -124,6 +129,7 @@ fn find_slow_frames(frames: [Frame], baselines: Baselines, budget: Micros) -> Li
     baseline = baselines.get(frame.scene) else continue
     overrun = frame.duration - budget
     culprit = blame.find_culprit(frame, baseline, overrun)
+      .map(grown => blame.move_to_caller(grown, frame, baseline, library))
     found.push(SlowFrame { at, overrun, culprit })
   }
 
@@ -237,7 +243,7 @@ pub fn Analysis.new(
     example_is_typical(baseline, frames, scenes[scene], budget)
   }
 
-  slow_frames = find_slow_frames(frames, baselines, budget)
+  slow_frames = find_slow_frames(frames, baselines, budget, library)
   prove every slow in slow_frames {
     blames_sole_slowdown(
       slow.cause(),

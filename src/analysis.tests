@@ -1,4 +1,4 @@
-import ./helpers { FewScenes, Step, play_scenes, sketch }
+import ./helpers { FewFunctions, FewScenes, Step, play_scenes, sketch }
 
 test "slow frames are grouped by culprit, with the costliest group first" {
   recorded = sketch([
@@ -79,12 +79,18 @@ fn time_running(frame: Frame, cause: Cause) -> Int {
   ticks
 }
 
+// Tries no library, and then one with this function in it.
+fn each_library(function: FewFunctions) -> Library {
+  if each(false, true) { Set.of([Size(function)]) } else { Set() }
+}
+
 test "a culprit ran for longer than it did in most ordinary frames" (
   plays: List<(FewScenes, List<Step>)>,
   budget: u8,
+  function: FewFunctions,
 ) {
   frames = play_scenes(plays)
-  found = Analysis.new(frames, Int(budget))
+  found = Analysis.new(frames, Int(budget), library: each_library(function))
   for slow in found.slow_frames {
     culprit = slow.culprit else continue
     expect culprit.time == time_running(frames[slow.at], culprit.cause)
@@ -105,16 +111,32 @@ fn verdicts_in(scene: SceneId, frames: [Frame], found: Analysis) -> List<(Frame,
 test "a scene's verdicts are the same if the other scenes are removed or skipped" (
   plays: List<(FewScenes, List<Step>)>,
   budget: u8,
+  function: FewFunctions,
 ) {
   frames = play_scenes(plays)
-  found = Analysis.new(frames, Int(budget))
+  library = each_library(function)
+  found = Analysis.new(frames, Int(budget), library: library)
   for scene in 0..3 {
     alone = frames.filter(frame => frame.scene == scene)
     expect verdicts_in(scene, frames, found)
-      == verdicts_in(scene, alone, Analysis.new(alone, Int(budget)))
+      == verdicts_in(scene, alone, Analysis.new(alone, Int(budget), library: library))
 
     others = scene_set([(scene + 1) % 3, (scene + 2) % 3])
     expect verdicts_in(scene, frames, found)
-      == verdicts_in(scene, frames, Analysis.new(frames, Int(budget), others))
+      == verdicts_in(scene, frames, Analysis.new(frames, Int(budget), others, library))
+  }
+}
+
+test "a culprit that isn't a library function is kept" (
+  plays: List<(FewScenes, List<Step>)>,
+  budget: u8,
+  function: FewFunctions,
+) {
+  frames = play_scenes(plays)
+  plain = Analysis.new(frames, Int(budget)).slow_frames
+  moved = Analysis.new(frames, Int(budget), library: Set.of([Size(function)])).slow_frames
+  expect moved.size == plain.size
+  for at, slow in plain {
+    if slow.cause() != Cause.function(function) { expect moved[at] == slow }
   }
 }

@@ -5,7 +5,7 @@ import bitset { BitSet }
 import ./baseline { Baseline }
 import ./blame_rules { Evidence, causes_in, is_named_before }
 import ./costs { Cause, Costs, cost_in, own_time, own_time_inside, total_time }
-import ./frame { Frame, Micros }
+import ./frame { Frame, FunctionId, Library, Micros }
 import ./nesting { are_distinct }
 
 // A cause's time in one frame, beside its usual time.
@@ -193,6 +193,44 @@ pub fn find_culprit(frame: Frame, baseline: Baseline, overrun: Micros) -> Change
   chosen = innermost(candidates, inside)
   proof best_is_innermost(chosen, candidates, inside, evidence, leader.change.cause)
   chosen.change
+}
+
+// `use_growth` is how much longer than usual a library function ran for this caller.
+type Caller { change: Change, use_growth: Int }
+
+// Leaves out the callers that took no longer than usual, since those are never blamed.
+fn list_callers(
+  function: FunctionId,
+  frame: Frame,
+  baseline: Baseline,
+  library: Library,
+) -> List<Caller> {
+  spent = costs.of_frame(frame)
+  var callers = List<Caller>()
+  for use, time in costs.of_uses(frame, library) {
+    cause = Cause.function(use.caller)
+    change = Change { cause, time: spent[cause].total, usual: baseline.usual_for(cause).total }
+    if use.function == function and change.growth() > 0 {
+      callers.push(Caller { change, use_growth: time - baseline.usual_for_use(use) })
+    }
+  }
+
+  callers
+}
+
+// Moves the blame from a library function to the caller for which its time grew most. Any other
+// culprit keeps the blame, and so does one that has no caller to blame.
+pub fn move_to_caller(
+  culprit: Change,
+  frame: Frame,
+  baseline: Baseline,
+  library: Library,
+) -> Change {
+  :function(function) = culprit.cause else return culprit
+  if not library.has(function) { return culprit }
+
+  callers = list_callers(function, frame, baseline, library)
+  callers.min_by(each => (-each.use_growth, naming_order(each.change.cause)))?.change else culprit
 }
 
 // Lists where the extra time went: the causes whose own time grew, most first, until they add up to

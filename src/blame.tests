@@ -1,7 +1,7 @@
 import random { Rng }
 import ./analysis { Analysis }
 import ./blame_model { Finding }
-import ./helpers { baseline_of, sketch }
+import ./helpers { baseline_of, library_of, sketch }
 
 const usual_frame = "update( 10 ai( 10 ) physics( 20 ) ) render( 50 ) 5"
 
@@ -175,9 +175,9 @@ test "the culprit is the one that the plain model finds, whatever changed" (seed
   }
 }
 
-fn findings(outlines: [Str], budget: Micros) -> List<Finding> {
+fn findings(outlines: [Str], budget: Micros, library: [Str] = []) -> List<Finding> {
   recorded = sketch(outlines)
-  found = Analysis.new(recorded.frames, budget)
+  found = Analysis.new(recorded.frames, budget, library: library_of(recorded, library))
   found.slow_frames.map(slow => {
     frame = recorded.frames[slow.at]
     account = account_for(frame, found.baseline_for(frame), slow.overrun)
@@ -214,16 +214,19 @@ test "every finding is the plain model's, when the ordinary frames differ" (seed
     == (outlines, budget, blame_model.findings(outlines, budget))
 }
 
-test "every finding is the plain model's, in a game that moves between scenes" (seed: u64) {
-  var rng = random.new(seed)
-  frames = make_up_frames(edit rng, rng.between(2, 40)).map(frame => {
+fn make_up_scenes(edit rng: Rng) -> List<Text> {
+  make_up_frames(edit rng, rng.between(2, 40)).map(frame => {
     if rng.chance(0.3) {
       "{["(no scene)", "a", "level 1"][rng.below(3)]}: {frame}"
     } else {
       copy frame
     }
   })
+}
 
+test "every finding is the plain model's, in a game that moves between scenes" (seed: u64) {
+  var rng = random.new(seed)
+  frames = make_up_scenes(edit rng)
   outlines = frames.map(frame => frame[..])
   lengths = outlines.map(outline => length_of(outline.cut(':').1 else outline)).sorted()
   budget = each(lengths[0], lengths[rng.below(lengths.size)])
@@ -240,4 +243,38 @@ test "a job is growth when it runs, unless half of the ordinary frames run it" {
 test "a steady job that seldom runs takes the blame from a smaller stutter on top of it" {
   (plain, busy) = ("a( 10 )", "a( 10 ) job( 80 )")
   expect findings([plain, busy, plain, "{busy} gc( 40 )"], 100)[0].verdict == "job +80"
+}
+
+test "every finding is the plain model's, whichever functions are in the library" (seed: u64) {
+  var rng = random.new(seed)
+  frames = make_up_scenes(edit rng)
+  outlines = frames.map(frame => frame[..])
+  lengths = outlines.map(outline => length_of(outline.cut(':').1 else outline)).sorted()
+  budget = lengths[rng.below(lengths.size)]
+  library = shared_names.map(name => name[..]).filter(_ => rng.chance(0.5))
+  expect (outlines, budget, library, findings(outlines, budget, library))
+    == (outlines, budget, library, blame_model.findings(outlines, budget, library))
+}
+
+// The budget is 100, and the library is `json` and `pcall`.
+fn library_verdict(slow: Str, ordinary: Str) -> Text {
+  findings([ordinary, slow], 100, ["json", "pcall"])[0].verdict
+}
+
+test "a caller that took no longer than usual isn't blamed for a library function" {
+  // `save` only hands its usual work to `json`.
+  expect library_verdict("save( json( 60 ) ) 30 json( 20 )", "save( 60 ) 30") == "json +80"
+  expect library_verdict("save( json( 60 ) ) 30 hud( json( 20 ) )", "save( 60 ) 30") == "hud +20"
+  expect library_verdict("save( json( 61 ) ) 30 hud( json( 20 ) )", "save( 60 ) 30") == "save +1"
+}
+
+test "a caller is blamed however small its share of the library function's growth" {
+  slow = "a( json( 20 ) ) b( json( 20 ) ) c( json( 21 ) ) d( json( 20 ) ) e( json( 20 ) ) 99"
+  expect library_verdict(slow, "99") == "c +21"
+  expect library_verdict("hud( 1 json( 10 ) ) json( 100 )", "hud( json( 10 ) )") == "hud +1"
+}
+
+test "a caller isn't preferred for its other work, even in the library" {
+  slow = "hud( 20 pcall( 20 ) json( 40 ) ) save( json( 50 ) )"
+  expect library_verdict(slow, "1") == "save +50"
 }

@@ -5,15 +5,18 @@
 type Timeline {
   scene: Text,
   stacks: List<List<Text>>,
-  names: List<Text>,  // in the order that they're first called, and then idle time
+  names: List<Text>,          // in the order that they're first called, and then idle time
+  entered: List<List<Text>>,  // the stack as each call begins, even one that takes no time
 }
 
 fn Timeline.new(scene: Str, outline: Str) -> Timeline {
   var stacks = List<List<Text>>(), names = List<Text>(), stack = List<Text>()
+  var entered = List<List<Text>>()
   for word in outline.words() {
     if word.strip_suffix("(") is some(name) {
       stack.push(name)
       names.push_unique(name)
+      entered.push(stack)
     } else if word.to_int() is some(micros) {
       stacks.grow_by(micros, if stack.is_empty() { ["(idle)"] } else { stack })
     } else {
@@ -21,7 +24,7 @@ fn Timeline.new(scene: Str, outline: Str) -> Timeline {
     }
   }
 
-  Timeline { scene, stacks, names: names + ["(idle)"] }
+  Timeline { scene, stacks, names: names + ["(idle)"], entered }
 }
 
 fn Timeline.total(self, name: Text) -> Int { @stacks.count(stack => stack.has(name)) }
@@ -31,8 +34,23 @@ fn Timeline.time_inside(self, inner: Text, outer: Text) -> Int {
   @stacks.count(stack => stack.find(outer) is some(at) and stack[at..].has(inner))
 }
 
+// Whether the stack has a call of `name` with `caller` above it, and only library calls between.
+fn runs_for(stack: [Text], name: Text, caller: Text, library: [Str]) -> Bool {
+  for at, each in stack {
+    if each == name and stack[..at].filter(above => not library.has(above)).last() == caller {
+      return true
+    }
+  }
+
+  false
+}
+
+fn Timeline.time_for(self, name: Text, caller: Text, library: [Str]) -> Int {
+  @stacks.count(stack => runs_for(stack, name, caller, library))
+}
+
 // What one scene says of each name, in the order that the whole recording first names them.
-type Usual { totals: Map<Text, Int>, owns: Map<Text, Int> }
+type Usual { totals: Map<Text, Int>, owns: Map<Text, Int>, ordinary: List<Timeline> }
 
 fn median(times: [Int]) -> Int { times.sorted()[times.size / 2] }
 
@@ -47,7 +65,7 @@ fn Usual.new(recorded: [Timeline], scene: Str, budget: Int) -> Usual {
   }
 
   names = recorded.flat_map(frame => frame.names.filter(name => name != "(idle)")) + ["(idle)"]
-  var usual = Usual { totals: Map(), owns: Map() }
+  var usual = Usual { totals: Map(), owns: Map(), ordinary }
   for name in Set.of(names) {
     usual.totals[name] = median(ordinary.map(frame => frame.total(name)))
     usual.owns[name] = median(ordinary.map(frame => frame.own(name)))
@@ -56,7 +74,7 @@ fn Usual.new(recorded: [Timeline], scene: Str, budget: Int) -> Usual {
   usual
 }
 
-type Model { usual: read Usual, slow: read Timeline }
+type Model { usual: read Usual, slow: read Timeline, library: [Str] }
 
 fn Model.total_growth(self, name: Text) -> Int { @slow.total(name) - @usual.totals[name] }
 fn Model.own_growth(self, name: Text) -> Int { @slow.own(name) - @usual.owns[name] }
@@ -78,6 +96,27 @@ fn Model.is_passed_over(self, name: Text, other: Text, growth: Int) -> Bool {
   if is_mutual { @own_growth(name) < @own_growth(other) } else { true }
 }
 
+fn Model.growth_for(self, name: Text, caller: Text) -> Int {
+  @slow.time_for(name, caller, @library)
+    - median(@usual.ordinary.map(frame => frame.time_for(name, caller, @library)))
+}
+
+// Returns who answers for a culprit, which may be a library function.
+fn Model.answerable(self, name: Text) -> Text {
+  if not @library.has(name) { return name }
+
+  callers = @usual.totals.keys().filter(caller => {
+    @slow.entered.any(stack => runs_for(stack, name, caller, @library))
+      and @total_growth(caller) > 0
+  })
+
+  for caller in callers {
+    if callers.all(other => @growth_for(name, other) <= @growth_for(name, caller)) { return caller }
+  }
+
+  name
+}
+
 // Returns the culprit's name and how much its total grew.
 fn Model.verdict(self, overrun: Int) -> Text {
   growths = Map.of(@slow.names, name => (name, @growth(name)))
@@ -94,7 +133,8 @@ fn Model.verdict(self, overrun: Int) -> Text {
 
   for name in @usual.totals.keys() {
     if left.has(name) and left.all(other => growths[other] <= growths[name]) {
-      return "{name} +{@total_growth(name)}"
+      blamed = @answerable(name)
+      return "{blamed} +{@total_growth(blamed)}"
     }
   }
 
@@ -117,7 +157,7 @@ fn Model.account(self, overrun: Int) -> List<Text> {
 pub data Finding { at: Int, verdict: Text, account: List<Text> }
 
 // Returns what the rules say of each slow frame, in time order.
-pub fn findings(outlines: [Str], budget: Int) -> List<Finding> {
+pub fn findings(outlines: [Str], budget: Int, library: [Str] = []) -> List<Finding> {
   var frames = List<Timeline>(), scene = "(no scene)"
   for outline in outlines {
     if outline.cut(':') is (name, some(_)) { scene = name }
@@ -127,7 +167,7 @@ pub fn findings(outlines: [Str], budget: Int) -> List<Finding> {
   var found = List<Finding>()
   for at, slow in frames {
     usual = Usual(frames, slow.scene, budget)
-    (model, overrun) = (Model { usual, slow }, slow.stacks.size - budget)
+    (model, overrun) = (Model { usual, slow, library }, slow.stacks.size - budget)
     if overrun > 0 {
       found.push(Finding { at, verdict: model.verdict(overrun), account: model.account(overrun) })
     }
