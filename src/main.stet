@@ -4,7 +4,7 @@ import io
 import system
 import ./analysis { Analysis }
 import ./chart
-import ./frame { Micros, SceneId, max_micros }
+import ./frame { Library, Micros, SceneId, max_micros }
 import ./listing
 import ./recording { BadLine, Reader, Recording }
 import ./sample
@@ -21,6 +21,7 @@ data Options {
   budget: Budget = 16667us,  // the time that a frame may take, such as 33.3ms
   out: cli.File?,            // save to this file, and don't print
   skip: List<Text>,          // leave out this scene's frames
+  library: List<Text>,       // blame this function's caller in its place
 }
 
 type FrameCount = Int where it >= 1, "must be at least 1"
@@ -32,7 +33,10 @@ data SampleOptions {
 Command is cli.Cli
 
 Options is cli.Cli {
-  budget as "-b --budget TIME", out as "-o --out FILE", skip as "--skip NAME"
+  budget as "-b --budget TIME",
+  out as "-o --out FILE",
+  skip as "--skip NAME",
+  library as "--library NAME"
 }
 
 table ExitCode  | number: u8 {
@@ -79,11 +83,23 @@ fn scenes_to_skip(recorded: Recording, names: [Text]) -> Set<SceneId> {
     }
   }
 
-  if skipped.size == scenes.size {
-    fail Failure { code: :bad_request, message: "every frame is skipped" }
+  skipped
+}
+
+fn find_library(recorded: Recording, names: [Text]) -> Library {
+  var library: Library = Set()
+  if names.is_empty() { return library }  // That saves a pass over every call.
+
+  functions = recorded.functions()
+  for name in Set.of(names) {
+    if functions.get(name) is some(function) {
+      library.add(function)
+    } else {
+      io.print_error("slowframes: no frame calls `{name}`")
+    }
   }
 
-  skipped
+  library
 }
 
 // Standard input is a file too, after `< game.rec`.
@@ -115,7 +131,12 @@ fn report(file: cli.FileOrDash, options: Options, present: fn(Recording, Analysi
   refuse_overwrite(file, options.out)
   recorded = read_recording(file)
   skipped = scenes_to_skip(recorded, options.skip)
-  found = Analysis.new(recorded.frames, options.budget.micros(), skipped)
+  library = find_library(recorded, options.library)
+  if recorded.frames.all(frame => skipped.has(frame.scene)) {
+    fail Failure { code: :bad_request, message: "every frame is skipped" }
+  }
+
+  found = Analysis.new(recorded.frames, options.budget.micros(), skipped, library)
   write_output(options.out, present(recorded, found))
 }
 

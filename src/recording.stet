@@ -27,6 +27,21 @@ pub fn Recording.scenes(self) -> Map<Text, SceneId> {
   Map.of(ids.keys(), id => (copy @scene_names[id], id))
 }
 
+// Returns the functions that a complete frame calls, by name.
+pub fn Recording.functions(self) -> Map<Text, FunctionId> {
+  var is_called = List.filled(@names.size, false)
+  for frame in @frames {
+    for call in frame.calls { is_called[call.function] = true }
+  }
+
+  var functions = Map<Text, FunctionId>()
+  for id, name in @names {
+    if is_called[id] { functions[name] = id }
+  }
+
+  functions
+}
+
 // Says what was odd about the way that the recording ended.
 pub fn Recording.warnings(self) -> List<Text> {
   var warnings = List<Text>()
