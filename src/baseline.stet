@@ -1,7 +1,7 @@
 // Works out what's ordinary in a scene, so that its slow frames have something to be compared with.
 part proofs/baseline
 
-import ./costs { Cause, Costs, Use, cost_in, own_time, total_time }
+import ./costs { Cause, Costs, Use, cost_in, own_time, total_time, use_time }
 import ./frame { Frame, Library, Micros }
 
 pub data Usual { total: Micros = 0, own: Micros = 0 }
@@ -63,6 +63,17 @@ pub spec fn Baseline.has_medians_of(self, frames: [Frame]) -> Bool {
   }
 }
 
+pub spec fn use_times(frames: [Frame], positions: [Size], use: Use, library: Library) -> [Int] {
+  positions.map(at => if at < frames.size { use_time(frames[at], use, library) } else { 0 })
+}
+
+// So is each library function's usual time for each caller.
+pub spec fn Baseline.has_use_medians_of(self, frames: [Frame], library: Library) -> Bool {
+  @ordinary.is_empty() or every use: Use {
+    is_median(@usual_for_use(use), use_times(frames, @ordinary, use, library))
+  }
+}
+
 // Returns the members that are within the budget, or their fastest tenth if that's more.
 fn ordinary_frames(frames: [Frame], members: [Size], budget: Micros) -> List<Size> {
   proved require is_selection(members, frames)
@@ -99,17 +110,55 @@ fn add_samples(edit samples: Map<Cause, Samples>, spent: Costs) {
   }
 }
 
+fn add_use_samples(edit samples: Map<Use, List<Int>>, times: Map<Use, Int>) {
+  claim every use: Use { is_use_added(old samples, samples, times, use) }
+
+  for use, time in times { samples.get_or_insert(use, []).push(time) }
+}
+
 // Returns how long each library function usually runs for each of its callers.
 fn find_usual_uses(frames: [Frame], ordinary: [Size], library: Library) -> Map<Use, Micros> {
+  claim ordinary.is_empty() or every use: Use {
+    is_median(result.get(use) else 0, use_times(frames, ordinary, use, library))
+  }
+
   var samples = Map<Use, List<Int>>()
-  for at in ordinary {
-    for use, time in costs.of_uses(frames[at], library) {
-      samples.get_or_insert(use, []).push(time)
+  for done, at in ordinary {
+    invariant every use: Use {
+      has_use_samples(samples, frames, ordinary[..done], use, library)
+    }
+
+    spec before = samples
+    times = costs.of_uses(frames[at], library)
+    add_use_samples(edit samples, times)
+    prove every use: Use {
+      has_use_samples(samples, frames, ordinary[..done + 1], use, library)
+    } by {
+      use_is_sampled(before, samples, times, frames, ordinary[..done + 1], use, library)
     }
   }
 
+  prove every use: Use { has_use_samples(samples, frames, ordinary, use, library) }
   var usual = Map<Use, Micros>()
-  for use, times in samples { usual[use] = median(times, ordinary.size) }
+  for use, times in samples {
+    invariant every done: Use {
+      if samples.has(done) and not _rest.has(done) {
+        usual.get(done) is some(found) and is_usual_use(found, frames, ordinary, done, library)
+      } else {
+        not usual.has(done)
+      }
+    }
+
+    usual[use] = median(times, ordinary.size)
+    proof use_samples_give_median(usual[use], samples, frames, ordinary, use, library)
+  }
+
+  prove every use: Use {
+    if not samples.has(use) { is_usual_use(0, frames, ordinary, use, library) }
+  } by {
+    use_samples_give_median(0, samples, frames, ordinary, use, library)
+  }
+
   usual
 }
 
@@ -123,6 +172,7 @@ pub fn Baseline.new(
   proved require is_selection(members, frames)
   claim are_ordinary(result.ordinary, frames, members, budget)
   claim result.has_medians_of(frames)
+  claim result.has_use_medians_of(frames, library)
 
   ordinary = ordinary_frames(frames, members, budget)
   var samples = Map<Cause, Samples>()

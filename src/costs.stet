@@ -2,7 +2,8 @@
 part proofs/costs
 
 import ./frame {
-  Call, Frame, FunctionId, Library, covers, innermost_at, is_within, own_times_where, ticks_between,
+  Call, Frame, FunctionId, Library, covers, innermost_at, is_called_by, is_within, own_times_where,
+  ticks_between,
 }
 
 // Anything that a frame's time can go to.
@@ -147,16 +148,54 @@ pub fn within(frame: Frame, outer: Cause) -> Costs {
 // A library function, as one caller uses it.
 pub data Use { function: FunctionId, caller: FunctionId }
 
+pub spec fn is_use(calls: [Call], at: Int, use: Use, library: Library) -> Bool {
+  0 <= at < calls.size
+    and calls[at].function == use.function
+    and library.has(use.function)
+    and is_called_by(calls, at, use.caller, library)
+}
+
+pub spec fn has_use(frame: Frame, use: Use, library: Library) -> Bool {
+  any at in 0..frame.calls.size { is_use(frame.calls, at, use, library) }
+}
+
+pub spec fn runs_for(calls: [Call], use: Use, library: Library, tick: Int) -> Bool {
+  any at, call in calls { is_use(calls, at, use, library) and covers(call, tick) }
+}
+
+pub spec fn use_time(frame: Frame, use: Use, library: Library) -> Int {
+  range_list(0, frame.duration).count(tick => runs_for(frame.calls, use, library, tick))
+}
+
 // Returns how long each library function ran for each of its callers.
 pub fn of_uses(frame: Frame, library: Library) -> Map<Use, Int> {
+  claim every use: Use { result.has(use) == has_use(frame, use, library) }
+  claim every use: Use { (result.get(use) else 0) == use_time(frame, use, library) }
+
   if library.is_empty() { return Map() }
 
   callers = frame.find_callers(library)
   var tallies = Map<Use, Tally>()
   for at, call in frame.calls {
+    invariant every use: Use {
+      tallies.has(use) == any done in 0..at { is_use(frame.calls, done, use, library) }
+    }
+
+    invariant every use: Use {
+      tally = tallies.get(use) else Tally {}
+      tally.cost.total == tallied_use(frame.calls, at, use, library).total
+        and tally.counted_until == tallied_use(frame.calls, at, use, library).until
+    }
+
     if library.has(call.function) and callers[at] is some(caller) {
       tallies.get_or_insert(Use { function: call.function, caller }, Tally {}).add(call)
     }
+  }
+
+  prove every use: Use {
+    tallied_use(frame.calls, frame.calls.size, use, library).total == use_time(frame, use, library)
+  } by {
+    use_is_tallied(frame, use, library)
   }
 
   var times = Map<Use, Int>()

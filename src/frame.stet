@@ -194,12 +194,55 @@ pub fn Frame.mark_within(self, function: FunctionId) -> List<Bool> {
   marks
 }
 
+// The call at `outer` isn't in the library, and the one at `at` is that call or is inside it.
+spec fn is_own_around(calls: [Call], at: Int, outer: Int, library: Library) -> Bool {
+  is_inside(calls, at, outer) and not library.has(calls[outer].function)
+}
+
+// Of the calls above the one at `at` that aren't in the library, the nearest is `caller`'s.
+pub spec fn is_called_by(calls: [Call], at: Int, caller: FunctionId, library: Library) -> Bool {
+  opaque
+  any outer in 0..at {
+    is_own_around(calls, at, outer, library)
+      and calls[outer].function == caller
+      and every nearer in outer + 1..at { not is_own_around(calls, at, nearer, library) }
+  }
+}
+
 // Returns each call's caller, which is the nearest function above it that isn't in the library.
 pub fn Frame.find_callers(self, library: Library) -> List<FunctionId?> {
+  claim result.size == @calls.size
+  claim every at, found in result {
+    every caller: FunctionId {
+      (found == caller) == is_called_by(@calls, at, caller, library)
+    }
+  }
+
   var callers = List<FunctionId?>()
   var above = List<Size>()  // positions of running calls outside the library, the innermost last
   for at, call in @calls {
-    while above.last() is some(outer) and @calls[outer].depth >= call.depth { _ = above.pop() }
+    invariant callers.size == at
+    invariant every done, found in callers {
+      every caller: FunctionId {
+        (found == caller) == is_called_by(@calls, done, caller, library)
+      }
+    }
+
+    invariant are_around(above, @calls, at, library)
+    invariant every outer in 0..at {
+      above.has(outer) or not is_own_around(@calls, at - 1, outer, library)
+    }
+
+    while above.last() is some(outer) and @calls[outer].depth >= call.depth {
+      invariant are_around(above, @calls, at, library)
+      invariant every each in 0..at {
+        above.has(each) or not is_own_around(@calls, at, each, library)
+      }
+
+      _ = above.pop()
+    }
+
+    proof last_is_caller(above, @calls, at, library)
     callers.push(above.last().map(outer => @calls[outer].function))
     if not library.has(call.function) { above.push(at) }
   }

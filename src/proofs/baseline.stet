@@ -159,3 +159,77 @@ proof fn middle_is_median(times: [Int]) {
 
   claim times.is_empty() or is_median(times[times.size / 2], times)
 }
+
+spec fn times_in(samples: Map<Use, List<Int>>, use: Use) -> [Int] {
+  if samples.get(use) is some(seen) { seen } else { [] }
+}
+
+spec fn is_use_added(
+  before: Map<Use, List<Int>>,
+  after: Map<Use, List<Int>>,
+  times: Map<Use, Int>,
+  use: Use,
+) -> Bool {
+  if times.get(use) is some(time) {
+    times_in(after, use) == times_in(before, use) + [time]
+  } else {
+    after.get(use) == before.get(use)
+  }
+}
+
+spec fn has_use_samples(
+  samples: Map<Use, List<Int>>,
+  frames: [Frame],
+  positions: [Size],
+  use: Use,
+  library: Library,
+) -> Bool {
+  opaque
+  is_sampled(times_in(samples, use), use_times(frames, positions, use, library))
+}
+
+proof fn use_is_sampled(
+  before: Map<Use, List<Int>>,
+  after: Map<Use, List<Int>>,
+  times: Map<Use, Int>,
+  frames: [Frame],
+  positions: [Size],
+  use: Use,
+  library: Library,
+) {
+  require positions.size > 0, positions[positions.size - 1] < frames.size
+  require has_use_samples(before, frames, positions[..positions.size - 1], use, library)
+  require is_use_added(before, after, times, use)
+  require (times.get(use) else 0) == use_time(frames[positions[positions.size - 1]], use, library)
+  claim has_use_samples(after, frames, positions, use, library)
+
+  prove use_times(frames, positions, use, library)
+    == use_times(frames, positions[..positions.size - 1], use, library) + [times.get(use) else 0]
+}
+
+spec fn is_usual_use(
+  usual: Int,
+  frames: [Frame],
+  positions: [Size],
+  use: Use,
+  library: Library,
+) -> Bool {
+  positions.is_empty() or is_median(usual, use_times(frames, positions, use, library))
+}
+
+proof fn use_samples_give_median(
+  usual: Int,
+  samples: Map<Use, List<Int>>,
+  frames: [Frame],
+  positions: [Size],
+  use: Use,
+  library: Library,
+) {
+  require has_use_samples(samples, frames, positions, use, library)
+  require positions.is_empty() or is_padded_median(usual, times_in(samples, use), positions.size)
+  claim is_usual_use(usual, frames, positions, use, library)
+
+  if not positions.is_empty() {
+    padding_keeps_median(usual, times_in(samples, use), use_times(frames, positions, use, library))
+  }
+}

@@ -207,3 +207,28 @@ proof fn within_is_tallied(frame: Frame, inner: FunctionId, outer: FunctionId) {
   )
   within_is_running(frame, outer)
 }
+
+spec fn tallied_use(calls: [Call], count: Int, use: Use, library: Library) -> Tallied {
+  tallied(chosen(calls, count, at => is_use(calls, at, use, library)), use.function)
+}
+
+proof fn use_is_tallied(frame: Frame, use: Use, library: Library) {
+  claim tallied_use(frame.calls, frame.calls.size, use, library).total
+    == use_time(frame, use, library)
+
+  count = frame.calls.size
+  calls = chosen(frame.calls, count, at => is_use(frame.calls, at, use, library))
+  chosen_are_ordered(frame, count, at => is_use(frame.calls, at, use, library))
+  total_is_counted(calls, use.function, frame.duration)
+  prove every tick in 0..frame.duration {
+    is_running(calls, :function(use.function), tick) == runs_for(frame.calls, use, library, tick)
+  } by {
+    chosen_are_running(
+      frame.calls,
+      count,
+      at => is_use(frame.calls, at, use, library),
+      use.function,
+      tick,
+    )
+  }
+}

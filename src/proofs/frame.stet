@@ -100,3 +100,25 @@ pub proof fn own_times_where(frame: Frame, count: Int, is_chosen: fn(Int) -> Boo
     )
   }
 }
+
+// These calls are outside the library and around the last of the first `count`, outermost first.
+spec fn are_around(above: [Size], calls: [Call], count: Int, library: Library) -> Bool {
+  every later, outer in above {
+    is_own_around(calls, count - 1, outer, library)
+      and every earlier in 0..later { above[earlier] < outer }
+  }
+}
+
+proof fn last_is_caller(above: [Size], calls: [Call], at: Int, library: Library) {
+  require 0 <= at < calls.size, are_around(above, calls, at, library)
+  require every outer in 0..at {
+    above.has(outer) or not is_own_around(calls, at, outer, library)
+  }
+
+  require above.is_empty() or calls[above[above.size - 1]].depth < calls[at].depth
+  claim every outer in above { is_own_around(calls, at, outer, library) }
+  claim every caller: FunctionId {
+    is_called_by(calls, at, caller, library)
+      == (above.last() is some(outer) and calls[outer].function == caller)
+  }
+}
