@@ -98,6 +98,7 @@ fn find_baselines(
   claim every scene, baseline in result {
     are_ordinary(baseline.ordinary, frames, scenes[scene], budget)
       and baseline.has_medians_of(frames)
+      and baseline.has_use_medians_of(frames, library)
   }
 
   var baselines: Baselines = Map()
@@ -128,8 +129,7 @@ fn find_slow_frames(
     if not is_slow(frame, budget) { continue }
     baseline = baselines.get(frame.scene) else continue
     overrun = frame.duration - budget
-    culprit = blame.find_culprit(frame, baseline, overrun)
-      .map(grown => blame.move_to_caller(grown, frame, baseline, library))
+    culprit = blame.assign(frame, baseline, overrun, library)
     found.push(SlowFrame { at, overrun, culprit })
   }
 
@@ -195,6 +195,7 @@ pub fn Analysis.new(
     result.scenes.get(scene) is some(members)
       and are_ordinary(baseline.ordinary, frames, members, budget)
       and baseline.has_medians_of(frames)
+      and baseline.has_use_medians_of(frames, library)
   }
 
   // So a slow frame is never compared with a frame of another scene.
@@ -211,21 +212,27 @@ pub fn Analysis.new(
   claim every slow in result.slow_frames {
     slow.at < frames.size
       and if slow.culprit is some(culprit) {
-        blame.is_fair(
-          culprit,
-          frames[slow.at],
-          result.baselines[frames[slow.at].scene],
-          frames[slow.at].duration - budget,
-        )
+        blame.is_growth(culprit, frames[slow.at], result.baselines[frames[slow.at].scene])
+      }
+  }
+
+  // That's by a quarter of the overrun, unless it's a library function's caller.
+  claim every slow in result.slow_frames {
+    slow.at < frames.size
+      and if slow.culprit is some(culprit) {
+        (culprit.time - culprit.usual) * 4 >= frames[slow.at].duration - budget
+          or blame.calls_library(culprit.cause, frames[slow.at], library)
       }
   }
 
   // Each verdict follows the rules of blame, even if it's that there's no culprit.
   claim every slow in result.slow_frames {
-    slow.at < frames.size and slow.evidence(frames, result.baselines).allows(slow.cause())
+    slow.at < frames.size
+      and slow.evidence(frames, result.baselines).allows_with(slow.cause(), library)
   }
 
-  // If just one function slowed down, it's the culprit.
+  // If just one function slowed down, it's the culprit, or else it's in the library and its caller
+  // is.
   claim every slow in result.slow_frames {
     slow.at < frames.size
       and blames_sole_slowdown(
@@ -234,6 +241,7 @@ pub fn Analysis.new(
         frames,
         result.baselines[frames[slow.at].scene].ordinary,
         budget,
+        library,
       )
   }
 
@@ -251,9 +259,10 @@ pub fn Analysis.new(
       frames,
       baselines[frames[slow.at].scene].ordinary,
       budget,
+      library,
     )
   } by {
-    sole_slowdown_is_blamed(slow.evidence(frames, baselines), slow.cause(), frames, budget)
+    sole_slowdown_is_blamed(slow.evidence(frames, baselines), slow.cause(), frames, budget, library)
   }
 
   groups = group_by_culprit(slow_frames).sorted_by(group => -group.total_overrun())

@@ -4,7 +4,7 @@ part proofs/blame
 import bitset { BitSet }
 import ./baseline { Baseline }
 import ./blame_rules { Evidence, causes_in, is_named_before }
-import ./costs { Cause, Costs, cost_in, own_time, own_time_inside, total_time }
+import ./costs { Cause, Costs, Use, cost_in, has_use, own_time, own_time_inside, total_time }
 import ./frame { Frame, FunctionId, Library, Micros }
 import ./nesting { are_distinct }
 
@@ -31,13 +31,22 @@ fn is_worth_blaming(growth: Int, overrun: Micros) -> Bool {
   growth > 0 and growth >= overrun.ceil_div(4)
 }
 
-// The change has the cause's total and usual times, and it grew by a quarter of the overrun or
-// more.
-pub spec fn is_fair(change: Change, frame: Frame, baseline: Baseline, overrun: Int) -> Bool {
+// The change has the cause's total and usual times, and it grew.
+pub spec fn is_growth(change: Change, frame: Frame, baseline: Baseline) -> Bool {
   change.time == total_time(frame, change.cause)
     and change.usual == baseline.usual_for(change.cause).total
     and change.time > change.usual
-    and (change.time - change.usual) * 4 >= overrun
+}
+
+// It grew by a quarter of the overrun or more.
+pub spec fn is_fair(change: Change, frame: Frame, baseline: Baseline, overrun: Int) -> Bool {
+  is_growth(change, frame, baseline) and (change.time - change.usual) * 4 >= overrun
+}
+
+pub spec fn calls_library(cause: Cause, frame: Frame, library: Library) -> Bool {
+  any use: Use {
+    cause == Cause.function(use.caller) and has_use(frame, use, library)
+  }
 }
 
 fn own_growth(cause: Cause, spent: Costs, baseline: Baseline) -> Int {
@@ -178,7 +187,7 @@ fn innermost(candidates: [Suspect], inside: [BitSet]) -> Suspect {
 
 // Finds what grew most. That's often just a caller of the real culprit, so the blame passes to the
 // innermost function that explains most of that growth. Returns none if nothing grew enough.
-pub fn find_culprit(frame: Frame, baseline: Baseline, overrun: Micros) -> Change? {
+fn find_culprit(frame: Frame, baseline: Baseline, overrun: Micros) -> Change? {
   spec evidence = Evidence { frame, baseline, overrun }
   claim if result is some(culprit) { is_fair(culprit, frame, baseline, overrun) }
   claim evidence.allows(result?.cause)
@@ -205,9 +214,25 @@ fn list_callers(
   baseline: Baseline,
   library: Library,
 ) -> List<Caller> {
+  spec evidence = Evidence { frame, baseline, overrun: 0 }
+  claim every each in result { is_caller(each, function, evidence, library) }
+  claim every use: Use {
+    if use.function == function and evidence.can_blame(use, library) {
+      result.any(each => each.change.cause == Cause.function(use.caller))
+    }
+  }
+
   spent = costs.of_frame(frame)
+  times = costs.of_uses(frame, library)
   var callers = List<Caller>()
-  for use, time in costs.of_uses(frame, library) {
+  for use, time in times {
+    invariant every each in callers { is_caller(each, function, evidence, library) }
+    invariant every done: Use {
+      if done.function == function and evidence.can_blame(done, library) and not _rest.has(done) {
+        callers.any(each => each.change.cause == Cause.function(done.caller))
+      }
+    }
+
     cause = Cause.function(use.caller)
     change = Change { cause, time: spent[cause].total, usual: baseline.usual_for(cause).total }
     if use.function == function and change.growth() > 0 {
@@ -220,17 +245,32 @@ fn list_callers(
 
 // Moves the blame from a library function to the caller for which its time grew most. Any other
 // culprit keeps the blame, and so does one that has no caller to blame.
-pub fn move_to_caller(
-  culprit: Change,
-  frame: Frame,
-  baseline: Baseline,
-  library: Library,
-) -> Change {
+fn move_to_caller(culprit: Change, frame: Frame, baseline: Baseline, library: Library) -> Change {
+  claim Evidence { frame, baseline, overrun: 0 }.moves_to(culprit.cause, result.cause, library)
+  claim result == culprit
+    or (is_growth(result, frame, baseline)
+      and culprit.cause is :function(function)
+      and result.cause is :function(caller)
+      and has_use(frame, Use { function, caller }, library))
+
   :function(function) = culprit.cause else return culprit
   if not library.has(function) { return culprit }
 
   callers = list_callers(function, frame, baseline, library)
   callers.min_by(each => (-each.use_growth, naming_order(each.change.cause)))?.change else culprit
+}
+
+// Returns what answers for a slow frame, which is its culprit or that culprit's caller.
+pub fn assign(frame: Frame, baseline: Baseline, overrun: Micros, library: Library) -> Change? {
+  claim if result is some(blamed) {
+    is_growth(blamed, frame, baseline)
+      and (is_fair(blamed, frame, baseline, overrun) or calls_library(blamed.cause, frame, library))
+  }
+
+  claim Evidence { frame, baseline, overrun }.allows_with(result?.cause, library)
+
+  culprit = try find_culprit(frame, baseline, overrun)
+  move_to_caller(culprit, frame, baseline, library)
 }
 
 // Lists where the extra time went: the causes whose own time grew, most first, until they add up to

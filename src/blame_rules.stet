@@ -1,8 +1,8 @@
 // README.md's rules of blame, for the claims in blame.stet. None of this runs. It's written in
 // terms of counted microseconds, and shares no code with what it judges.
 import ./baseline { Baseline }
-import ./costs { Cause, own_time, own_time_inside, time_inside, total_time }
-import ./frame { Call, Frame }
+import ./costs { Cause, Use, has_use, own_time, own_time_inside, time_inside, total_time, use_time }
+import ./frame { Call, Frame, Library }
 import ./nesting
 
 // What's known about one slow frame.
@@ -96,11 +96,50 @@ pub spec fn Evidence.is_innermost(self, culprit: Cause, leader: Cause) -> Bool {
   }
 }
 
-// The whole rule. It leaves just one thing open, which is how a tie for leader is broken.
+// The whole rule, with no library. It leaves just one thing open, which is how a tie for leader is
+// broken.
 pub spec fn Evidence.allows(self, verdict: Cause?) -> Bool {
   opaque
   match verdict {
     some(culprit) => any leader: Cause { @is_leader(leader) and @is_innermost(culprit, leader) }
     none => every cause: Cause { not @grew_enough(cause) }
+  }
+}
+
+pub spec fn Evidence.use_growth(self, use: Use, library: Library) -> Int {
+  use_time(@frame, use, library) - @baseline.usual_for_use(use)
+}
+
+// The frame makes this use of a library function, and the caller took longer than usual.
+pub spec fn Evidence.can_blame(self, use: Use, library: Library) -> Bool {
+  has_use(@frame, use, library) and @total_growth(:function(use.caller)) > 0
+}
+
+// Of the function's callers that can be blamed, it grew most for this one.
+pub spec fn Evidence.is_best_use(self, use: Use, library: Library) -> Bool {
+  @can_blame(use, library) and every other: Use {
+    if other.function == use.function and @can_blame(other, library) {
+      @use_growth(other, library) < @use_growth(use, library)
+        or (@use_growth(other, library) == @use_growth(use, library) and other.caller >= use.caller)
+    }
+  }
+}
+
+// The blame moves to a library function's best caller, if it has one, and otherwise stays.
+pub spec fn Evidence.moves_to(self, found: Cause, blamed: Cause, library: Library) -> Bool {
+  :function(function) = found else return blamed == found
+  if every use: Use { use.function != function or not @can_blame(use, library) } {
+    blamed == found
+  } else {
+    blamed is :function(caller) and @is_best_use(Use { function, caller }, library)
+  }
+}
+
+// The whole rule.
+pub spec fn Evidence.allows_with(self, verdict: Cause?, library: Library) -> Bool {
+  opaque
+  match verdict {
+    some(blamed) => any found: Cause { @allows(found) and @moves_to(found, blamed, library) }
+    none => @allows(none)
   }
 }

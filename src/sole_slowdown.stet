@@ -4,8 +4,8 @@ part proofs/sole_slowdown
 
 import ./baseline { is_median, own_times, total_times }
 import ./blame_rules { Evidence, causes_in }
-import ./costs { Cause, own_time, own_time_inside, time_inside, total_time }
-import ./frame { Frame, FunctionId, is_within, own_times_where }
+import ./costs { Cause, Use, has_use, own_time, own_time_inside, time_inside, total_time }
+import ./frame { Frame, FunctionId, Library, is_within, own_times_where }
 import ./nesting
 
 // The two frames make the same calls, and differ only in this function's own time.
@@ -32,16 +32,23 @@ pub spec fn is_sole_slowdown(
   }
 }
 
+// The verdict is this function. Only if that's in the library may it be a caller of it instead.
+spec fn is_or_calls(verdict: Cause?, function: FunctionId, slow: Frame, library: Library) -> Bool {
+  verdict is some(:function(blamed))
+    and (blamed == function or has_use(slow, Use { function, caller: blamed }, library))
+}
+
 pub spec fn blames_sole_slowdown(
   verdict: Cause?,
   slow: Frame,
   frames: [Frame],
   ordinary: [Size],
   budget: Int,
+  library: Library,
 ) -> Bool {
   every function: FunctionId {
     if is_sole_slowdown(function, slow, frames, ordinary, budget) {
-      verdict == Cause.function(function)
+      is_or_calls(verdict, function, slow, library)
     }
   }
 }
@@ -51,18 +58,25 @@ pub proof fn sole_slowdown_is_blamed(
   verdict: Cause?,
   frames: [Frame],
   budget: Int,
+  library: Library,
 ) {
-  require evidence.baseline.has_medians_of(frames), evidence.allows(verdict)
+  require evidence.baseline.has_medians_of(frames), evidence.allows_with(verdict, library)
   require evidence.overrun == evidence.frame.duration - budget
-  claim blames_sole_slowdown(verdict, evidence.frame, frames, evidence.baseline.ordinary, budget)
+  claim blames_sole_slowdown(
+    verdict, evidence.frame, frames, evidence.baseline.ordinary, budget, library,
+  )
 
   prove every function: FunctionId {
     if is_sole_slowdown(function, evidence.frame, frames, evidence.baseline.ordinary, budget) {
-      verdict == Cause.function(function)
+      is_or_calls(verdict, function, evidence.frame, library)
     }
   } by {
     slowdown_is_growth(function, evidence, frames, budget)
-    sole_growth_is_blamed(:function(function), evidence, verdict)
+    prove every found: Cause? {
+      if evidence.allows(found) { found == Cause.function(function) }
+    } by {
+      sole_growth_is_blamed(:function(function), evidence, found)
+    }
   }
 }
 
