@@ -124,6 +124,7 @@ fn find_usual_uses(frames: [Frame], ordinary: [Size], library: Library) -> Map<U
 
   var samples = Map<Use, List<Int>>()
   for done, at in ordinary {
+    // As for a function's usual time, the samples leave out only zeros.
     invariant every use: Use {
       has_use_samples(samples, frames, ordinary[..done], use, library)
     }
@@ -150,7 +151,6 @@ fn find_usual_uses(frames: [Frame], ordinary: [Size], library: Library) -> Map<U
     }
 
     usual[use] = median(times, ordinary.size)
-    proof use_samples_give_median(usual[use], samples, frames, ordinary, use, library)
   }
 
   prove every use: Use {

@@ -202,9 +202,6 @@ proof fn use_is_sampled(
   require is_use_added(before, after, times, use)
   require (times.get(use) else 0) == use_time(frames[positions[positions.size - 1]], use, library)
   claim has_use_samples(after, frames, positions, use, library)
-
-  prove use_times(frames, positions, use, library)
-    == use_times(frames, positions[..positions.size - 1], use, library) + [times.get(use) else 0]
 }
 
 spec fn is_usual_use(
