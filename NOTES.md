@@ -12,7 +12,7 @@
 5. An example and the ordinary frame below it are drawn at the same scale.
 6. No call vanishes from a picture. One that's too thin to draw is in a marked block, which keeps the total.
 7. Any line that makes no sense, other than a last one that's cut off, gets the recording refused with that line's number, and it's never charted.
-8. If a scene's ordinary frames are all alike and within the budget, and a slow frame of that scene differs from them only in that one function's own time is longer, that function is the culprit, whoever calls it and wherever else it or its callers run. If it's a library function, the blame then moves up to its caller.
+8. If a scene's ordinary frames are all alike and within the budget, and a slow frame of that scene differs from them only in that one function's own time is longer, that function is the culprit, whoever calls it and wherever else it or its callers run. If it's a library function, the blame then moves up to its caller, if it has one to blame.
 9. If a sound recording is cut at any byte after its first complete frame, it's never refused, and every frame that was complete before the cut keeps exactly its calls and times.
 10. A slow frame's usual times, and the ordinary frame drawn below it, come from its own scene alone. No other scene, skipped or not, changes its culprit, except where a tie goes to the function that the recording names first.
 11. `--library` only moves blame from a library function to one of its callers in that frame. Any other culprit is kept, even if it ran inside a library function.

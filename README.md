@@ -61,15 +61,27 @@ A helper can run at many depths, so "innermost" goes by time. The *candidates* a
 - If each of two ran inside the other for that long, then between those two, only the one whose own time grew less is passed over. If their own times grew equally, neither is.
 - Of the candidates that are left, or of all if none is left, the one that grew most is blamed. A tie goes to the one that the recording names first.
 
+## Library code
+You can't mend a library, but you can call it less. So both commands take `--library NAME`, any number of times, where NAME is a function's exact name:
+
+    out/slowframes list game.rec --library json_encode --library pcall
+
+Each frame's culprit is found as above. If it's a library function, the blame moves up to its *caller*, which is the nearest function above it that isn't a library function. Any other culprit is kept, even if it ran inside one.
+- Of several callers in that frame, the one for which the library function's time grew most is blamed. That's how long it ran for that caller, counting recursion once, less how long it usually does. A tie goes to the one that the recording names first.
+- A caller whose total is no longer than usual is left out. It doesn't have to have grown by a quarter of the overrun.
+- If there's no caller to blame, the library function stays the culprit.
+
+A caller that's blamed is a culprit like any other, but the `own time` line still shows the library function. A name that no complete frame calls, skipped or not, gets a warning.
+
 ## What's checked
-Apart from the last one below, the proofs start from a frame's calls and scene, and which scenes are skipped. They end at the blocks and the scale that are handed over to be drawn. They define each time by counting microseconds between the calls' starts and ends. The rules of blame that they use are in src/blame_rules.stet.
+Apart from the last one below, the proofs start from a frame's calls and scene, which scenes are skipped and which functions are in the library. They end at the blocks and the scale that are handed over to be drawn. They define each time by counting microseconds between the calls' starts and ends. The rules of blame that they use are in src/blame_rules.stet.
 
 Proved:
 - Each microsecond of a frame goes to the innermost call that covers it, or else to idle time, so those times add up to exactly its length. Calls lie within their frame, and nest as their depths say.
 - A scene's ordinary frames are those of its own that are within the budget, or its fastest tenth if that's more, and a skipped scene has none. Each usual time for a slow frame is the median over those of its own scene, and the one that's drawn is of median length among them.
-- Nothing is blamed for a frame unless its total there is above its usual time, by at least a quarter of the overrun. Something is always blamed if its total grew that much, with as much extra own time inside it.
-- The culprit is the one that "How blame works" gives. If two functions tie for having grown most, and their totals grew equally too, which one the blame starts from is only tested. So is numbering the functions in the order that the recording names them.
-- If a scene's ordinary frames are within the budget, and a slow frame in it makes the same calls and differs only in one function's own time, that function is the culprit, wherever it and its callers run.
+- Nothing is blamed for a frame unless its total there is above its usual time. That's by at least a quarter of the overrun, unless it's a library function's caller. Something is always blamed if its total grew that much, with as much extra own time inside it.
+- The culprit is the one that "How blame works" and then "Library code" give. If two functions tie for having grown most, and their totals grew equally too, which one the blame starts from is only tested. So is numbering the functions in the order that the recording names them.
+- If a scene's ordinary frames are within the budget, and a slow frame in it makes the same calls and differs only in one function's own time, that function is the culprit, wherever it and its callers run. Only if it's a library function can the culprit be a caller of it instead.
 - A frame's account lists the own times that grew most, in order, until they cover the overrun or none is left.
 - Each frame that's over the budget and isn't skipped is in exactly one group, with all the others that share its culprit, whatever their scenes. No other frame is in a group, no group is empty, and the groups are in order of total overrun.
 - A slow frame's overrun is its length less the budget, and a group's example is one of its frames, with the median overrun.
@@ -80,9 +92,9 @@ Proved:
 Only tested:
 - Reading and refusing recordings. Generated ones have to give the right call stack in every microsecond and the right scene for every frame, and a bad line after any of them has to be refused with its number, unless it's cut off. They're also cut at every byte, and have to keep just the frames that were complete. Their warnings are checked too, and so is the limit on calls that run across frames.
 - The SVG. For made-up recordings, every bar, merged total, idle gap and ruler mark is read back, and has to match the frame at one scale, and no bar may hide another. Each bar of the overview has to be above its scene in the strip. The rest of the overview, the colors and the labels are tested mostly on fixed recordings.
-- Which thin calls share a block, the wording and counts of the text, and the command line, which includes finding the scenes that `--skip` names.
+- Which thin calls share a block, the wording and counts of the text, and the command line, which includes finding the scenes that `--skip` names and the functions that `--library` does.
 
-Blame is tested as well. One test plants stutters in the sample game, and expects just those to be found. Others make up games with shared helpers, several scenes and ordinary frames that differ, and compare every culprit and account with a plain model. That a scene's culprits stay exactly the same when the other scenes are removed or skipped is only tested, since the proofs leave some ties open.
+Blame is tested as well. One test plants stutters in the sample game, and expects just those to be found. Others make up games with shared helpers, library functions, several scenes and ordinary frames that differ, and compare every culprit and account with a plain model. That a scene's culprits stay exactly the same when the other scenes are removed or skipped is only tested, since the proofs leave some ties open. For the same reason, so is that a culprit outside the library is exactly the same with `--library` as without.
 
 Checked at run time: overflow, indexes, and that what's looked up is there, such as a candidate to blame. The proofs cover the runs that finish, and don't rule out a stop at one of those checks.
 
