@@ -74,20 +74,23 @@ Each frame's culprit is found as above. If it's a library function, the blame mo
 A caller that's blamed is a culprit like any other, but the `own time` line still shows the library function. A name that no complete frame calls, skipped or not, gets a warning.
 
 ## What's checked
-Apart from the last one below, the proofs start from a frame's calls and scene, which scenes are skipped and which functions are in the library. They end at the blocks and the scale that are handed over to be drawn. They define each time by counting microseconds between the calls' starts and ends. The rules of blame that they use are in src/blame_rules.stet.
+Apart from the last one below, the proofs start once the recording has been read, and they end before any text or shape is made. They know functions and scenes by number, so showing the right name for each is only tested. They define each time by counting microseconds between the calls' starts and ends. Their rules of blame are in src/blame_rules.stet.
+
+A slow frame's *overrun* is its length less the budget. A *block* is one bar in the picture of a frame.
 
 Proved:
-- Each microsecond of a frame goes to the innermost call that covers it, or else to idle time, so those times add up to exactly its length. Calls lie within their frame, and nest as their depths say.
+- Each microsecond of a frame goes to the innermost call that covers it, or else to idle time, so those times add up to exactly its length. Calls lie within their frame, and nest properly.
 - A scene's ordinary frames are those of its own that are within the budget, or its fastest tenth if that's more, and a skipped scene has none. Each usual time for a slow frame is the median over those of its own scene, and the one that's drawn is of median length among them.
-- Nothing is blamed for a frame unless its total there is above its usual time. That's by at least a quarter of the overrun, unless it's a library function's caller. Something is always blamed if its total grew that much, with as much extra own time inside it.
-- The culprit is the one that "How blame works" and then "Library code" give. If two functions tie for having grown most, and their totals grew equally too, which one the blame starts from is only tested. So is numbering the functions in the order that the recording names them.
-- If a scene's ordinary frames are within the budget, and a slow frame in it makes the same calls and differs only in one function's own time, that function is the culprit, wherever it and its callers run. Only if it's a library function can the culprit be a caller of it instead.
-- A frame's account lists the own times that grew most, in order, until they cover the overrun or none is left.
+- A culprit's total in that frame is always above its usual time. It's above by at least a quarter of the overrun, unless it's a library function's caller, for which one microsecond is enough.
+- A slow frame always has a culprit if any function's total grew by a quarter of the overrun, with as much extra own time inside it.
+- The culprit is the one that "How blame works" and then "Library code" give. Two things about ties are only tested: which function the recording names first, and where blame starts if two tie for having grown most and their totals grew equally too.
+- If a scene's ordinary frames are within the budget, and a slow frame makes the same calls as each of them and differs only in one function's own time, that function is the culprit, wherever it and its callers run. If it's a library function, the culprit may be one of its callers instead.
+- A frame's *account*, which is its `own time` line, lists the own times that grew most, in order, until they cover the overrun or none is left. That the list and the chart ask for the right frame's account, with its own scene and overrun, is only tested.
 - Each frame that's over the budget and isn't skipped is in exactly one group, with all the others that share its culprit, whatever their scenes. No other frame is in a group, no group is empty, and the groups are in order of total overrun.
-- A slow frame's overrun is its length less the budget, and a group's example is one of its frames, with the median overrun.
+- A group's example is one of its frames, with the median overrun.
 - Each call is in exactly one block. A call under 3 pixels wide is in a merged block, and any other is a block by itself. Each block's total is exactly the time for which its calls were running.
-- Each group's example and then the ordinary frame of its scene are handed over to be drawn, with the ruler's scale, which fits both. Each of their blocks is handed over once, with that scale. Turning those into shapes is only tested.
-- Once the reader has a complete frame, nothing that it reads later changes that frame or moves it to another scene, and it never refuses a last line that has no line feed. A line that makes no sense changes no time, call or name. Splitting the input into lines, and deciding which make sense, are only tested.
+- For each group, the drawing code is given the example and then the ordinary frame of the example's scene, and each of their blocks once. Both have the ruler's scale, which is long enough for either. The shapes that it draws are only tested.
+- Once a frame is complete, no later line changes it or moves it to another scene. If any frame is complete, a last line with no line feed never gets the recording refused. A line that makes no sense changes no time, call or name. Splitting the input into lines, and deciding which make sense, are only tested.
 
 Only tested:
 - Reading and refusing recordings. Generated ones have to give the right call stack in every microsecond and the right scene for every frame, and a bad line after any of them has to be refused with its number, unless it's cut off. They're also cut at every byte, and have to keep just the frames that were complete. Their warnings are checked too, and so is the limit on calls that run across frames.
