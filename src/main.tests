@@ -759,3 +759,57 @@ test "`chart` colors the caller that's blamed" with scenarios {
     expect svg.contains("Own time that grew most: gc +8.000 ms.")
   })
 }
+
+// Expects `list` to print these groups for a sketch of the ordinary frames and then the slow ones.
+fn expect_blame(options: Str, ordinary: [Str], slow: [Str], groups: Str) {
+  heading = """
+    {slow.size} of {slow.size + ordinary.size} frames went over the 16.667 ms budget.
+    Usual times are medians over the {ordinary.size.with_noun("frame", "frames")} within the budget.
+    """
+  with_tool(() => {
+    expect run_command("list - {options}", input: sketch_lines(ordinary + slow))
+      == CommandResult { stdout: "{heading}\n\n{groups}\n" }
+  })
+}
+
+test "a library function's caller isn't blamed for a microsecond of noise" with scenarios {
+  expect_blame(
+    "--library json",
+    ["json( 1000 ) hud( 100 json( 100 ) )"],
+    ["json( 21000 ) hud( 101 json( 100 ) )"],
+    """
+      1. json: 1 slow frame, 4.534 ms over in all
+        frame 2: 21.201 ms, 4.534 ms over; json took 21.100 ms, usually 1.100 ms
+          own time: json +20.000 ms
+      """,
+  )
+}
+
+test "a caller's total and its library time each have to grow by a quarter of the overrun"
+    with scenarios {
+  expect_blame(
+    "--library json",
+    ["json( 1000 ) hud( 100 json( 100 ) ) save( 5000 json( 100 ) )"],
+    [
+      "json( 14367 ) hud( 100 json( 1100 ) ) save( 5000 json( 100 ) )",
+      "json( 13368 ) hud( 1100 json( 1099 ) ) save( 5000 json( 100 ) )",
+      "json( 8367 ) hud( 100 json( 2100 ) ) save( json( 6099 ) ) draw( 4001 )",
+      "json( 8367 ) hud( 100 json( 2100 ) ) save( json( 6100 ) ) draw( 4000 )",
+    ],
+    """
+      1. hud: 2 slow frames, 8.000 ms over in all
+        frame 2: 20.667 ms, 4.000 ms over; hud took 1.200 ms, usually 0.200 ms
+          own time: json +14.367 ms
+        frame 4: 20.667 ms, 4.000 ms over; hud took 2.200 ms, usually 0.200 ms
+          own time: json +15.366 ms
+
+      2. json: 1 slow frame, 4.000 ms over in all
+        frame 3: 20.667 ms, 4.000 ms over; json took 14.567 ms, usually 1.200 ms
+          own time: json +13.367 ms
+
+      3. save: 1 slow frame, 4.000 ms over in all
+        frame 5: 20.667 ms, 4.000 ms over; save took 6.100 ms, usually 5.100 ms
+          own time: json +15.367 ms
+      """,
+  )
+}
