@@ -216,12 +216,11 @@ pub fn Analysis.new(
       }
   }
 
-  // That's by a quarter of the overrun, unless it's a library function's caller.
+  // That's by a quarter of the overrun, with or without a library.
   claim every slow in result.slow_frames {
     slow.at < frames.size
       and if slow.culprit is some(culprit) {
         (culprit.time - culprit.usual) * 4 >= frames[slow.at].duration - budget
-          or blame.calls_library(culprit.cause, frames[slow.at], library)
       }
   }
 

@@ -43,12 +43,6 @@ pub spec fn is_fair(change: Change, frame: Frame, baseline: Baseline, overrun: I
   is_growth(change, frame, baseline) and (change.time - change.usual) * 4 >= overrun
 }
 
-pub spec fn calls_library(cause: Cause, frame: Frame, library: Library) -> Bool {
-  any use: Use {
-    cause == Cause.function(use.caller) and has_use(frame, use, library)
-  }
-}
-
 fn own_growth(cause: Cause, spent: Costs, baseline: Baseline) -> Int {
   spent[cause].own - baseline.usual_for(cause).own
 }
@@ -262,11 +256,7 @@ fn move_to_caller(culprit: Change, frame: Frame, baseline: Baseline, library: Li
 
 // Returns what answers for a slow frame, which is its culprit or that culprit's caller.
 pub fn assign(frame: Frame, baseline: Baseline, overrun: Micros, library: Library) -> Change? {
-  claim if result is some(blamed) {
-    is_growth(blamed, frame, baseline)
-      and (is_fair(blamed, frame, baseline, overrun) or calls_library(blamed.cause, frame, library))
-  }
-
+  claim if result is some(blamed) { is_fair(blamed, frame, baseline, overrun) }
   claim Evidence { frame, baseline, overrun }.allows_with(result?.cause, library)
 
   culprit = try find_culprit(frame, baseline, overrun)

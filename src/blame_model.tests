@@ -5,18 +5,15 @@
 type Timeline {
   scene: Text,
   stacks: List<List<Text>>,
-  names: List<Text>,          // in the order that they're first called, and then idle time
-  entered: List<List<Text>>,  // the stack as each call begins, even one that takes no time
+  names: List<Text>,  // in the order that they're first called, and then idle time
 }
 
 fn Timeline.new(scene: Str, outline: Str) -> Timeline {
   var stacks = List<List<Text>>(), names = List<Text>(), stack = List<Text>()
-  var entered = List<List<Text>>()
   for word in outline.words() {
     if word.strip_suffix("(") is some(name) {
       stack.push(name)
       names.push_unique(name)
-      entered.push(stack)
     } else if word.to_int() is some(micros) {
       stacks.grow_by(micros, if stack.is_empty() { ["(idle)"] } else { stack })
     } else {
@@ -24,7 +21,7 @@ fn Timeline.new(scene: Str, outline: Str) -> Timeline {
     }
   }
 
-  Timeline { scene, stacks, names: names + ["(idle)"], entered }
+  Timeline { scene, stacks, names: names + ["(idle)"] }
 }
 
 fn Timeline.total(self, name: Text) -> Int { @stacks.count(stack => stack.has(name)) }
@@ -102,12 +99,11 @@ fn Model.growth_for(self, name: Text, caller: Text) -> Int {
 }
 
 // Returns who answers for a culprit, which may be a library function.
-fn Model.answerable(self, name: Text) -> Text {
+fn Model.answerable(self, name: Text, overrun: Int) -> Text {
   if not @library.has(name) { return name }
 
   callers = @usual.totals.keys().filter(caller => {
-    @slow.entered.any(stack => runs_for(stack, name, caller, @library))
-      and @total_growth(caller) > 0
+    @total_growth(caller) * 4 >= overrun and @growth_for(name, caller) * 4 >= overrun
   })
 
   for caller in callers {
@@ -133,7 +129,7 @@ fn Model.verdict(self, overrun: Int) -> Text {
 
   for name in @usual.totals.keys() {
     if left.has(name) and left.all(other => growths[other] <= growths[name]) {
-      blamed = @answerable(name)
+      blamed = @answerable(name, overrun)
       return "{blamed} +{@total_growth(blamed)}"
     }
   }

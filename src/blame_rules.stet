@@ -110,9 +110,11 @@ pub spec fn Evidence.use_growth(self, use: Use, library: Library) -> Int {
   use_time(@frame, use, library) - @baseline.usual_for_use(use)
 }
 
-// The frame makes this use of a library function, and the caller took longer than usual.
+// The frame makes this use of a library function. Its time, and the caller's total, each grew by a
+// quarter of the overrun.
 pub spec fn Evidence.can_blame(self, use: Use, library: Library) -> Bool {
-  has_use(@frame, use, library) and @total_growth(:function(use.caller)) > 0
+  growth = min(@use_growth(use, library), @total_growth(:function(use.caller)))
+  has_use(@frame, use, library) and growth > 0 and growth * 4 >= @overrun
 }
 
 // Of the function's callers that can be blamed, it grew most for this one.
