@@ -1,12 +1,11 @@
 # Notes
 
 ## Open questions about the spec
-- Should a library function's caller be blamed if its own total didn't grow, as when it did less of its other work? The `--library` ticket would blame it, but rule 2 forbids that. For now it's left out, so the blame goes to the next best caller, or stays with the library function.
-- Should a caller have to explain some share of the library function's growth? The ticket sets no minimum, so there's none. If the calls that grew have no caller that can be blamed, the blame can go to one whose calls didn't grow, and whose total is only just above the usual.
+None.
 
 ## Rules that must always hold
 1. Every microsecond of a frame belongs to exactly one call, or to idle time.
-2. A function is never blamed for a frame in which it took no longer than usual, however expensive it is.
+2. Every culprit, with or without `--library`, took longer than usual by at least a quarter of the overrun, however expensive it always is.
 3. Every frame that's over the budget and isn't skipped is in exactly one group, with the others that share its culprit, whatever their scenes. No other frame is in a group.
 4. A group's example is a real frame of that group, and a typical one.
 5. An example and the ordinary frame below it are drawn at the same scale.
@@ -36,8 +35,7 @@
 - A recursive function's time is counted once in its total.
 - A frame in which a function didn't run counts as 0 toward its median, so a job that runs in under half of the ordinary frames counts as growth when it runs. That's so that a collector that always takes 6 ms is blamed. Of two middle values, a median is the higher.
 - A function only answers for growth that's matched by extra own time inside it, so a new caller of the usual work isn't blamed. That's the growth that's compared, both to find what grew most and to choose among the candidates.
-- A candidate has to have grown by a quarter of the overrun too, so blame never passes inward to a function that grew less. A library function's caller only has to have taken longer than usual.
-- A call's caller is the nearest function above it that isn't a library function. Even a call that takes no time has one. A library function's blame goes to the caller for which its time grew most, and in a tie to the one that the recording names first.
+- A call's caller is the nearest function above it that isn't a library function. A library function's blame goes to the caller for which its time grew most, and in a tie to the one that the recording names first.
 - A library function's time for a caller includes all that it calls. So if it calls back a function that calls it again, the inner call counts once for each of the two callers.
 - If several tie for having grown most, blame starts from the one whose total grew most, and then from the one that the frame calls first. Idle time comes last.
 - A frame's account lists the own times that grew, most first, until they cover the overrun or none is left.

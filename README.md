@@ -68,7 +68,7 @@ You can't mend a library, but you can call it less. So both commands take `--lib
 
 Each frame's culprit is found as above. If it's a library function, the blame moves up to its *caller*, which is the nearest function above it that isn't a library function. Any other culprit is kept, even if it ran inside one.
 - Of several callers in that frame, the one for which the library function's time grew most is blamed. That's how long it ran for that caller, counting recursion once, less how long it usually does. A tie goes to the one that the recording names first.
-- A caller whose total is no longer than usual is left out. It doesn't have to have grown by a quarter of the overrun.
+- A caller is left out unless its total and the library function's time for it each grew by a quarter of the overrun or more.
 - If there's no caller to blame, the library function stays the culprit.
 
 A caller that's blamed is a culprit like any other, but the `own time` line still shows the library function. A name that no complete frame calls, skipped or not, gets a warning.
@@ -81,7 +81,7 @@ A slow frame's *overrun* is its length less the budget. A *block* is one bar in 
 Proved:
 - Each microsecond of a frame goes to the innermost call that covers it, or else to idle time, so those times add up to exactly its length. Calls lie within their frame, and nest properly.
 - A scene's ordinary frames are those of its own that are within the budget, or its fastest tenth if that's more, and a skipped scene has none. Each usual time for a slow frame is the median over those of its own scene, and the one that's drawn is of median length among them.
-- A culprit's total in that frame is always above its usual time. It's above by at least a quarter of the overrun, unless it's a library function's caller, for which one microsecond is enough.
+- A culprit's total in that frame is always above its usual time. It's above by at least a quarter of the overrun, with or without `--library`.
 - A slow frame always has a culprit if any function's total grew by a quarter of the overrun, with as much extra own time inside it.
 - The culprit is the one that "How blame works" and then "Library code" give. Two things about ties are only tested: which function the recording names first, and where blame starts if two tie for having grown most and their totals grew equally too.
 - If a scene's ordinary frames are within the budget, and a slow frame makes the same calls as each of them and differs only in one function's own time, that function is the culprit, wherever it and its callers run. If it's a library function, the culprit may be one of its callers instead.

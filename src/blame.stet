@@ -201,14 +201,16 @@ fn find_culprit(frame: Frame, baseline: Baseline, overrun: Micros) -> Change? {
 // `use_growth` is how much longer than usual a library function ran for this caller.
 type Caller { change: Change, use_growth: Int }
 
-// Leaves out the callers that took no longer than usual, since those are never blamed.
+// Leaves out a caller unless its total and the function's time for it both grew enough to be
+// blamed.
 fn list_callers(
   function: FunctionId,
   frame: Frame,
   baseline: Baseline,
+  overrun: Micros,
   library: Library,
 ) -> List<Caller> {
-  spec evidence = Evidence { frame, baseline, overrun: 0 }
+  spec evidence = Evidence { frame, baseline, overrun }
   claim every each in result { is_caller(each, function, evidence, library) }
   claim every use: Use {
     if use.function == function and evidence.can_blame(use, library) {
@@ -229,8 +231,9 @@ fn list_callers(
 
     cause = Cause.function(use.caller)
     change = Change { cause, time: spent[cause].total, usual: baseline.usual_for(cause).total }
-    if use.function == function and change.growth() > 0 {
-      callers.push(Caller { change, use_growth: time - baseline.usual_for_use(use) })
+    use_growth = time - baseline.usual_for_use(use)
+    if use.function == function and is_worth_blaming(min(change.growth(), use_growth), overrun) {
+      callers.push(Caller { change, use_growth })
     }
   }
 
@@ -239,10 +242,16 @@ fn list_callers(
 
 // Moves the blame from a library function to the caller for which its time grew most. Any other
 // culprit keeps the blame, and so does one that has no caller to blame.
-fn move_to_caller(culprit: Change, frame: Frame, baseline: Baseline, library: Library) -> Change {
-  claim Evidence { frame, baseline, overrun: 0 }.moves_to(culprit.cause, result.cause, library)
+fn move_to_caller(
+  culprit: Change,
+  frame: Frame,
+  baseline: Baseline,
+  overrun: Micros,
+  library: Library,
+) -> Change {
+  claim Evidence { frame, baseline, overrun }.moves_to(culprit.cause, result.cause, library)
   claim result == culprit
-    or (is_growth(result, frame, baseline)
+    or (is_fair(result, frame, baseline, overrun)
       and culprit.cause is :function(function)
       and result.cause is :function(caller)
       and has_use(frame, Use { function, caller }, library))
@@ -250,7 +259,7 @@ fn move_to_caller(culprit: Change, frame: Frame, baseline: Baseline, library: Li
   :function(function) = culprit.cause else return culprit
   if not library.has(function) { return culprit }
 
-  callers = list_callers(function, frame, baseline, library)
+  callers = list_callers(function, frame, baseline, overrun, library)
   callers.min_by(each => (-each.use_growth, naming_order(each.change.cause)))?.change else culprit
 }
 
@@ -260,7 +269,7 @@ pub fn assign(frame: Frame, baseline: Baseline, overrun: Micros, library: Librar
   claim Evidence { frame, baseline, overrun }.allows_with(result?.cause, library)
 
   culprit = try find_culprit(frame, baseline, overrun)
-  move_to_caller(culprit, frame, baseline, library)
+  move_to_caller(culprit, frame, baseline, overrun, library)
 }
 
 // Lists where the extra time went: the causes whose own time grew, most first, until they add up to

@@ -261,17 +261,17 @@ fn library_verdict(slow: Str, ordinary: Str) -> Text {
   findings([ordinary, slow], 100, ["json", "pcall"])[0].verdict
 }
 
-test "a caller that took no longer than usual isn't blamed for a library function" {
+test "a caller whose total barely grew isn't blamed for a library function" {
   // `save` only hands its usual work to `json`.
   expect library_verdict("save( json( 60 ) ) 30 json( 20 )", "save( 60 ) 30") == "json +80"
   expect library_verdict("save( json( 60 ) ) 30 hud( json( 20 ) )", "save( 60 ) 30") == "hud +20"
-  expect library_verdict("save( json( 61 ) ) 30 hud( json( 20 ) )", "save( 60 ) 30") == "save +1"
+  expect library_verdict("save( json( 61 ) ) 30 hud( json( 20 ) )", "save( 60 ) 30") == "hud +20"
 }
 
-test "a caller is blamed however small its share of the library function's growth" {
+test "a library function keeps the blame if it grew too little for each caller" {
   slow = "a( json( 20 ) ) b( json( 20 ) ) c( json( 21 ) ) d( json( 20 ) ) e( json( 20 ) ) 99"
-  expect library_verdict(slow, "99") == "c +21"
-  expect library_verdict("hud( 1 json( 10 ) ) json( 100 )", "hud( json( 10 ) )") == "hud +1"
+  expect library_verdict(slow, "99") == "json +101"
+  expect library_verdict("hud( 1 json( 10 ) ) json( 100 )", "hud( json( 10 ) )") == "json +100"
 }
 
 test "a caller isn't preferred for its other work, even in the library" {
