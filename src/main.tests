@@ -813,3 +813,41 @@ test "a caller's total and its library time each have to grow by a quarter of th
       """,
   )
 }
+
+test "a shared helper isn't blamed for growth outside the function that grew most" with scenarios {
+  expect_blame(
+    "",
+    ["update( 1000 pcall( ai( 6000 ) ) ) render( pcall( draw( 3000 ) ) )"],
+    ["update( 11000 pcall( ai( 6000 ) ) ) render( pcall( draw( 9000 ) ) )"],
+    """
+      1. update: 1 slow frame, 9.333 ms over in all
+        frame 2: 26.000 ms, 9.333 ms over; update took 17.000 ms, usually 7.000 ms
+          own time: update +10.000 ms
+      """,
+  )
+}
+
+test "a helper has to pass its median inside what grew most, by over half of that growth"
+    with scenarios {
+  expect_blame(
+    "",
+    [
+      "ai( 1000 ray( 1000 ) ) audio( 100 ray( 7000 ) )",
+      "ai( 1000 ray( 6000 ) ) audio( 100 ray( 2000 ) )",
+      "ai( 1000 ray( 8000 ) ) audio( 100 )",
+    ],
+    [
+      "ai( 6000 ray( 11000 ) ) audio( 100 ray( 2001 ) )",
+      "ai( 5999 ray( 11001 ) ) audio( 100 ray( 2000 ) )",
+    ],
+    """
+      1. ai: 1 slow frame, 2.434 ms over in all
+        frame 4: 19.101 ms, 2.434 ms over; ai took 17.000 ms, usually 7.000 ms
+          own time: ray +5.001 ms
+
+      2. ray: 1 slow frame, 2.433 ms over in all
+        frame 5: 19.100 ms, 2.433 ms over; ray took 13.001 ms, usually 8.000 ms
+          own time: ray +5.001 ms
+      """,
+  )
+}
