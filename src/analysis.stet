@@ -224,6 +224,12 @@ pub fn Analysis.new(
       }
   }
 
+  // Blame never passes inward to a function that ran no longer than usual inside what grew most.
+  claim every slow in result.slow_frames {
+    slow.at < frames.size
+      and slow.evidence(frames, result.baselines).spares_bystanders(slow.cause(), frames, library)
+  }
+
   // Each verdict follows the rules of blame, even if it's that there's no culprit.
   claim every slow in result.slow_frames {
     slow.at < frames.size

@@ -1,7 +1,7 @@
 // Works out what's ordinary in a scene, so that its slow frames have something to be compared with.
 part proofs/baseline
 
-import ./costs { Cause, Costs, Use, cost_in, own_time, total_time, use_time }
+import ./costs { Cause, Costs, Use, cost_in, own_time, time_inside, total_time, use_time }
 import ./frame { Frame, Library, Micros }
 
 pub data Usual { total: Micros = 0, own: Micros = 0 }
@@ -72,6 +72,25 @@ pub spec fn Baseline.has_use_medians_of(self, frames: [Frame], library: Library)
   @ordinary.is_empty() or every use: Use {
     is_median(@usual_for_use(use), use_times(frames, @ordinary, use, library))
   }
+}
+
+pub spec fn inside_times(frames: [Frame], positions: [Size], inner: Cause, outer: Cause) -> [Int] {
+  positions.map(at => if at < frames.size { time_inside(frames[at], inner, outer) } else { 0 })
+}
+
+// How long `inner` usually runs inside `outer`.
+pub spec fn Baseline.usual_inside(self, frames: [Frame], inner: Cause, outer: Cause) -> Int {
+  opaque
+
+  claim if @ordinary.is_empty() {
+    result == 0
+  } else {
+    is_median(result, inside_times(frames, @ordinary, inner, outer))
+  }
+
+  times = inside_times(frames, @ordinary, inner, outer)
+  proof sorting_finds_median(times)
+  if times.is_empty() { 0 } else { times.sorted()[times.size / 2] }
 }
 
 // Returns the members that are within the budget, or their fastest tenth if that's more.

@@ -86,6 +86,11 @@ fn Model.growth(self, name: Text) -> Int {
   min(@total_growth(name), extra)
 }
 
+fn Model.growth_inside(self, inner: Text, outer: Text) -> Int {
+  @slow.time_inside(inner, outer)
+    - median(@usual.ordinary.map(frame => frame.time_inside(inner, outer)))
+}
+
 fn Model.is_passed_over(self, name: Text, other: Text, growth: Int) -> Bool {
   if other == name or @slow.time_inside(other, name) * 2 <= growth { return false }
 
@@ -120,7 +125,7 @@ fn Model.verdict(self, overrun: Int) -> Text {
   leader = grown.max_by(name => (growths[name], @total_growth(name))) else return "nobody"
   growth = growths[leader]
   candidates = grown.filter(name => {
-    growths[name] * 2 > growth and @slow.time_inside(name, leader) * 2 > growth
+    name == leader or (growths[name] * 2 > growth and @growth_inside(name, leader) * 2 > growth)
   })
 
   var left =

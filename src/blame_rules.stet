@@ -52,6 +52,11 @@ pub spec fn Evidence.is_leader(self, leader: Cause) -> Bool {
   }
 }
 
+// How much longer than usual `inner` ran inside `outer`. `frames` is the whole recording.
+pub spec fn Evidence.growth_inside(self, inner: Cause, outer: Cause, frames: [Frame]) -> Int {
+  time_inside(@frame, inner, outer) - @baseline.usual_inside(frames, inner, outer)
+}
+
 // `inner` ran inside `outer` for more than half of the leader's growth.
 pub spec fn Evidence.is_long_inside(self, inner: Cause, outer: Cause, leader: Cause) -> Bool {
   time_inside(@frame, inner, outer) * 2 > @weight(leader)
@@ -143,5 +148,29 @@ pub spec fn Evidence.allows_with(self, verdict: Cause?, library: Library) -> Boo
   match verdict {
     some(blamed) => any found: Cause { @allows(found) and @moves_to(found, blamed, library) }
     none => @allows(none)
+  }
+}
+
+// The cause grew most, or ran longer than usual inside one that did.
+pub spec fn Evidence.is_involved(self, cause: Cause, frames: [Frame]) -> Bool {
+  any leader: Cause {
+    @is_leader(leader) and (cause == leader or @growth_inside(cause, leader, frames) > 0)
+  }
+}
+
+// Whatever the rules say, the blame is for a cause that's involved, or for calling one in the
+// library.
+pub spec fn Evidence.spares_bystanders(
+  self,
+  verdict: Cause?,
+  frames: [Frame],
+  library: Library,
+) -> Bool {
+  opaque
+  blamed = verdict else return true
+  @is_involved(blamed, frames) or any use: Use {
+    blamed == Cause.function(use.caller)
+      and has_use(@frame, use, library)
+      and @is_involved(:function(use.function), frames)
   }
 }

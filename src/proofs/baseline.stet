@@ -160,6 +160,12 @@ proof fn middle_is_median(times: [Int]) {
   claim times.is_empty() or is_median(times[times.size / 2], times)
 }
 
+proof fn sorting_finds_median(times: [Int]) {
+  claim times.is_empty() or is_median(times.sorted()[times.size / 2], times)
+
+  middle_is_median(times.sorted())
+}
+
 spec fn times_in(samples: Map<Use, List<Int>>, use: Use) -> [Int] {
   if samples.get(use) is some(seen) { seen } else { [] }
 }
