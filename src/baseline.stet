@@ -1,7 +1,9 @@
 // Works out what's ordinary in a scene, so that its slow frames have something to be compared with.
 part proofs/baseline
 
-import ./costs { Cause, Costs, Use, cost_in, own_time, time_inside, total_time, use_time }
+import ./costs {
+  Cause, Costs, Nesting, Nestings, Use, cost_in, own_time, time_inside, total_time, use_time,
+}
 import ./frame { Frame, Library, Micros }
 
 pub data Usual { total: Micros = 0, own: Micros = 0 }
@@ -129,10 +131,34 @@ fn add_samples(edit samples: Map<Cause, Samples>, spent: Costs) {
   }
 }
 
-fn add_use_samples(edit samples: Map<Use, List<Int>>, times: Map<Use, Int>) {
-  claim every use: Use { is_use_added(old samples, samples, times, use) }
+fn add_times<K: Key + Plain>(edit samples: Map<K, List<Int>>, times: Map<K, Int>) {
+  from times
 
-  for use, time in times { samples.get_or_insert(use, []).push(time) }
+  claim every key: K { is_time_added(old samples, samples, times, key) }
+
+  for key, time in times { samples.get_or_insert(key, []).push(time) }
+}
+
+fn medians<K: Key + Plain>(samples: Map<K, List<Int>>, frame_count: Size) -> Map<K, Micros> {
+  claim every key: K {
+    is_median_of_samples(result.get(key) else 0, times_in(samples, key), frame_count)
+  }
+
+  var usual = Map<K, Micros>()
+  for key, times in samples {
+    invariant every done: K {
+      if samples.has(done) and not _rest.has(done) {
+        usual.get(done) is some(found)
+          and is_median_of_samples(found, times_in(samples, done), frame_count)
+      } else {
+        not usual.has(done)
+      }
+    }
+
+    usual[key] = median(times, frame_count)
+  }
+
+  usual
 }
 
 // Returns how long each library function usually runs for each of its callers.
@@ -145,37 +171,37 @@ fn find_usual_uses(frames: [Frame], ordinary: [Size], library: Library) -> Map<U
   for done, at in ordinary {
     // As for a function's usual time, the samples leave out only zeros.
     invariant every use: Use {
-      has_use_samples(samples, frames, ordinary[..done], use, library)
+      has_times(samples, use, use_times(frames, ordinary[..done], use, library))
     }
 
     spec before = samples
     times = costs.of_uses(frames[at], library)
-    add_use_samples(edit samples, times)
+    add_times(edit samples, times)
     prove every use: Use {
-      has_use_samples(samples, frames, ordinary[..done + 1], use, library)
+      has_times(samples, use, use_times(frames, ordinary[..done + 1], use, library))
     } by {
-      use_is_sampled(before, samples, times, frames, ordinary[..done + 1], use, library)
+      time_is_sampled(
+        before,
+        samples,
+        times,
+        use,
+        use_times(frames, ordinary[..done], use, library),
+        use_times(frames, ordinary[..done + 1], use, library),
+      )
     }
   }
 
-  prove every use: Use { has_use_samples(samples, frames, ordinary, use, library) }
-  var usual = Map<Use, Micros>()
-  for use, times in samples {
-    invariant every done: Use {
-      if samples.has(done) and not _rest.has(done) {
-        usual.get(done) is some(found) and is_usual_use(found, frames, ordinary, done, library)
-      } else {
-        not usual.has(done)
-      }
-    }
-
-    usual[use] = median(times, ordinary.size)
-  }
-
+  usual = medians(samples, ordinary.size)
   prove every use: Use {
-    if not samples.has(use) { is_usual_use(0, frames, ordinary, use, library) }
+    ordinary.is_empty()
+      or is_median(usual.get(use) else 0, use_times(frames, ordinary, use, library))
   } by {
-    use_samples_give_median(0, samples, frames, ordinary, use, library)
+    times_give_median(
+      usual.get(use) else 0,
+      samples,
+      use,
+      use_times(frames, ordinary, use, library),
+    )
   }
 
   usual
@@ -232,6 +258,72 @@ pub fn Baseline.new(
   }
 
   Baseline { ordinary, usual, usual_uses: find_usual_uses(frames, ordinary, library) }
+}
+
+// Returns the usual time of each nesting that's wanted. A deep stack has far too many to keep them
+// all in the baseline.
+pub fn Baseline.find_usual_inside(self, frames: [Frame], wanted: Nestings) -> Map<Nesting, Micros> {
+  claim every nesting: Nesting {
+    if wanted.has(nesting) {
+      (result.get(nesting) else 0) == @usual_inside(frames, nesting.inner, nesting.outer)
+    }
+  }
+
+  if wanted.inners.is_empty() { return Map() }  // That saves a pass over every call.
+
+  var samples = Map<Nesting, List<Int>>()
+  for done, at in @ordinary {
+    invariant every each: Nesting {
+      if wanted.has(each) {
+        has_times(samples, each, inside_times(frames, @ordinary[..done], each.inner, each.outer))
+      }
+    }
+
+    spec before = samples
+    times = costs.of_nestings(frames[at], wanted)
+    add_times(edit samples, times)
+    prove every each: Nesting {
+      if wanted.has(each) {
+        has_times(
+          samples,
+          each,
+          inside_times(frames, @ordinary[..done + 1], each.inner, each.outer),
+        )
+      }
+    } by {
+      time_is_sampled(
+        before,
+        samples,
+        times,
+        each,
+        inside_times(frames, @ordinary[..done], each.inner, each.outer),
+        inside_times(frames, @ordinary[..done + 1], each.inner, each.outer),
+      )
+    }
+  }
+
+  usual = medians(samples, @ordinary.size)
+  prove every each: Nesting {
+    if wanted.has(each) {
+      (usual.get(each) else 0) == @usual_inside(frames, each.inner, each.outer)
+    }
+  } by {
+    times_give_median(
+      usual.get(each) else 0,
+      samples,
+      each,
+      inside_times(frames, @ordinary, each.inner, each.outer),
+    )
+    if not @ordinary.is_empty() {
+      median_is_unique(
+        usual.get(each) else 0,
+        @usual_inside(frames, each.inner, each.outer),
+        inside_times(frames, @ordinary, each.inner, each.outer),
+      )
+    }
+  }
+
+  usual
 }
 
 // What never ran in an ordinary frame usually takes no time.

@@ -39,3 +39,21 @@ test "the median counts a frame without the function as 0" (times: List<u8>, abs
 
   expect median(all_times[..times.size], all_times.size) == all_times.sorted()[all_times.size / 2]
 }
+
+test "a function has a usual time inside another, counting 0 where it didn't run there" {
+  recorded = sketch([
+    "ai( ray( 9 ) ) audio( ray( 5 ) )",
+    "ai( ray( 1 ai( ray( 2 ) ) ) audio( ray( 1 ) ) ) ray( 7 )",
+    "ai( ray( 90 ) ) audio( ray( 90 ) )",
+    "ai( 1 ) ray( 6 )",
+    "ray( ai( 8 ) )",
+  ])
+
+  (ai, ray, audio) = (Cause.function(0), Cause.function(1), Cause.function(2))
+  wanted = Nestings { inners: Set.of([ray]), outers: Set.of([ai, audio]) }
+  expect baseline_of(recorded.frames, 20).find_usual_inside(recorded.frames, wanted)
+    == Map.of_pairs([
+      (Nesting { inner: ray, outer: ai }, 4),
+      (Nesting { inner: ray, outer: audio }, 1),
+    ])
+}

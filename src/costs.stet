@@ -2,7 +2,7 @@
 part proofs/costs
 
 import ./frame {
-  Call, Frame, FunctionId, Library, covers, innermost_at, is_called_by, is_within, own_times_where,
+  Call, Frame, FunctionId, Library, Micros, covers, innermost_at, is_called_by, is_within, own_times_where,
   ticks_between,
 }
 
@@ -143,6 +143,70 @@ pub fn within(frame: Frame, outer: Cause) -> Costs {
   }
 
   of_calls(calls)
+}
+
+// One function, as it runs inside another at any depth.
+pub data Nesting { inner: Cause, outer: Cause }
+
+// Some of the nestings: those of each of `inners` in each of `outers`.
+pub data Nestings { inners: Set<Cause> = Set(), outers: Set<Cause> = Set() }
+
+pub spec fn Nestings.has(self, nesting: Nesting) -> Bool {
+  @inners.has(nesting.inner) and @outers.has(nesting.outer) and nesting.inner != nesting.outer
+}
+
+// Returns the time of each nesting that's wanted. It takes one pass, however many those are.
+pub fn of_nestings(frame: Frame, wanted: Nestings) -> Map<Nesting, Int> {
+  claim every nesting: Nesting {
+    if wanted.has(nesting) {
+      (result.get(nesting) else 0) == time_inside(frame, nesting.inner, nesting.outer)
+    }
+  }
+
+  var tallies = Map<Nesting, Tally>()
+  var running = Map<Cause, Micros>()  // when the outermost call of each of `outers` ends
+  for at, call in frame.calls {
+    invariant every outer: Cause { is_tracked(running, frame.calls, at, outer, wanted) }
+    invariant every nesting: Nesting {
+      if wanted.has(nesting) { is_counted(tallies, frame.calls, at, nesting) }
+    }
+
+    cause = Cause.function(call.function)
+    if not wanted.inners.has(cause) and not wanted.outers.has(cause) { continue }
+
+    running.retain((_, end) => call.start < end)
+    if wanted.inners.has(cause) { add_inside(edit tallies, call, running) }
+    if wanted.outers.has(cause) and not running.has(cause) { running[cause] = call.end }
+  }
+
+  prove every nesting: Nesting {
+    nesting.inner == nesting.outer
+      or tallied_inside(frame.calls, frame.calls.size, nesting).total
+        == time_inside(frame, nesting.inner, nesting.outer)
+  } by {
+    nesting_is_tallied(frame, nesting)
+  }
+
+  var times = Map<Nesting, Int>()
+  for nesting, tally in tallies { times[nesting] = tally.cost.total }
+  times
+}
+
+fn add_inside(edit tallies: Map<Nesting, Tally>, call: Call, running: Map<Cause, Micros>) {
+  claim every nesting: Nesting { is_added_inside(old tallies, tallies, call, running, nesting) }
+
+  inner = Cause.function(call.function)
+  for outer, _ in running {
+    invariant every each: Nesting {
+      if _rest.has(each.outer) {
+        tallies.get(each) == (old tallies).get(each)
+      } else {
+        is_added_inside(old tallies, tallies, call, running, each)
+      }
+    }
+
+    tallies.get_or_insert(Nesting { inner, outer }, Tally {}).add(call)
+  }
 }
 
 // A library function, as one caller uses it.

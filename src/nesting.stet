@@ -2,7 +2,7 @@
 part proofs/nesting
 
 import bitset { BitSet }
-import ./costs { Cause, chosen, tallied, time_inside }
+import ./costs { Cause, chosen, starts_inside, tallied, time_inside }
 import ./frame { Call, Frame, FunctionId, Micros }
 
 // A call of the cause whose position is `cause_at`.

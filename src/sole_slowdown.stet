@@ -2,7 +2,7 @@
 // still send a programmer to the wrong function, so this says who's guilty without looking at them.
 part proofs/sole_slowdown
 
-import ./baseline { is_median, own_times, total_times }
+import ./baseline { is_median, median_shifts, own_times, total_times }
 import ./blame_rules { Evidence, causes_in }
 import ./costs { Cause, Use, has_use, own_time, own_time_inside, time_inside, total_time }
 import ./frame { Frame, FunctionId, Library, is_within, own_times_where }

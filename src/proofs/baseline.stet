@@ -166,73 +166,89 @@ proof fn sorting_finds_median(times: [Int]) {
   middle_is_median(times.sorted())
 }
 
-spec fn times_in(samples: Map<Use, List<Int>>, use: Use) -> [Int] {
-  if samples.get(use) is some(seen) { seen } else { [] }
+pub proof fn median_shifts(
+  middle: Int,
+  times: [Int],
+  shifted_middle: Int,
+  shifted: [Int],
+  shift: Int,
+) {
+  require is_median(middle, times), is_median(shifted_middle, shifted)
+  require shifted.size == times.size, every at, time in times { shifted[at] == time + shift }
+  claim shifted_middle == middle + shift
+
+  counts_are_ordered(times, shifted, time => time >= middle, time => time > shifted_middle)
+  counts_are_ordered(shifted, times, time => time >= shifted_middle, time => time > middle)
 }
 
-spec fn is_use_added(
-  before: Map<Use, List<Int>>,
-  after: Map<Use, List<Int>>,
-  times: Map<Use, Int>,
-  use: Use,
+proof fn counts_are_ordered(a: [Int], b: [Int], in_a: fn(Int) -> Bool, in_b: fn(Int) -> Bool) {
+  require a.size == b.size
+  claim a.count(in_a) <= b.count(in_b) or any at, time in a { in_a(time) and not in_b(b[at]) }
+
+  if a.size > 0 {
+    counts_are_ordered(a[..a.size - 1], b[..b.size - 1], in_a, in_b)
+  }
+}
+
+proof fn median_is_unique(a: Int, b: Int, times: [Int]) {
+  require is_median(a, times), is_median(b, times)
+  claim a == b
+
+  median_shifts(b, times, a, times, 0)
+}
+
+spec fn times_in<K: Key + Plain>(samples: Map<K, List<Int>>, key: K) -> [Int] {
+  if samples.get(key) is some(seen) { seen } else { [] }
+}
+
+spec fn is_time_added<K: Key + Plain>(
+  before: Map<K, List<Int>>,
+  after: Map<K, List<Int>>,
+  times: Map<K, Int>,
+  key: K,
 ) -> Bool {
-  if times.get(use) is some(time) {
-    times_in(after, use) == times_in(before, use) + [time]
+  if times.get(key) is some(time) {
+    times_in(after, key) == times_in(before, key) + [time]
   } else {
-    after.get(use) == before.get(use)
+    after.get(key) == before.get(key)
   }
 }
 
-spec fn has_use_samples(
-  samples: Map<Use, List<Int>>,
-  frames: [Frame],
-  positions: [Size],
-  use: Use,
-  library: Library,
-) -> Bool {
+spec fn has_times<K: Key + Plain>(samples: Map<K, List<Int>>, key: K, times: [Int]) -> Bool {
   opaque
-  is_sampled(times_in(samples, use), use_times(frames, positions, use, library))
+  is_sampled(times_in(samples, key), times)
 }
 
-proof fn use_is_sampled(
-  before: Map<Use, List<Int>>,
-  after: Map<Use, List<Int>>,
-  times: Map<Use, Int>,
-  frames: [Frame],
-  positions: [Size],
-  use: Use,
-  library: Library,
+proof fn time_is_sampled<K: Key + Plain>(
+  before: Map<K, List<Int>>,
+  after: Map<K, List<Int>>,
+  added: Map<K, Int>,
+  key: K,
+  earlier: [Int],
+  times: [Int],
 ) {
-  require positions.size > 0, positions[positions.size - 1] < frames.size
-  require has_use_samples(before, frames, positions[..positions.size - 1], use, library)
-  require is_use_added(before, after, times, use)
-  require (times.get(use) else 0) == use_time(frames[positions[positions.size - 1]], use, library)
-  claim has_use_samples(after, frames, positions, use, library)
+  require has_times(before, key, earlier), is_time_added(before, after, added, key)
+  require times == earlier + [added.get(key) else 0], (added.get(key) else 0) >= 0
+  claim has_times(after, key, times)
 }
 
-spec fn is_usual_use(
-  usual: Int,
-  frames: [Frame],
-  positions: [Size],
-  use: Use,
-  library: Library,
-) -> Bool {
-  positions.is_empty() or is_median(usual, use_times(frames, positions, use, library))
-}
-
-proof fn use_samples_give_median(
-  usual: Int,
-  samples: Map<Use, List<Int>>,
-  frames: [Frame],
-  positions: [Size],
-  use: Use,
-  library: Library,
-) {
-  require has_use_samples(samples, frames, positions, use, library)
-  require positions.is_empty() or is_padded_median(usual, times_in(samples, use), positions.size)
-  claim is_usual_use(usual, frames, positions, use, library)
-
-  if not positions.is_empty() {
-    padding_keeps_median(usual, times_in(samples, use), use_times(frames, positions, use, library))
+spec fn is_median_of_samples(middle: Int, seen: [Int], count: Int) -> Bool {
+  if count == 0 {
+    middle == 0
+  } else {
+    not seen.all(time => time >= 0) or is_padded_median(middle, seen, count)
   }
+}
+
+proof fn times_give_median<K: Key + Plain>(
+  middle: Int,
+  samples: Map<K, List<Int>>,
+  key: K,
+  times: [Int],
+) {
+  require has_times(samples, key, times),
+    is_median_of_samples(middle, times_in(samples, key), times.size)
+  claim if times.is_empty() { middle == 0 } else { is_median(middle, times) }
+
+  if not times.is_empty() { padding_keeps_median(middle, times_in(samples, key), times) }
 }

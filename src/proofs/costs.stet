@@ -208,6 +208,67 @@ proof fn within_is_tallied(frame: Frame, inner: FunctionId, outer: FunctionId) {
   within_is_running(frame, outer)
 }
 
+pub spec fn starts_inside(calls: [Call], at: Int, outer: Cause) -> Bool {
+  0 <= at < calls.size and any earlier in 0..at {
+    Cause.function(calls[earlier].function) == outer and calls[at].start < calls[earlier].end
+  }
+}
+
+// From the start of the call at `count` on, `running` says whether an earlier call of `outer` is.
+spec fn is_tracked(running: Map<Cause, Micros>, calls: [Call], count: Int, outer: Cause, wanted: Nestings) -> Bool {
+  0 <= count <= calls.size and if wanted.outers.has(outer) {
+    (if running.get(outer) is some(end) {
+      any earlier in 0..count { Cause.function(calls[earlier].function) == outer and calls[earlier].end == end }
+    })
+      and every earlier in 0..count {
+        if Cause.function(calls[earlier].function) == outer {
+          calls[earlier].end <= max(calls[count - 1].start, running.get(outer) else 0)
+        }
+      }
+  }
+}
+
+spec fn tallied_inside(calls: [Call], count: Int, nesting: Nesting) -> Tallied {
+  :function(inner) = nesting.inner else return Tallied { total: 0, own: 0, until: 0 }
+  tallied(chosen(calls, count, at => starts_inside(calls, at, nesting.outer)), inner)
+}
+
+spec fn tally_in(tallies: Map<Nesting, Tally>, nesting: Nesting) -> Tally {
+  tallies.get(nesting) else Tally {}
+}
+
+spec fn is_counted(tallies: Map<Nesting, Tally>, calls: [Call], count: Int, nesting: Nesting) -> Bool {
+  tally_in(tallies, nesting).cost.total == tallied_inside(calls, count, nesting).total
+    and tally_in(tallies, nesting).counted_until == tallied_inside(calls, count, nesting).until
+}
+
+spec fn is_added_inside(
+  before: Map<Nesting, Tally>,
+  after: Map<Nesting, Tally>,
+  call: Call,
+  running: Map<Cause, Micros>,
+  nesting: Nesting,
+) -> Bool {
+  (was, now) = (tally_in(before, nesting), tally_in(after, nesting))
+  if nesting.inner == :function(call.function)
+      and running.has(nesting.outer)
+      and call.start >= was.counted_until {
+    now.cost.total == was.cost.total + call.end - call.start and now.counted_until == call.end
+  } else {
+    now.cost.total == was.cost.total and now.counted_until == was.counted_until
+  }
+}
+
+proof fn nesting_is_tallied(frame: Frame, nesting: Nesting) {
+  require nesting.inner != nesting.outer
+  claim tallied_inside(frame.calls, frame.calls.size, nesting).total
+    == time_inside(frame, nesting.inner, nesting.outer)
+
+  if nesting.inner is :function(inner) {
+    inside_is_tallied(frame, at => starts_inside(frame.calls, at, nesting.outer), inner, nesting.outer)
+  }
+}
+
 spec fn tallied_use(calls: [Call], count: Int, use: Use, library: Library) -> Tallied {
   tallied(chosen(calls, count, at => is_use(calls, at, use, library)), use.function)
 }

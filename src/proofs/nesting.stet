@@ -31,12 +31,6 @@ spec fn swept(spans: [Span], inner: Int, outer: Int) -> Swept {
   }
 }
 
-spec fn starts_inside(calls: [Call], at: Int, outer: Cause) -> Bool {
-  0 <= at < calls.size and any earlier in 0..at {
-    Cause.function(calls[earlier].function) == outer and calls[at].start < calls[earlier].end
-  }
-}
-
 proof fn one_more_span(calls: [Call], count: Int, causes: [Cause]) {
   require 0 < count <= calls.size
   claim spans_of(calls[..count], causes)

@@ -134,21 +134,3 @@ proof fn median_is_among(middle: Int, times: [Int]) {
   require is_median(middle, times)
   claim times.has(middle)
 }
-
-proof fn median_shifts(middle: Int, times: [Int], shifted_middle: Int, shifted: [Int], shift: Int) {
-  require is_median(middle, times), is_median(shifted_middle, shifted)
-  require shifted.size == times.size, every at, time in times { shifted[at] == time + shift }
-  claim shifted_middle == middle + shift
-
-  counts_are_ordered(times, shifted, time => time >= middle, time => time > shifted_middle)
-  counts_are_ordered(shifted, times, time => time >= shifted_middle, time => time > middle)
-}
-
-proof fn counts_are_ordered(a: [Int], b: [Int], in_a: fn(Int) -> Bool, in_b: fn(Int) -> Bool) {
-  require a.size == b.size
-  claim a.count(in_a) <= b.count(in_b) or any at, time in a { in_a(time) and not in_b(b[at]) }
-
-  if a.size > 0 {
-    counts_are_ordered(a[..a.size - 1], b[..b.size - 1], in_a, in_b)
-  }
-}
