@@ -15,6 +15,7 @@ None.
 9. If a sound recording is cut at any byte after its first complete frame, it's never refused, and every frame that was complete before the cut keeps exactly its calls and times.
 10. A slow frame's usual times, and the ordinary frame drawn below it, come from its own scene alone. No other scene, skipped or not, changes its culprit, except where a tie goes to the function that the recording names first.
 11. `--library` only moves blame from a library function to one of its callers in that frame. Any other culprit is kept, even if it ran inside a library function.
+12. Blame never passes inward to a function that ran no longer than usual inside the one that grew most.
 
 ## Other rules
 - A recording is plain lines, for one thread. README.md gives their form.
@@ -35,6 +36,7 @@ None.
 - A recursive function's time is counted once in its total.
 - A frame in which a function didn't run counts as 0 toward its median, so a job that runs in under half of the ordinary frames counts as growth when it runs. That's so that a collector that always takes 6 ms is blamed. Of two middle values, a median is the higher.
 - A function only answers for growth that's matched by extra own time inside it, so a new caller of the usual work isn't blamed. That's the growth that's compared, both to find what grew most and to choose among the candidates.
+- A function's usual time inside another is a median like any other: over the scene's ordinary frames, with 0 where it didn't run there, and recursion counted once.
 - A call's caller is the nearest function above it that isn't a library function. A library function's blame goes to the caller for which its time grew most, and in a tie to the one that the recording names first.
 - A library function's time for a caller includes all that it calls. So if it calls back a function that calls it again, the inner call counts once for each of the two callers.
 - If several tie for having grown most, blame starts from the one whose total grew most, and then from the one that the frame calls first. Idle time comes last.

@@ -56,7 +56,7 @@ A function's *total* time includes what it calls, and its *own* time doesn't. It
 
 In a slow frame, the tool finds the function whose total grew most beyond the usual, over all its callers. Growth only counts as far as it's matched by extra own time in the function or what it calls, so a new caller of the usual work isn't blamed. If something inside it explains more than half of that growth, the blame passes to the innermost such function. So `update` isn't blamed for a garbage collection inside it, but `spawn_wave` is blamed for its many small calls. Idle time can be a culprit too. If nothing grew by a quarter of the overrun, the frame goes under "(no single culprit)".
 
-A helper can run at many depths, so "innermost" goes by time. The *candidates* are the functions that explain more than half of that growth, and grew by a quarter of the overrun too. They include the one that grew most. Among them, too, only growth that's matched by extra own time counts.
+A helper can run at many depths, so "innermost" goes by time. A *candidate* grew by more than half of that growth, and by a quarter of the overrun too. It also ran longer than it usually does inside the function that grew most, by more than half of that growth, so a helper isn't blamed for what it did elsewhere. The function that grew most is always a candidate. Among the candidates, too, only growth that's matched by extra own time counts.
 - A candidate is passed over if another ran inside its calls, at any depth, for more than half of that growth.
 - If each of two ran inside the other for that long, then between those two, only the one whose own time grew less is passed over. If their own times grew equally, neither is.
 - Of the candidates that are left, or of all if none is left, the one that grew most is blamed. A tie goes to the one that the recording names first.
@@ -82,6 +82,7 @@ Proved:
 - Each microsecond of a frame goes to the innermost call that covers it, or else to idle time, so those times add up to exactly its length. Calls lie within their frame, and nest properly.
 - A scene's ordinary frames are those of its own that are within the budget, or its fastest tenth if that's more, and a skipped scene has none. Each usual time for a slow frame is the median over those of its own scene, and the one that's drawn is of median length among them.
 - A culprit's total in that frame is always above its usual time. It's above by at least a quarter of the overrun, with or without `--library`.
+- Blame never passes inward to a function that ran no longer than usual inside the one that grew most. From a library function it may then move up to a caller.
 - A slow frame always has a culprit if any function's total grew by a quarter of the overrun, with as much extra own time inside it.
 - The culprit is the one that "How blame works" and then "Library code" give. Two things about ties are only tested: which function the recording names first, and where blame starts if two tie for having grown most and their totals grew equally too.
 - If a scene's ordinary frames are within the budget, and a slow frame makes the same calls as each of them and differs only in one function's own time, that function is the culprit, wherever it and its callers run. If it's a library function, the culprit may be one of its callers instead.

@@ -1,7 +1,7 @@
 // Compares each slow frame with its own scene, and groups those that share a culprit.
 import ./baseline { Baseline, are_ordinary, example_is_typical, is_selection, is_slow }
 import ./blame { Change }
-import ./blame_rules { Evidence }
+import ./blame_rules { Evidence, bystanders_are_spared }
 import ./costs { Cause }
 import ./frame { Frame, Library, Micros, SceneId, no_scene }
 import ./sole_slowdown { blames_sole_slowdown, sole_slowdown_is_blamed }
@@ -111,15 +111,43 @@ fn find_baselines(
   baselines
 }
 
-fn find_slow_frames(
+// Each scene's culprits, by the positions of their frames. A scene that's skipped has none.
+type Culprits = Map<SceneId, Map<Size, Change>>
+
+fn find_culprits(
   frames: [Frame],
+  scenes: Scenes,
   baselines: Baselines,
   budget: Micros,
   library: Library,
-) -> List<SlowFrame> {
+) -> Culprits {
+  proved require every _, baseline in baselines { baseline.has_medians_of(frames) }
+  claim every scene: SceneId { result.has(scene) == baselines.has(scene) }
+  claim every scene, blamed in result {
+    scenes.has(scene)
+      and blame.are_verdicts(blamed, frames, scenes[scene], baselines[scene], budget, library)
+  }
+
+  var culprits: Culprits = Map()
+  for scene, baseline in baselines {
+    culprits[scene] = blame.assign(frames, scenes[scene], baseline, budget, library)
+  }
+
+  culprits
+}
+
+fn find_slow_frames(frames: [Frame], culprits: Culprits, budget: Micros) -> List<SlowFrame> {
   claim every at, frame in frames {
     result.count(slow => slow.at == at)
-      == if frame.duration > budget and baselines.has(frame.scene) { 1 } else { 0 }
+      == if frame.duration > budget and culprits.has(frame.scene) { 1 } else { 0 }
+  }
+
+  claim every slow in result {
+    slow.at < frames.size
+      and frames[slow.at].duration > budget
+      and slow.overrun == frames[slow.at].duration - budget
+      and culprits.get(frames[slow.at].scene) is some(blamed)
+      and slow.culprit == blamed.get(slow.at)
   }
 
   var found = List<SlowFrame>()
@@ -127,10 +155,8 @@ fn find_slow_frames(
     invariant every slow in found { slow.at < at }
 
     if not is_slow(frame, budget) { continue }
-    baseline = baselines.get(frame.scene) else continue
-    overrun = frame.duration - budget
-    culprit = blame.assign(frame, baseline, overrun, library)
-    found.push(SlowFrame { at, overrun, culprit })
+    blamed = culprits.get(frame.scene) else continue
+    found.push(SlowFrame { at, overrun: frame.duration - budget, culprit: blamed.get(at) })
   }
 
   found
@@ -233,7 +259,7 @@ pub fn Analysis.new(
   // Each verdict follows the rules of blame, even if it's that there's no culprit.
   claim every slow in result.slow_frames {
     slow.at < frames.size
-      and slow.evidence(frames, result.baselines).allows_with(slow.cause(), library)
+      and slow.evidence(frames, result.baselines).allows_with(slow.cause(), frames, library)
   }
 
   // If just one function slowed down, it's the culprit, or else it's in the library and its caller
@@ -256,7 +282,13 @@ pub fn Analysis.new(
     example_is_typical(baseline, frames, scenes[scene], budget)
   }
 
-  slow_frames = find_slow_frames(frames, baselines, budget, library)
+  culprits = find_culprits(frames, scenes, baselines, budget, library)
+  slow_frames = find_slow_frames(frames, culprits, budget)
+  prove every slow in slow_frames {
+    baselines.has(frames[slow.at].scene)
+      and blame.is_verdict(slow.culprit, slow.evidence(frames, baselines), frames, library)
+  }
+
   prove every slow in slow_frames {
     blames_sole_slowdown(
       slow.cause(),
@@ -268,6 +300,12 @@ pub fn Analysis.new(
     )
   } by {
     sole_slowdown_is_blamed(slow.evidence(frames, baselines), slow.cause(), frames, budget, library)
+  }
+
+  prove every slow in slow_frames {
+    slow.evidence(frames, baselines).spares_bystanders(slow.cause(), frames, library)
+  } by {
+    bystanders_are_spared(slow.evidence(frames, baselines), slow.cause(), frames, library)
   }
 
   groups = group_by_culprit(slow_frames).sorted_by(group => -group.total_overrun())

@@ -132,8 +132,6 @@ fn add_samples(edit samples: Map<Cause, Samples>, spent: Costs) {
 }
 
 fn add_times<K: Key + Plain>(edit samples: Map<K, List<Int>>, times: Map<K, Int>) {
-  from times
-
   claim every key: K { is_time_added(old samples, samples, times, key) }
 
   for key, time in times { samples.get_or_insert(key, []).push(time) }

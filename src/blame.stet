@@ -2,9 +2,12 @@
 part proofs/blame
 
 import bitset { BitSet }
-import ./baseline { Baseline }
+import ./baseline { Baseline, is_slow, usual_inside_is_in_total }
 import ./blame_rules { Evidence, causes_in, is_named_before }
-import ./costs { Cause, Costs, Use, cost_in, has_use, own_time, own_time_inside, total_time }
+import ./costs {
+  Cause, Costs, Nesting, Nestings, Use, cost_in, has_use, own_time, own_time_inside, time_inside,
+  total_time,
+}
 import ./frame { Frame, FunctionId, Library, Micros }
 import ./nesting { are_distinct }
 
@@ -116,10 +119,59 @@ fn list_suspects(frame: Frame, baseline: Baseline, overrun: Micros) -> List<Susp
   suspects
 }
 
-// Whether `inner` explains more than half of `outer`, whose costs are `within`.
-fn explains(inner: Suspect, outer: Suspect, within: Costs) -> Bool {
-  time_within = within.get(inner.change.cause)?.total else 0
-  min(inner.weight, time_within) > outer.weight / 2
+// A suspect, and how long it ran inside the leader.
+type Insider { suspect: Suspect, time: Int }
+
+// What grew most in a slow frame, and the suspects that may explain more than half of that growth.
+// The leader is one of them.
+type Lead { leader: Suspect, insiders: List<Insider> }
+
+// Returns none if nothing grew enough.
+fn find_lead(frame: Frame, baseline: Baseline, overrun: Micros) -> Lead? {
+  spec evidence = Evidence { frame, baseline, overrun }
+  claim if result is some(lead) { is_lead(lead, evidence) } else { has_no_suspect(evidence) }
+
+  suspects = list_suspects(frame, baseline, overrun)
+  leader = try suspects.max_by(each => each.weight)
+  within = costs.within(frame, leader.change.cause)
+  insiders = suspects
+    .map(suspect => Insider { suspect, time: within.get(suspect.change.cause)?.total else 0 })
+    .filter(each => min(each.suspect.weight, each.time) > leader.weight / 2)
+  prove evidence.is_leader(leader.change.cause)
+  Lead { leader, insiders }
+}
+
+// Whether the insider explains most of the leader's growth, if it usually runs inside it for
+// `usual`.
+fn Lead.is_explained(self, insider: Insider, usual: Micros) -> Bool {
+  insider.time - usual > @leader.weight / 2
+}
+
+// An insider's usual time inside the leader is at most its usual total, and that often settles it.
+fn Lead.is_in_doubt(self, insider: Insider) -> Bool {
+  not @is_explained(insider, insider.suspect.change.usual)
+}
+
+fn list_doubts(leads: Map<Size, Lead>) -> Nestings {
+  claim every _, lead in leads { has_doubts_of(result, lead) }
+
+  var doubts = Nestings {}
+  for _, lead in leads {
+    for insider in lead.insiders {
+      if lead.is_in_doubt(insider) {
+        doubts.inners.add(insider.suspect.change.cause)
+        doubts.outers.add(lead.leader.change.cause)
+      }
+    }
+  }
+
+  doubts
+}
+
+// `usual_inside` has the usual times of the insiders that are in doubt, unless they're 0.
+fn Lead.is_candidate(self, insider: Insider, usual_inside: Map<Nesting, Micros>) -> Bool {
+  pair = Nesting { inner: insider.suspect.change.cause, outer: @leader.change.cause }
+  not @is_in_doubt(insider) or @is_explained(insider, usual_inside.get(pair) else 0)
 }
 
 // `inside` has, for each candidate, the others that ran inside it for most of the leader's growth.
@@ -179,22 +231,28 @@ fn innermost(candidates: [Suspect], inside: [BitSet]) -> Suspect {
     else panic("a leader explains itself")
 }
 
-// Finds what grew most. That's often just a caller of the real culprit, so the blame passes to the
-// innermost function that explains most of that growth. Returns none if nothing grew enough.
-fn find_culprit(frame: Frame, baseline: Baseline, overrun: Micros) -> Change? {
-  spec evidence = Evidence { frame, baseline, overrun }
-  claim if result is some(culprit) { is_fair(culprit, frame, baseline, overrun) }
-  claim evidence.allows(result?.cause)
+// The leader is often just a caller of the real culprit, so the blame passes to the innermost
+// function that explains most of its growth.
+fn find_culprit(
+  frame: Frame,
+  lead: Lead,
+  usual_inside: Map<Nesting, Micros>,
+  evidence: ProofOnly<Evidence>,
+  frames: ProofOnly<List<Frame>>,
+) -> Change {
+  proved require identical(evidence.frame, frame), is_lead(lead, evidence)
+  proved require evidence.baseline.has_medians_of(frames)
+  proved require is_settled(lead, usual_inside, evidence.baseline, frames)
+  claim is_fair(result, frame, evidence.baseline, evidence.overrun)
+  claim evidence.allows(result.cause, frames)
 
-  suspects = list_suspects(frame, baseline, overrun)
-  leader = try suspects.max_by(each => each.weight)
-  within = costs.within(frame, leader.change.cause)
-  candidates = suspects.filter(each => explains(each, leader, within))
-  inside = nesting.find_inside(frame, candidates.map(each => each.change.cause), leader.weight / 2)
-  prove evidence.is_leader(leader.change.cause)
-  prove are_candidates(candidates, evidence, leader.change.cause)
+  candidates =
+    lead.insiders.filter(each => lead.is_candidate(each, usual_inside)).map(each => each.suspect)
+  proof insiders_give_candidates(lead, usual_inside, evidence, frames)
+  inside =
+    nesting.find_inside(frame, candidates.map(each => each.change.cause), lead.leader.weight / 2)
   chosen = innermost(candidates, inside)
-  proof best_is_innermost(chosen, candidates, inside, evidence, leader.change.cause)
+  proof best_is_innermost(chosen, candidates, inside, evidence, lead.leader.change.cause, frames)
   chosen.change
 }
 
@@ -263,13 +321,67 @@ fn move_to_caller(
   callers.min_by(each => (-each.use_growth, naming_order(each.change.cause)))?.change else culprit
 }
 
-// Returns what answers for a slow frame, which is its culprit or that culprit's caller.
-pub fn assign(frame: Frame, baseline: Baseline, overrun: Micros, library: Library) -> Change? {
-  claim if result is some(blamed) { is_fair(blamed, frame, baseline, overrun) }
-  claim Evidence { frame, baseline, overrun }.allows_with(result?.cause, library)
+// Returns the leads of the slow frames among `members`, by position.
+fn find_leads(
+  frames: [Frame],
+  members: [Size],
+  baseline: Baseline,
+  budget: Micros,
+) -> Map<Size, Lead> {
+  claim are_leads(result, frames, members, baseline, budget)
 
-  culprit = try find_culprit(frame, baseline, overrun)
-  move_to_caller(culprit, frame, baseline, overrun, library)
+  var leads = Map<Size, Lead>()
+  for done, at in members {
+    invariant are_leads(leads, frames, members[..done], baseline, budget)
+
+    frame = frames[at]
+    if is_slow(frame, budget)
+        and find_lead(frame, baseline, frame.duration - budget) is some(lead) {
+      leads[at] = lead
+    }
+  }
+
+  leads
+}
+
+// Returns what answers for each of a scene's slow frames, by position, and leaves out those that
+// have no culprit. They're taken together, so that one pass over the ordinary frames settles every
+// doubt.
+pub fn assign(
+  frames: [Frame],
+  members: [Size],
+  baseline: Baseline,
+  budget: Micros,
+  library: Library,
+) -> Map<Size, Change> {
+  proved require baseline.has_medians_of(frames)
+  claim are_verdicts(result, frames, members, baseline, budget, library)
+
+  leads = find_leads(frames, members, baseline, budget)
+  usual_inside = baseline.find_usual_inside(frames, list_doubts(leads))
+  var blamed = Map<Size, Change>()
+  for at, lead in leads {
+    invariant every done: Size {
+      if leads.has(done) and not _rest.has(done) {
+        done < frames.size
+          and is_verdict(
+            blamed.get(done),
+            evidence_for(frames[done], baseline, budget),
+            frames,
+            library,
+          )
+      } else {
+        not blamed.has(done)
+      }
+    }
+
+    frame = frames[at]
+    spec evidence = evidence_for(frame, baseline, budget)
+    culprit = find_culprit(frame, lead, usual_inside, proof_only(evidence), proof_only(frames))
+    blamed[at] = move_to_caller(culprit, frame, baseline, frame.duration - budget, library)
+  }
+
+  blamed
 }
 
 // Lists where the extra time went: the causes whose own time grew, most first, until they add up to

@@ -8,9 +8,8 @@ const usual_frame = "update( 10 ai( 10 ) physics( 20 ) ) render( 50 ) 5"
 // Returns the culprit's name and growth.
 fn verdict(slow: Str, ordinary: Str = usual_frame, budget: Micros = 100) -> Text {
   recorded = sketch([ordinary, slow])
-  overrun = recorded.frames[1].duration - budget
   baseline = baseline_of(recorded.frames, budget)
-  culprit = find_culprit(recorded.frames[1], baseline, overrun) else return "nobody"
+  culprit = assign(recorded.frames, [0, 1], baseline, budget, Set()).get(1) else return "nobody"
   "{recorded.name_of(culprit.cause)} +{culprit.growth()}"
 }
 

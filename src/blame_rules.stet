@@ -62,22 +62,29 @@ pub spec fn Evidence.is_long_inside(self, inner: Cause, outer: Cause, leader: Ca
   time_inside(@frame, inner, outer) * 2 > @weight(leader)
 }
 
-pub spec fn Evidence.is_candidate(self, cause: Cause, leader: Cause) -> Bool {
+pub spec fn Evidence.is_candidate(self, cause: Cause, leader: Cause, frames: [Frame]) -> Bool {
   @grew_enough(cause)
     and @weight(cause) * 2 > @weight(leader)
-    and @is_long_inside(cause, leader, leader)
+    and (cause == leader or @growth_inside(cause, leader, frames) * 2 > @weight(leader))
 }
 
-pub spec fn Evidence.passes_over(self, other: Cause, cause: Cause, leader: Cause) -> Bool {
+pub spec fn Evidence.passes_over(
+  self,
+  other: Cause,
+  cause: Cause,
+  leader: Cause,
+  frames: [Frame],
+) -> Bool {
   other != cause
-    and @is_candidate(other, leader)
+    and @is_candidate(other, leader, frames)
     and @is_long_inside(other, cause, leader)
     and (not @is_long_inside(cause, other, leader) or @own_growth(cause) < @own_growth(other))
 }
 
-pub spec fn Evidence.is_left(self, cause: Cause, leader: Cause) -> Bool {
+pub spec fn Evidence.is_left(self, cause: Cause, leader: Cause, frames: [Frame]) -> Bool {
   opaque
-  @is_candidate(cause, leader) and every other: Cause { not @passes_over(other, cause, leader) }
+  @is_candidate(cause, leader, frames)
+    and every other: Cause { not @passes_over(other, cause, leader, frames) }
 }
 
 // Functions are numbered as the recording first names them. It never names idle time.
@@ -91,22 +98,27 @@ pub spec fn Evidence.beats(self, winner: Cause, loser: Cause) -> Bool {
 }
 
 // It's the best of the candidates that are left, or of all if none is left.
-pub spec fn Evidence.is_innermost(self, culprit: Cause, leader: Cause) -> Bool {
-  if @is_left(culprit, leader) {
-    every other: Cause { not (@is_left(other, leader) and @beats(other, culprit)) }
+pub spec fn Evidence.is_innermost(self, culprit: Cause, leader: Cause, frames: [Frame]) -> Bool {
+  if @is_left(culprit, leader, frames) {
+    every other: Cause {
+      not (@is_left(other, leader, frames) and @beats(other, culprit))
+    }
   } else {
-    @is_candidate(culprit, leader) and every other: Cause {
-      not @is_left(other, leader) and not (@is_candidate(other, leader) and @beats(other, culprit))
+    @is_candidate(culprit, leader, frames) and every other: Cause {
+      not @is_left(other, leader, frames)
+        and not (@is_candidate(other, leader, frames) and @beats(other, culprit))
     }
   }
 }
 
 // The whole rule, with no library. It leaves just one thing open, which is how a tie for leader is
 // broken.
-pub spec fn Evidence.allows(self, verdict: Cause?) -> Bool {
+pub spec fn Evidence.allows(self, verdict: Cause?, frames: [Frame]) -> Bool {
   opaque
   match verdict {
-    some(culprit) => any leader: Cause { @is_leader(leader) and @is_innermost(culprit, leader) }
+    some(culprit) => any leader: Cause {
+      @is_leader(leader) and @is_innermost(culprit, leader, frames)
+    }
     none => every cause: Cause { not @grew_enough(cause) }
   }
 }
@@ -143,11 +155,13 @@ pub spec fn Evidence.moves_to(self, found: Cause, blamed: Cause, library: Librar
 }
 
 // The whole rule.
-pub spec fn Evidence.allows_with(self, verdict: Cause?, library: Library) -> Bool {
+pub spec fn Evidence.allows_with(self, verdict: Cause?, frames: [Frame], library: Library) -> Bool {
   opaque
   match verdict {
-    some(blamed) => any found: Cause { @allows(found) and @moves_to(found, blamed, library) }
-    none => @allows(none)
+    some(blamed) => any found: Cause {
+      @allows(found, frames) and @moves_to(found, blamed, library)
+    }
+    none => @allows(none, frames)
   }
 }
 
@@ -172,5 +186,19 @@ pub spec fn Evidence.spares_bystanders(
     blamed == Cause.function(use.caller)
       and has_use(@frame, use, library)
       and @is_involved(:function(use.function), frames)
+  }
+}
+
+pub proof fn bystanders_are_spared(
+  evidence: Evidence,
+  verdict: Cause?,
+  frames: [Frame],
+  library: Library,
+) {
+  require evidence.allows_with(verdict, frames, library)
+  claim evidence.spares_bystanders(verdict, frames, library)
+
+  prove every found: Cause {
+    if evidence.allows(found, frames) { evidence.is_involved(found, frames) }
   }
 }

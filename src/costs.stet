@@ -2,8 +2,8 @@
 part proofs/costs
 
 import ./frame {
-  Call, Frame, FunctionId, Library, Micros, covers, innermost_at, is_called_by, is_within, own_times_where,
-  ticks_between,
+  Call, Frame, FunctionId, Library, Micros, covers, innermost_at, is_called_by, is_within,
+  own_times_where, ticks_between,
 }
 
 // Anything that a frame's time can go to.
@@ -193,7 +193,9 @@ pub fn of_nestings(frame: Frame, wanted: Nestings) -> Map<Nesting, Int> {
 }
 
 fn add_inside(edit tallies: Map<Nesting, Tally>, call: Call, running: Map<Cause, Micros>) {
-  claim every nesting: Nesting { is_added_inside(old tallies, tallies, call, running, nesting) }
+  claim every nesting: Nesting {
+    is_added_inside(old tallies, tallies, call, running, nesting)
+  }
 
   inner = Cause.function(call.function)
   for outer, _ in running {

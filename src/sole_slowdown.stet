@@ -2,10 +2,14 @@
 // still send a programmer to the wrong function, so this says who's guilty without looking at them.
 part proofs/sole_slowdown
 
-import ./baseline { is_median, median_shifts, own_times, total_times }
+import ./baseline { inside_times, is_median, median_shifts, own_times, total_times }
 import ./blame_rules { Evidence, causes_in }
-import ./costs { Cause, Use, has_use, own_time, own_time_inside, time_inside, total_time }
-import ./frame { Frame, FunctionId, Library, is_within, own_times_where }
+import ./costs {
+  Cause, Use, has_use, is_running, own_time, own_time_inside, runs_inside, time_inside, total_time,
+}
+import ./frame {
+  Frame, FunctionId, Library, counts_add_up, innermost_at, is_inside, is_within, own_times_where,
+}
 import ./nesting
 
 // The two frames make the same calls, and differ only in this function's own time.
@@ -60,7 +64,7 @@ pub proof fn sole_slowdown_is_blamed(
   budget: Int,
   library: Library,
 ) {
-  require evidence.baseline.has_medians_of(frames), evidence.allows_with(verdict, library)
+  require evidence.baseline.has_medians_of(frames), evidence.allows_with(verdict, frames, library)
   require evidence.overrun == evidence.frame.duration - budget
   claim blames_sole_slowdown(
     verdict, evidence.frame, frames, evidence.baseline.ordinary, budget, library,
@@ -73,23 +77,33 @@ pub proof fn sole_slowdown_is_blamed(
   } by {
     slowdown_is_growth(function, evidence, frames, budget)
     prove every found: Cause? {
-      if evidence.allows(found) { found == Cause.function(function) }
+      if evidence.allows(found, frames) { found == Cause.function(function) }
     } by {
-      sole_growth_is_blamed(:function(function), evidence, found)
+      sole_growth_is_blamed(:function(function), evidence, found, frames)
     }
   }
 }
 
 // Only this cause's own time is above its usual time. It grew enough to be blamed, and its callees
-// didn't make up for that. This can be so when the ordinary frames differ, or the calls are new.
-pub spec fn is_sole_growth(cause: Cause, evidence: Evidence) -> Bool {
+// didn't make up for that. Whatever grew as much, it grew as much inside. This can be so when the
+// ordinary frames differ, or the calls are new.
+pub spec fn is_sole_growth(cause: Cause, evidence: Evidence, frames: [Frame]) -> Bool {
   0 < evidence.own_growth(cause) <= evidence.total_growth(cause)
     and evidence.own_growth(cause) * 4 >= evidence.overrun
     and every other: Cause { other == cause or evidence.own_growth(other) <= 0 }
+    and every outer: Cause {
+      evidence.total_growth(outer) < evidence.own_growth(cause)
+        or evidence.growth_inside(cause, outer, frames) >= evidence.own_growth(cause)
+    }
 }
 
-pub proof fn sole_growth_is_blamed(cause: Cause, evidence: Evidence, verdict: Cause?) {
-  require is_sole_growth(cause, evidence), evidence.allows(verdict)
+pub proof fn sole_growth_is_blamed(
+  cause: Cause,
+  evidence: Evidence,
+  verdict: Cause?,
+  frames: [Frame],
+) {
+  require is_sole_growth(cause, evidence, frames), evidence.allows(verdict, frames)
   claim verdict == cause
 
   growth = evidence.own_growth(cause)
@@ -110,14 +124,15 @@ pub proof fn sole_growth_is_blamed(cause: Cause, evidence: Evidence, verdict: Ca
   // Whichever leads, the cause ran inside every other candidate, and only its own time grew.
   prove every leader: Cause {
     if evidence.is_leader(leader) {
-      evidence.is_left(cause, leader)
-        and every other: Cause { other == cause or not evidence.is_left(other, leader) }
+      evidence.is_left(cause, leader, frames) and every other: Cause {
+        other == cause or not evidence.is_left(other, leader, frames)
+      }
     }
   } by {
     prove every other: Cause {
       other == cause
-        or not evidence.is_candidate(other, leader)
-        or evidence.passes_over(cause, other, leader)
+        or not evidence.is_candidate(other, leader, frames)
+        or evidence.passes_over(cause, other, leader, frames)
     }
   }
 }

@@ -252,3 +252,25 @@ proof fn times_give_median<K: Key + Plain>(
 
   if not times.is_empty() { padding_keeps_median(middle, times_in(samples, key), times) }
 }
+
+pub proof fn usual_inside_is_in_total(
+  baseline: Baseline,
+  frames: [Frame],
+  inner: Cause,
+  outer: Cause,
+) {
+  require baseline.has_medians_of(frames)
+  claim 0 <= baseline.usual_inside(frames, inner, outer) <= baseline.usual_for(inner).total
+
+  (usual, total) = (baseline.usual_inside(frames, inner, outer), baseline.usual_for(inner).total)
+  prove every frame in frames { time_inside(frame, inner, outer) <= total_time(frame, inner) } by {
+    costs.inside_is_in_total(frame, inner, outer)
+  }
+
+  counts_are_ordered(
+    inside_times(frames, baseline.ordinary, inner, outer),
+    total_times(frames, baseline.ordinary, inner),
+    time => time >= usual,
+    time => time > total,
+  )
+}

@@ -62,16 +62,154 @@ proof fn extra_is_weighed(evidence: Evidence, outer: Cause, part: Costs, spent: 
   sum_is_at_most(causes, part.keys(), cause => evidence.extra_inside(cause, outer))
 }
 
-spec fn causes_of(suspects: [Suspect]) -> [Cause] { suspects.map(suspect => suspect.change.cause) }
+spec fn has_no_suspect(evidence: Evidence) -> Bool {
+  every cause: Cause { not evidence.grew_enough(cause) }
+}
 
-spec fn are_candidates(candidates: [Suspect], evidence: Evidence, leader: Cause) -> Bool {
-  are_distinct(causes_of(candidates))
-    and (every each in candidates {
-      is_weighed(each, evidence) and evidence.is_candidate(each.change.cause, leader)
+spec fn is_insider(cause: Cause, evidence: Evidence, leader: Cause) -> Bool {
+  evidence.grew_enough(cause)
+    and evidence.weight(cause) * 2 > evidence.weight(leader)
+    and evidence.is_long_inside(cause, leader, leader)
+}
+
+spec fn is_lead(lead: Lead, evidence: Evidence) -> Bool {
+  opaque
+  leader = lead.leader.change.cause
+  is_weighed(lead.leader, evidence)
+    and evidence.is_leader(leader)
+    and are_distinct(lead.insiders.map(each => each.suspect.change.cause))
+    and (every each in lead.insiders {
+      is_weighed(each.suspect, evidence)
+        and is_insider(each.suspect.change.cause, evidence, leader)
+        and each.time == time_inside(evidence.frame, each.suspect.change.cause, leader)
     })
     and every cause: Cause {
-      not evidence.is_candidate(cause, leader) or candidates.any(each => each.change.cause == cause)
+      not is_insider(cause, evidence, leader)
+        or lead.insiders.any(each => each.suspect.change.cause == cause)
     }
+}
+
+spec fn evidence_for(frame: Frame, baseline: Baseline, budget: Int) -> Evidence {
+  Evidence { frame, baseline, overrun: frame.duration - budget }
+}
+
+spec fn are_leads(
+  leads: Map<Size, Lead>,
+  frames: [Frame],
+  members: [Size],
+  baseline: Baseline,
+  budget: Int,
+) -> Bool {
+  (every at, lead in leads {
+    at < frames.size and is_lead(lead, evidence_for(frames[at], baseline, budget))
+  })
+    and every at in members {
+      at < frames.size
+        and (frames[at].duration <= budget
+          or leads.has(at)
+          or has_no_suspect(evidence_for(frames[at], baseline, budget)))
+    }
+}
+
+spec fn has_doubts_of(doubts: Nestings, lead: Lead) -> Bool {
+  every each in lead.insiders {
+    if each.time - each.suspect.change.usual <= lead.leader.weight / 2 {
+      doubts.inners.has(each.suspect.change.cause) and doubts.outers.has(lead.leader.change.cause)
+    }
+  }
+}
+
+spec fn causes_of(suspects: [Suspect]) -> [Cause] { suspects.map(suspect => suspect.change.cause) }
+
+spec fn are_candidates(
+  candidates: [Suspect],
+  evidence: Evidence,
+  leader: Cause,
+  frames: [Frame],
+) -> Bool {
+  are_distinct(causes_of(candidates))
+    and (every each in candidates {
+      is_weighed(each, evidence) and evidence.is_candidate(each.change.cause, leader, frames)
+    })
+    and every cause: Cause {
+      not evidence.is_candidate(cause, leader, frames)
+        or candidates.any(each => each.change.cause == cause)
+    }
+}
+
+spec fn is_settled(
+  lead: Lead,
+  usual_inside: Map<Nesting, Micros>,
+  baseline: Baseline,
+  frames: [Frame],
+) -> Bool {
+  every each in lead.insiders {
+    pair = Nesting { inner: each.suspect.change.cause, outer: lead.leader.change.cause }
+    if lead.is_in_doubt(each) and pair.inner != pair.outer {
+      (usual_inside.get(pair) else 0) == baseline.usual_inside(frames, pair.inner, pair.outer)
+    }
+  }
+}
+
+proof fn insiders_give_candidates(
+  lead: Lead,
+  usual_inside: Map<Nesting, Micros>,
+  evidence: Evidence,
+  frames: [Frame],
+) {
+  require is_lead(lead, evidence), evidence.baseline.has_medians_of(frames)
+  require is_settled(lead, usual_inside, evidence.baseline, frames)
+  claim evidence.is_leader(lead.leader.change.cause) and is_weighed(lead.leader, evidence)
+  claim are_candidates(
+    lead.insiders.filter(each => lead.is_candidate(each, usual_inside)).map(each => each.suspect),
+    evidence,
+    lead.leader.change.cause,
+    frames,
+  )
+
+  leader = lead.leader.change.cause
+  costs.inside_is_in_total(evidence.frame, leader, leader)
+  prove every cause: Cause {
+    0
+      <= evidence.baseline.usual_inside(frames, cause, leader)
+      <= evidence.baseline.usual_for(cause).total
+  } by {
+    usual_inside_is_in_total(evidence.baseline, frames, cause, leader)
+  }
+
+  prove every each in lead.insiders {
+    lead.is_candidate(each, usual_inside)
+      == evidence.is_candidate(each.suspect.change.cause, leader, frames)
+  }
+}
+
+// The culprit is the one that the rules give, and it grew enough.
+pub spec fn is_verdict(
+  culprit: Change?,
+  evidence: Evidence,
+  frames: [Frame],
+  library: Library,
+) -> Bool {
+  evidence.allows_with(culprit?.cause, frames, library)
+    and if culprit is some(blamed) {
+      is_fair(blamed, evidence.frame, evidence.baseline, evidence.overrun)
+    }
+}
+
+pub spec fn are_verdicts(
+  culprits: Map<Size, Change>,
+  frames: [Frame],
+  members: [Size],
+  baseline: Baseline,
+  budget: Int,
+  library: Library,
+) -> Bool {
+  every at in members {
+    at < frames.size
+      and if frames[at].duration > budget {
+        is_verdict(culprits.get(at), evidence_for(frames[at], baseline, budget), frames, library)
+      }
+  }
 }
 
 spec fn is_kept(at: Int, candidates: [Suspect], inside: [BitSet]) -> Bool {
@@ -105,8 +243,9 @@ proof fn best_is_innermost(
   inside: [BitSet],
   evidence: Evidence,
   leader: Cause,
+  frames: [Frame],
 ) {
-  require are_candidates(candidates, evidence, leader), evidence.is_leader(leader)
+  require are_candidates(candidates, evidence, leader, frames), evidence.is_leader(leader)
   require inside.size == candidates.size, is_best(chosen, candidates, inside)
   require every outer, found in inside {
     nesting.is_found_inside(
@@ -118,7 +257,7 @@ proof fn best_is_innermost(
     )
   }
 
-  claim evidence.allows(chosen.change.cause)
+  claim evidence.allows(chosen.change.cause, frames)
 
   prove every outer, a in candidates {
     every inner, b in candidates {
@@ -129,10 +268,10 @@ proof fn best_is_innermost(
   }
 
   prove every at, each in candidates {
-    is_kept(at, candidates, inside) == evidence.is_left(each.change.cause, leader)
+    is_kept(at, candidates, inside) == evidence.is_left(each.change.cause, leader, frames)
   }
 
-  prove evidence.is_innermost(chosen.change.cause, leader)
+  prove evidence.is_innermost(chosen.change.cause, leader, frames)
 }
 
 spec fn is_caller(

@@ -90,6 +90,11 @@ proof fn idle_is_apart(frame: Frame) {
   }
 }
 
+pub proof fn inside_is_in_total(frame: Frame, inner: Cause, outer: Cause) {
+  claim time_inside(frame, inner, outer) <= total_time(frame, inner)
+  claim time_inside(frame, inner, inner) == total_time(frame, inner)
+}
+
 // Those of the first `count` calls whose positions are chosen.
 pub spec fn chosen(calls: [Call], count: Int, is_chosen: fn(Int) -> Bool) -> [Call] {
   if not 0 < count <= calls.size { return [] }
@@ -215,17 +220,26 @@ pub spec fn starts_inside(calls: [Call], at: Int, outer: Cause) -> Bool {
 }
 
 // From the start of the call at `count` on, `running` says whether an earlier call of `outer` is.
-spec fn is_tracked(running: Map<Cause, Micros>, calls: [Call], count: Int, outer: Cause, wanted: Nestings) -> Bool {
-  0 <= count <= calls.size and if wanted.outers.has(outer) {
-    (if running.get(outer) is some(end) {
-      any earlier in 0..count { Cause.function(calls[earlier].function) == outer and calls[earlier].end == end }
-    })
-      and every earlier in 0..count {
-        if Cause.function(calls[earlier].function) == outer {
-          calls[earlier].end <= max(calls[count - 1].start, running.get(outer) else 0)
+spec fn is_tracked(
+  running: Map<Cause, Micros>,
+  calls: [Call],
+  count: Int,
+  outer: Cause,
+  wanted: Nestings,
+) -> Bool {
+  0 <= count <= calls.size
+    and if wanted.outers.has(outer) {
+      (if running.get(outer) is some(end) {
+        any earlier in 0..count {
+          Cause.function(calls[earlier].function) == outer and calls[earlier].end == end
         }
-      }
-  }
+      })
+        and every earlier in 0..count {
+          if Cause.function(calls[earlier].function) == outer {
+            calls[earlier].end <= max(calls[count - 1].start, running.get(outer) else 0)
+          }
+        }
+    }
 }
 
 spec fn tallied_inside(calls: [Call], count: Int, nesting: Nesting) -> Tallied {
@@ -237,7 +251,12 @@ spec fn tally_in(tallies: Map<Nesting, Tally>, nesting: Nesting) -> Tally {
   tallies.get(nesting) else Tally {}
 }
 
-spec fn is_counted(tallies: Map<Nesting, Tally>, calls: [Call], count: Int, nesting: Nesting) -> Bool {
+spec fn is_counted(
+  tallies: Map<Nesting, Tally>,
+  calls: [Call],
+  count: Int,
+  nesting: Nesting,
+) -> Bool {
   tally_in(tallies, nesting).cost.total == tallied_inside(calls, count, nesting).total
     and tally_in(tallies, nesting).counted_until == tallied_inside(calls, count, nesting).until
 }
@@ -265,7 +284,12 @@ proof fn nesting_is_tallied(frame: Frame, nesting: Nesting) {
     == time_inside(frame, nesting.inner, nesting.outer)
 
   if nesting.inner is :function(inner) {
-    inside_is_tallied(frame, at => starts_inside(frame.calls, at, nesting.outer), inner, nesting.outer)
+    inside_is_tallied(
+      frame,
+      at => starts_inside(frame.calls, at, nesting.outer),
+      inner,
+      nesting.outer,
+    )
   }
 }
 

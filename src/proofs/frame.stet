@@ -66,7 +66,7 @@ pub proof fn own_times_of_run(frame: Frame, from: Int, to: Int) {
   if from < to { own_times_of_run(frame, from, to - 1) }
 }
 
-proof fn counts_add_up(
+pub proof fn counts_add_up(
   ticks: [Int],
   a: fn(Int) -> Bool,
   b: fn(Int) -> Bool,

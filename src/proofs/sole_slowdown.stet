@@ -32,7 +32,7 @@ proof fn slowdown_is_growth(
   require is_sole_slowdown(function, evidence.frame, frames, evidence.baseline.ordinary, budget)
   require evidence.baseline.has_medians_of(frames),
     evidence.overrun == evidence.frame.duration - budget
-  claim is_sole_growth(:function(function), evidence)
+  claim is_sole_growth(:function(function), evidence, frames)
 
   slow = evidence.frame
   ordinary = evidence.baseline.ordinary
@@ -53,6 +53,41 @@ proof fn slowdown_is_growth(
     usual.total,
     total_times(frames, ordinary, cause),
     total_time(slow, cause) - own_time(slow, cause),
+  )
+
+  prove every outer: Cause {
+    evidence.growth_inside(cause, outer, frames) == evidence.total_growth(outer)
+  } by {
+    growth_is_inside(function, outer, evidence, frames, budget)
+  }
+}
+
+// All that anything grew, it grew by running this function for longer.
+proof fn growth_is_inside(
+  function: FunctionId,
+  outer: Cause,
+  evidence: Evidence,
+  frames: [Frame],
+  budget: Int,
+) {
+  require is_sole_slowdown(function, evidence.frame, frames, evidence.baseline.ordinary, budget)
+  require evidence.baseline.has_medians_of(frames)
+  claim evidence.growth_inside(:function(function), outer, frames) == evidence.total_growth(outer)
+
+  (slow, ordinary, cause) = (evidence.frame, evidence.baseline.ordinary, Cause.function(function))
+  rest = total_time(slow, outer) - time_inside(slow, cause, outer)
+  prove every at in ordinary {
+    total_time(frames[at], outer) - time_inside(frames[at], cause, outer) == rest
+  } by {
+    rest_is_unchanged(function, outer, slow, frames[at])
+  }
+
+  median_shifts(
+    evidence.baseline.usual_inside(frames, cause, outer),
+    inside_times(frames, ordinary, cause, outer),
+    evidence.baseline.usual_for(outer).total,
+    total_times(frames, ordinary, outer),
+    rest,
   )
 }
 
@@ -127,6 +162,59 @@ proof fn times_shift(function: FunctionId, a: Frame, b: Frame) {
   } by {
     times_are_own_sums(a, other)
     times_are_own_sums(b, other)
+  }
+}
+
+// The call at `at` is within `outer`, but not within a call of `inner` that's within `outer`.
+spec fn is_beside(frame: Frame, at: Int, inner: FunctionId, outer: FunctionId) -> Bool {
+  is_within(frame.calls, at, outer) and not any above, call in frame.calls {
+    call.function == inner
+      and is_inside(frame.calls, at, above)
+      and is_within(frame.calls, above, outer)
+  }
+}
+
+proof fn rest_is_own_sum(frame: Frame, inner: FunctionId, outer: FunctionId) {
+  claim total_time(frame, :function(outer)) - time_inside(frame, :function(inner), :function(outer))
+    == own_sum(frame, at => is_beside(frame, at, inner, outer))
+
+  own_times_where(frame, frame.calls.size, at => is_beside(frame, at, inner, outer))
+  costs.within_is_running(frame, outer)
+  prove every tick in 0..frame.duration {
+    runs_inside(frame.calls, :function(inner), :function(outer), tick)
+      == (is_running(frame.calls, :function(outer), tick)
+        and not is_beside(frame, innermost_at(frame.calls, tick), inner, outer))
+  }
+
+  counts_add_up(
+    range_list(0, frame.duration),
+    tick => runs_inside(frame.calls, :function(inner), :function(outer), tick),
+    tick => is_beside(frame, innermost_at(frame.calls, tick), inner, outer),
+    tick => is_running(frame.calls, :function(outer), tick),
+  )
+}
+
+proof fn rest_is_unchanged(function: FunctionId, outer: Cause, a: Frame, b: Frame) {
+  require differ_only_in(function, a, b)
+  claim total_time(a, outer) - time_inside(a, :function(function), outer)
+    == total_time(b, outer) - time_inside(b, :function(function), outer)
+
+  if outer is :function(caller) {
+    rest_is_own_sum(a, function, caller)
+    rest_is_own_sum(b, function, caller)
+    prove every at in 0..a.calls.size {
+      is_within(a.calls, at, caller) == is_within(b.calls, at, caller)
+    }
+
+    prove every at in 0..a.calls.size {
+      is_beside(a, at, function, caller) == is_beside(b, at, function, caller)
+    }
+
+    prove every at, call in a.calls {
+      call.function != function or not is_beside(a, at, function, caller)
+    }
+  } else {
+    prove total_time(a, :idle) == a.idle and total_time(b, :idle) == b.idle
   }
 }
 
