@@ -851,3 +851,44 @@ test "a helper has to pass its median inside what grew most, by over half of tha
       """,
   )
 }
+
+test "a library function that calls back is blamed on the caller whose call slowed down"
+    with scenarios {
+  expect_blame(
+    "--library each",
+    ["world( each( 10 enemy( 10 each( 100 ) ) ) )"],
+    [
+      "world( each( 10 enemy( 10 each( 20000 ) ) ) )",
+      "world( each( 19910 enemy( 10 each( 100 ) ) ) )",
+    ],
+    """
+      1. enemy: 1 slow frame, 3.353 ms over in all
+        frame 2: 20.020 ms, 3.353 ms over; enemy took 20.010 ms, usually 0.110 ms
+          own time: each +19.900 ms
+
+      2. world: 1 slow frame, 3.353 ms over in all
+        frame 3: 20.020 ms, 3.353 ms over; world took 20.020 ms, usually 0.120 ms
+          own time: each +19.900 ms
+      """,
+  )
+}
+
+test "a library function's time counts for one caller in ordinary frames too" with scenarios {
+  expect_blame(
+    "--library each",
+    ["world( each( 10 enemy( 10 each( 9000 ) ) ) )"],
+    [
+      "world( each( 6010 enemy( 10 each( 14000 ) ) ) )",
+      "world( each( 5010 enemy( 10 each( 15000 ) ) ) )",
+    ],
+    """
+      1. world: 1 slow frame, 3.353 ms over in all
+        frame 2: 20.020 ms, 3.353 ms over; world took 20.020 ms, usually 9.020 ms
+          own time: each +11.000 ms
+
+      2. enemy: 1 slow frame, 3.353 ms over in all
+        frame 3: 20.020 ms, 3.353 ms over; enemy took 15.010 ms, usually 9.010 ms
+          own time: each +11.000 ms
+      """,
+  )
+}
