@@ -255,6 +255,21 @@ test "every finding is the plain model's, whichever functions are in the library
     == (outlines, budget, library, blame_model.findings(outlines, budget, library))
 }
 
+test "the caller that's blamed is the plain model's, when a library calls back" (seed: u64) {
+  var rng = random.new(seed)
+  for _ in 0..50 {
+    (ordinary, slow) = make_up_game(
+      edit rng,
+      dice => dice.below(3),
+      (dice, time, name) => if name == "a" { time + dice.below(6) } else { time },
+    )
+
+    budget = length_of(ordinary)
+    expect (ordinary, slow, findings([ordinary, slow], budget, ["a"]))
+      == (ordinary, slow, blame_model.findings([ordinary, slow], budget, ["a"]))
+  }
+}
+
 // The budget is 100, and the library is `json` and `pcall`.
 fn library_verdict(slow: Str, ordinary: Str) -> Text {
   findings([ordinary, slow], 100, ["json", "pcall"])[0].verdict

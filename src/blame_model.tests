@@ -31,15 +31,11 @@ fn Timeline.time_inside(self, inner: Text, outer: Text) -> Int {
   @stacks.count(stack => stack.find(outer) is some(at) and stack[at..].has(inner))
 }
 
-// Whether the stack has a call of `name` with `caller` above it, and only library calls between.
+// Whether the stack's innermost call of `name` has `caller` above it, and only library calls
+// between.
 fn runs_for(stack: [Text], name: Text, caller: Text, library: [Str]) -> Bool {
-  for at, each in stack {
-    if each == name and stack[..at].filter(above => not library.has(above)).last() == caller {
-      return true
-    }
-  }
-
-  false
+  at = stack.find_last_where(each => each == name) else return false
+  stack[..at].filter(above => not library.has(above)).last() == caller
 }
 
 fn Timeline.time_for(self, name: Text, caller: Text, library: [Str]) -> Int {

@@ -2,8 +2,8 @@
 part proofs/costs
 
 import ./frame {
-  Call, Frame, FunctionId, Library, Micros, covers, innermost_at, is_called_by, is_within,
-  own_times_where, ticks_between,
+  Call, Frame, FunctionId, Library, Micros, covers, innermost_at, innermost_of, is_called_by,
+  is_within, own_times_where, ticks_between,
 }
 
 // Anything that a frame's time can go to.
@@ -225,8 +225,9 @@ pub spec fn has_use(frame: Frame, use: Use, library: Library) -> Bool {
   any at in 0..frame.calls.size { is_use(frame.calls, at, use, library) }
 }
 
+// A tick counts for one caller alone, which is that of the function's innermost call.
 pub spec fn runs_for(calls: [Call], use: Use, library: Library, tick: Int) -> Bool {
-  any at, call in calls { is_use(calls, at, use, library) and covers(call, tick) }
+  is_use(calls, innermost_of(calls, calls.size, use.function, tick), use, library)
 }
 
 pub spec fn use_time(frame: Frame, use: Use, library: Library) -> Int {

@@ -52,3 +52,12 @@ test "recursion is counted once for each caller" {
   expect uses_in("save( json( 1 item( 2 json( 4 ) ) ) )")
     == ["json for save: 7", "json for item: 4"]
 }
+
+test "a library function's time is shared out exactly among its callers" (
+  steps: List<helpers.Step>,
+) {
+  // This many calls of 0 never all exit, so every other call has a caller.
+  frame = helpers.play(List.filled(steps.size + 1, helpers.Step.enter(0)) + steps)
+  shared = of_uses(frame, Set.of([Size(1)])).values().sum()
+  expect shared == (of_frame(frame).get(:function(1))?.total else 0)
+}

@@ -43,6 +43,24 @@ pub spec fn innermost_at(calls: [Call], tick: Int) -> Int {
   calls.find_last_where(call => covers(call, tick)) else -1
 }
 
+// The same for one function's calls, among the first `count`. That's -1 if none is running.
+pub spec fn innermost_of(calls: [Call], count: Int, function: FunctionId, tick: Int) -> Int {
+  opaque
+
+  claim result == -1
+    or (0 <= result < min(count, calls.size)
+      and calls[result].function == function
+      and covers(calls[result], tick))
+  claim every later in result + 1..min(count, calls.size) {
+    calls[later].function != function or not covers(calls[later], tick)
+  }
+
+  if not 0 < count { return -1 }
+  calls[..min(count, calls.size)].find_last_where(
+    call => call.function == function and covers(call, tick)
+  ) else -1
+}
+
 pub spec fn time_as_innermost(calls: [Call], duration: Int, at: Int) -> Int {
   range_list(0, duration).count(tick => innermost_at(calls, tick) == at)
 }
