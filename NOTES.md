@@ -38,7 +38,7 @@ None.
 - A function only answers for growth that's matched by extra own time inside it, so a new caller of the usual work isn't blamed. That's the growth that's compared, both to find what grew most and to choose among the candidates.
 - A function's usual time inside another is a median like any other: over the scene's ordinary frames, with 0 where it didn't run there, and recursion counted once.
 - A call's caller is the nearest function above it that isn't a library function. A library function's blame goes to the caller for which its time grew most, and in a tie to the one that the recording names first.
-- A library function's time for a caller includes all that it calls. So if it calls back a function that calls it again, the inner call counts once for each of the two callers.
+- A library function's time for a caller includes all that it calls. If it calls back a function that calls it again, each microsecond counts only for the caller of its innermost call, in ordinary frames too.
 - If several tie for having grown most, blame starts from the one whose total grew most, and then from the one that the frame calls first. Idle time comes last.
 - A frame's account lists the own times that grew, most first, until they cover the overrun or none is left.
 - Groups are ordered by their total overrun. The ordinary frame that's drawn is the one of median length in the example's scene.

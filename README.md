@@ -67,7 +67,7 @@ You can't mend a library, but you can call it less. So both commands take `--lib
     out/slowframes list game.rec --library json_encode --library pcall
 
 Each frame's culprit is found as above. If it's a library function, the blame moves up to its *caller*, which is the nearest function above it that isn't a library function. Any other culprit is kept, even if it ran inside one.
-- Of several callers in that frame, the one for which the library function's time grew most is blamed. That's how long it ran for that caller, counting recursion once, less how long it usually does. A tie goes to the one that the recording names first.
+- Of several callers in that frame, the one for which the library function's time grew most is blamed. That's how long it ran for that caller, less how long it usually does. Each microsecond counts for one caller alone, which is the caller of the library function's innermost call. A tie goes to the one that the recording names first.
 - A caller is left out unless its total and the library function's time for it each grew by a quarter of the overrun or more.
 - If there's no caller to blame, the library function stays the culprit.
 

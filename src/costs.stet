@@ -234,7 +234,7 @@ pub spec fn use_time(frame: Frame, use: Use, library: Library) -> Int {
   range_list(0, frame.duration).count(tick => runs_for(frame.calls, use, library, tick))
 }
 
-// Returns how long each library function ran for each of its callers.
+// Returns how long each library function ran for each of its callers, which share that time out.
 pub fn of_uses(frame: Frame, library: Library) -> Map<Use, Int> {
   claim every use: Use { result.has(use) == has_use(frame, use, library) }
   claim every use: Use { (result.get(use) else 0) == use_time(frame, use, library) }
@@ -242,30 +242,32 @@ pub fn of_uses(frame: Frame, library: Library) -> Map<Use, Int> {
   if library.is_empty() { return Map() }
 
   callers = frame.find_callers(library)
-  var tallies = Map<Use, Tally>()
+  outers = frame.find_outer_calls(library)
+  var times = Map<Use, Int>()
   for at, call in frame.calls {
     invariant every use: Use {
-      tallies.has(use) == any done in 0..at { is_use(frame.calls, done, use, library) }
+      times.has(use) == any done in 0..at { is_use(frame.calls, done, use, library) }
     }
 
     invariant every use: Use {
-      tally = tallies.get(use) else Tally {}
-      tally.cost.total == tallied_use(frame.calls, at, use, library).total
-        and tally.counted_until == tallied_use(frame.calls, at, use, library).until
+      (times.get(use) else 0) == use_time_of(frame, at, use, library)
     }
 
-    if library.has(call.function) and callers[at] is some(caller) {
-      tallies.get_or_insert(Use { function: call.function, caller }, Tally {}).add(call)
+    prove every use: Use { is_use_step(frame, at, use, library) } by {
+      call_takes_over(frame, at, use, library)
+    }
+
+    if not library.has(call.function) { continue }
+
+    if callers[at] is some(caller) {
+      times.get_or_insert(Use { function: call.function, caller }, 0) += call.duration()
+    }
+
+    // The call takes its time over from the one around it.
+    if outers[at] is some(outer) and callers[outer] is some(caller) {
+      times[Use { function: call.function, caller }] -= call.duration()
     }
   }
 
-  prove every use: Use {
-    tallied_use(frame.calls, frame.calls.size, use, library).total == use_time(frame, use, library)
-  } by {
-    use_is_tallied(frame, use, library)
-  }
-
-  var times = Map<Use, Int>()
-  for use, tally in tallies { times[use] = tally.cost.total }
   times
 }

@@ -47,10 +47,10 @@ test "a library function runs for the nearest function above it that isn't in th
   expect uses_in("save( json( ) )") == ["json for save: 0"]
 }
 
-test "recursion is counted once for each caller" {
+test "a call inside another of the same function counts only for its own caller" {
   expect uses_in("save( json( 1 json( 2 save( json( 4 ) ) ) ) )") == ["json for save: 7"]
   expect uses_in("save( json( 1 item( 2 json( 4 ) ) ) )")
-    == ["json for save: 7", "json for item: 4"]
+    == ["json for save: 3", "json for item: 4"]
 }
 
 test "a library function's time is shared out exactly among its callers" (

@@ -267,3 +267,62 @@ pub fn Frame.find_callers(self, library: Library) -> List<FunctionId?> {
 
   callers
 }
+
+// Returns, for each library call, the position of the nearest call of the same function that's
+// running as it starts.
+pub fn Frame.find_outer_calls(self, library: Library) -> List<Size?> {
+  claim result.size == @calls.size
+  claim every at, found in result {
+    if library.has(@calls[at].function) { is_outer_call(found, @calls, at) }
+  }
+
+  var outers = List<Size?>()
+  var stacks = Map<FunctionId, List<Size>>()  // each function's calls that may still be running
+  for at, call in @calls {
+    invariant outers.size == at
+    invariant every done, found in outers {
+      if library.has(@calls[done].function) { is_outer_call(found, @calls, done) }
+    }
+
+    invariant every function: FunctionId {
+      if library.has(function) {
+        has_running(stack_in(stacks, function), @calls, at, function)
+      }
+    }
+
+    prove every function: FunctionId {
+      if library.has(function) and function != call.function {
+        has_running(stack_in(stacks, function), @calls, at + 1, function)
+      }
+    } by {
+      others_keep_running(stack_in(stacks, function), self, at, function)
+    }
+
+    if library.has(call.function) {
+      outers.push(@push_call(at, edit stacks.get_or_insert(call.function, [])))
+    } else {
+      outers.push(none)
+    }
+  }
+
+  outers
+}
+
+// Puts the call at `at` on its function's stack, in place of those that have ended. Returns the one
+// below it.
+fn Frame.push_call(self, at: Size, edit stack: List<Size>) -> Size? {
+  proved require at < @calls.size, has_running(stack, @calls, at, @calls[at].function)
+  claim has_running(stack, @calls, at + 1, @calls[at].function)
+  claim is_outer_call(result, @calls, at)
+
+  call = @calls[at]
+  while stack.last() is some(top) and @calls[top].end <= call.start {
+    invariant are_calls_of(stack, @calls, at, call.function, call.start)
+
+    _ = stack.pop()
+  }
+
+  outer = stack.last()
+  stack.push(at)
+  outer
+}

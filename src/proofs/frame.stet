@@ -122,3 +122,44 @@ proof fn last_is_caller(above: [Size], calls: [Call], at: Int, library: Library)
       == (above.last() is some(outer) and calls[outer].function == caller)
   }
 }
+
+pub spec fn is_outer_call(found: Size?, calls: [Call], at: Int) -> Bool {
+  0 <= at < calls.size
+    and innermost_of(calls, at, calls[at].function, calls[at].start)
+      == if found is some(outer) { Int(outer) } else { -1 }
+}
+
+spec fn stack_in(stacks: Map<FunctionId, List<Size>>, function: FunctionId) -> [Size] {
+  if stacks.get(function) is some(stack) { stack } else { [] }
+}
+
+// These are some of the function's calls among the first `count`, in order, and the rest ended by
+// `now`.
+spec fn are_calls_of(
+  stack: [Size],
+  calls: [Call],
+  count: Int,
+  function: FunctionId,
+  now: Int,
+) -> Bool {
+  count <= calls.size
+    and (every later, at in stack {
+      at < count
+        and calls[at].function == function
+        and every earlier in 0..later { stack[earlier] < at }
+    })
+    and every at in 0..count {
+      calls[at].function != function or calls[at].end <= now or stack.has(at)
+    }
+}
+
+spec fn has_running(stack: [Size], calls: [Call], count: Int, function: FunctionId) -> Bool {
+  opaque
+  are_calls_of(stack, calls, count, function, calls.get(count - 1)?.start else 0)
+}
+
+proof fn others_keep_running(stack: [Size], frame: Frame, at: Int, function: FunctionId) {
+  require 0 <= at < frame.calls.size, frame.calls[at].function != function
+  require has_running(stack, frame.calls, at, function)
+  claim has_running(stack, frame.calls, at + 1, function)
+}
