@@ -892,3 +892,21 @@ test "a library function's time counts for one caller in ordinary frames too" wi
       """,
   )
 }
+
+test "a culprit that's made of thin calls has its color and its time in both frames"
+    with scenarios {
+  frames = [5, 40].map(micros => {
+    "render( 14000 ) update( {"think( 45 ) alloc( {micros} ) ".repeat(40)})"
+  })
+
+  with_tool(() => {
+    expect run_command("chart - -o game.svg", input: sketch_lines([frames[0], frames[1]]))
+      == CommandResult {}
+    svg = read_file("game.svg") else panic("it's saved")
+    (upper, some(lower)) =
+      (svg.cut_text(">slow<").1 else "").cut_text(">ordinary<") else panic("two frames are drawn")
+    expect upper.contains(">40× think + 40 more: 3.400 ms (80 thin calls merged); alloc 1.600 ms<")
+    expect lower.contains(">40× think + 40 more: 2.000 ms (80 thin calls merged); alloc 0.200 ms<")
+    expect upper.contains("fill='#d1432f'") and lower.contains("fill='#d1432f'")
+  })
+}
