@@ -429,3 +429,71 @@ test "each bar is above one stretch of the strip, which has its scene" (seed: u6
 
   expect below == scenes.map(scene => copy scene)
 }
+
+// Returns the shapes that paint a merged block, from the back to the front.
+fn layers_of(block: Str, svg: Str) -> List<Str> {
+  svg.lines().filter(line => {
+    line.starts_with("<rect")
+      and ["x", "y"].all(name => attribute(line, name) == attribute(block, name))
+      and attribute(line, "class").cut(' ').0 is not "call" | "idle"
+  })
+}
+
+// Expects each merged block to show just the time for which the culprit's calls in it ran.
+fn Picture.expect_culprit(self, frame: Frame, culprit: Int, name: Str, color: Str) {
+  var next = 0
+  for block in shapes(@svg, "merged") {
+    while not @is_thin(frame.calls[next].duration()) { next += 1 }
+    count = tooltip(block).cut('(').1?.cut(' ').0.to_int() else panic("it has a count")
+    (earlier, members) = (frame.calls[..next], frame.calls[next..next + count])
+    next += count
+
+    // A block is only tinted as something that the culprit called.
+    is_callee = members.any(call => call.own > 0) and earlier.any(call => {
+      call.function == culprit and members.all(each => each.end <= call.end)
+    })
+
+    expect (attribute(block, "fill") == color) == is_callee
+    expect attribute(block, "class").ends_with("callee") == is_callee
+
+    layers = layers_of(block, @svg)
+    held = members.filter(call => call.function == culprit)
+    if held.is_empty() {
+      expect tooltip(block).ends_with("merged)") and layers.size == 2
+      continue
+    }
+
+    time = frame.duration - gaps(held, 0, frame.duration).sum(((from, to)) => to - from)
+    expect tooltip(block).ends_with("merged); {name} {ms(time)}")
+    expect layers.map(layer => attribute(layer, "class").cut(' ').0)
+      == ["merged", "share", "hatching"]
+    expect attribute(layers[1], "fill") == color
+    expect is_near(number(layers[1], "width"), max(@pixels(time), 1.0))
+    expect number(layers[1], "height") == number(block, "height")
+  }
+}
+
+test "a picture that holds a call of its culprit shows its color, for as long as it ran" (
+  seed: u64,
+) {
+  var rng = random.new(seed)
+  outlines = List.filled_by(rng.between(2, 7), _ => make_up_frame(edit rng))
+  recorded = sketch(outlines.map(each => each[..]))
+  found = Analysis.new(recorded.frames, max(recorded.frames[0].duration, 1))
+  for at, section in draw(recorded, found).split_text("<text class='heading'").list()[1..] {
+    some(:function(culprit)) = found.groups[at].cause else continue
+    color = drawing.group_color(at)
+    (upper, some(lower)) = (section.cut_text(">slow<").1 else "").cut_text(">ordinary<")
+      else panic("two frames are drawn")
+    example = recorded.frames[found.groups[at].example().at]
+    ordinary = recorded.frames[found.baseline_for(example).example()]
+    for (svg, frame) in [(upper, example), (lower, ordinary)] {
+      colored = shapes(svg, "culprit") + shapes(svg, "share")
+      expect colored.any(shape => attribute(shape, "fill") == color)
+        == frame.calls.any(call => call.function == culprit)
+
+      picture = Picture { svg, span: max(example.duration, ordinary.duration) }
+      picture.expect_culprit(frame, culprit, recorded.names[culprit], color)
+    }
+  }
+}
