@@ -16,6 +16,7 @@ None.
 10. A slow frame's usual times, and the ordinary frame drawn below it, come from its own scene alone. No other scene, skipped or not, changes its culprit, except where a tie goes to the function that the recording names first.
 11. `--library` only moves blame from a library function to one of its callers in that frame. Any other culprit is kept, even if it ran inside a library function.
 12. Blame never passes inward to a function that ran no longer than usual inside the one that grew most.
+13. If a group's picture holds a call of its culprit, it shows the culprit's color.
 
 ## Other rules
 - A recording is plain lines, for one thread. README.md gives their form.
@@ -46,4 +47,5 @@ None.
 - In the strip of scenes, a stretch is exactly as wide as its frames, however thin that is. A skipped one is hatched.
 - A call under 3 pixels wide is thin. Thin calls merge if they're in one caller and under 3 pixels apart, and take in the calls inside them. A line below a block shows how far its calls are spread.
 - A block is at least a pixel wide, and is painted in front of the bar beside it. If that pixel would stick out of its caller or the plot, it moves left until it fits.
+- The culprit's part of a merged block includes what its calls there call, counts recursion once, and is at least a pixel wide, even if they took no time. The rest of the block is tinted only if the culprit called it. Idle time has no such part.
 - `--out` may not name the recording, even if that's given as `- < FILE`. Where a pipe's text came from can't be seen.

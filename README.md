@@ -8,7 +8,7 @@ Build it with `stet release -o out/slowframes`, and try it on a made-up game:
     out/slowframes chart game.rec -o game.svg
     out/slowframes list game.rec --budget 20ms
 
-`chart` makes the SVG. Open it in a browser, where hovering over a bar gives its exact time. `list` gives every slow frame as text, with its culprit and the functions that account for its overrun. Both read standard input if the file is `-`, and print unless you give `-o`. The budget is 16.667ms unless you set it.
+`chart` makes the SVG. Open it in a browser, where hovering over a call or a slow frame's bar gives its exact time. Calls that are too thin to draw are merged into hatched blocks. If a block holds calls of the culprit, their time is in the culprit's color at its left, and hovering gives that time too. `list` gives every slow frame as text, with its culprit and the functions that account for its overrun. Both read standard input if the file is `-`, and print unless you give `-o`. The budget is 16.667ms unless you set it.
 
 The exit code is 1 for a recording that makes no sense, 2 for a wrong option, a file that can't be read or skipping every frame, and 3 if the output can't be saved.
 
@@ -90,12 +90,13 @@ Proved:
 - Each frame that's over the budget and isn't skipped is in exactly one group, with all the others that share its culprit, whatever their scenes. No other frame is in a group, no group is empty, and the groups are in order of total overrun.
 - A group's example is one of its frames, with the median overrun.
 - Each call is in exactly one block. A call under 3 pixels wide is in a merged block, and any other is a block by itself. Each block's total is exactly the time for which its calls were running.
+- The time that's found for a function's calls in a block is exactly the time for which they were running, and one is found whenever the block holds such a call. That the chart asks for the right block and function is only tested.
 - For each group, the drawing code is given the example and then the ordinary frame of the example's scene, and each of their blocks once. Both have the ruler's scale, which is long enough for either. The shapes that it draws are only tested.
 - Once a frame is complete, no later line changes it or moves it to another scene. If any frame is complete, a last line with no line feed never gets the recording refused. A line that makes no sense changes no time, call or name. Splitting the input into lines, and deciding which make sense, are only tested.
 
 Only tested:
 - Reading and refusing recordings. Generated ones have to give the right call stack in every microsecond and the right scene for every frame, and a bad line after any of them has to be refused with its number, unless it's cut off. They're also cut at every byte, and have to keep just the frames that were complete. Their warnings are checked too, and so is the limit on calls that run across frames.
-- The SVG. For made-up recordings, every bar, merged total, idle gap and ruler mark is read back, and has to match the frame at one scale, and no bar may hide another. Each bar of the overview has to be above its scene in the strip. The rest of the overview, the colors and the labels are tested mostly on fixed recordings.
+- The SVG. For made-up recordings, every bar, merged total, idle gap and ruler mark is read back, and has to match the frame at one scale, and no bar may hide another. A picture that holds a call of its culprit has to show its color, and each merged block the culprit's part. Each bar of the overview has to be above its scene in the strip. The rest of the overview, the colors and the labels are tested mostly on fixed recordings.
 - Which thin calls share a block, the wording and counts of the text, and the command line, which includes finding the scenes that `--skip` names and the functions that `--library` does.
 
 Blame is tested as well. One test plants stutters in the sample game, and expects just those to be found. Others make up games with shared helpers, library functions, several scenes and ordinary frames that differ, and compare every culprit and account with a plain model. That a scene's culprits stay exactly the same when the other scenes are removed or skipped is only tested, since the proofs leave some ties open. For the same reason, so is that a culprit outside the library is exactly the same with `--library` as without.

@@ -217,6 +217,19 @@ test "a block of several functions is named for the costliest" {
   expect tooltip(shapes(svg, "merged")[0]) == "2× b + 3 more: 0.007 ms (5 thin calls merged)"
 }
 
+test "a block shows only its own calls of the culprit, even inside a long one" {
+  svg = chart_of(["1", "gc( 1030 t( 2 ) gc( 1 gc( 1 ) ) t( gc( 1 ) 1 ) 4 )"], 100)
+  expect shapes(svg, "merged").map(shape => outline(shape))
+    == ["2× t + 1 more: 0.006 ms (5 thin calls merged); gc 0.003 ms at 1030 for 6"]
+  expect shapes(svg, "share").map(shape => outline(shape)) == [" at 1030 for 3"]
+}
+
+test "a call of the culprit that takes no time still gets a pixel" {
+  svg = chart_of(["a( 2 gc( ) )", "gc( 1040 )"], 100)
+  expect tooltip(shapes(svg, "merged")[0]).ends_with("; gc 0.000 ms")
+  expect shapes(svg, "share").map(shape => outline(shape)) == [" at 0 for 1"]
+}
+
 test "idle time is highlighted when it's the culprit" {
   svg = chart_of(["a( 50 )", "a( 50 ) 150"], 100)
   expect attribute(shapes(svg, "idle")[0], "fill") == attribute(shapes(svg, "slow")[0], "fill")

@@ -75,6 +75,10 @@ fn Tally.add(edit self, call: Call) {
 fn of_calls(calls: [Call]) -> Costs {
   claim not result.has(:idle)
   claim every function: FunctionId {
+    result.has(:function(function)) == calls.any(call => call.function == function)
+  }
+
+  claim every function: FunctionId {
     is_tallied(cost_in(result, :function(function)), calls, function)
   }
 
@@ -86,11 +90,23 @@ fn of_calls(calls: [Call]) -> Costs {
         and tally.counted_until == tallied(calls[..at], function).until
     }
 
+    invariant every function: FunctionId {
+      tallies.has(function) == calls[..at].any(done => done.function == function)
+    }
+
     tallies.get_or_insert(call.function, Tally {}).add(call)
   }
 
   var costs = Map<Cause, Cost>()
-  for function, tally in tallies { costs[:function(function)] = tally.cost }
+  for function, tally in tallies {
+    invariant not costs.has(:idle)
+    invariant every done: FunctionId {
+      costs.get(:function(done)) == if _rest.has(done) { none } else { tallies.get(done)?.cost }
+    }
+
+    costs[:function(function)] = tally.cost
+  }
+
   costs
 }
 
@@ -143,6 +159,20 @@ pub fn within(frame: Frame, outer: Cause) -> Costs {
   }
 
   of_calls(calls)
+}
+
+// Returns how long the function's calls at `from..to` ran, or none if it has no call there.
+pub fn total_among(frame: Frame, from: Size, to: Size, function: FunctionId) -> Int? {
+  require from <= to <= frame.calls.size
+  spec calls = frame.calls[from..to]
+  claim (result is not none) == calls.any(call => call.function == function)
+  claim if result is some(total) {
+    total
+      == range_list(0, frame.duration).count(tick => is_running(calls, :function(function), tick))
+  }
+
+  proof total_is_counted(calls, function, frame.duration)
+  of_calls(frame.calls[from..to]).get(:function(function))?.total
 }
 
 // One function, as it runs inside another at any depth.

@@ -2,7 +2,7 @@
 import ./blocks { Block }
 import ./costs { Cause }
 import ./drawing { Page, Rect, plot_left, plot_width }
-import ./frame { Frame, Micros }
+import ./frame { Frame, FunctionId, Micros }
 import ./recording { Recording }
 import ./wording { ms }
 
@@ -59,19 +59,24 @@ fn Flame.area(self, depth: Size, start: Int, length: Int, limit: Micros) -> Rect
   }
 }
 
-// A merged block is tinted if most of its time is the culprit's.
-fn Flame.role(self, block: Block) -> Role {
-  if not block.is_merged {
-    if @style.culprit == Cause.function(@frame.calls[block.first].function) { return :culprit }
-    return if @is_within_culprit[block.first] { :callee } else { :other }
+// A merged block is tinted if the culprit called it, and it took any time.
+fn Flame.role(self, block: Block, caller: Block?) -> Role {
+  if not block.is_merged and @style.culprit == Cause.function(@frame.calls[block.first].function) {
+    return :culprit
   }
 
-  var culprit_time = 0
-  for at in block.first..block.first + block.count {
-    if @is_within_culprit[at] { culprit_time += @frame.calls[at].own }
-  }
+  is_callee = caller is some(outer) and @is_within_culprit[outer.first]
+  if is_callee and block.total > 0 { :callee } else { :other }
+}
 
-  if culprit_time > block.total / 2 { :callee } else { :other }
+// The part of a merged block for which the culprit's calls in it ran.
+type Share { function: FunctionId, time: Int }
+
+fn Flame.share(self, block: Block) -> Share? {
+  if not block.is_merged { return none }
+  some(:function(function)) = @style.culprit else return none
+  time = try costs.total_among(@frame, block.first, block.first + block.count, function)
+  Share { function, time }
 }
 
 // A merged block is named for the function whose outermost calls take most of its time.
@@ -87,34 +92,45 @@ fn Flame.name(self, block: Block) -> Text {
   if most.size == outermost.size { name } else { "{name} + {outermost.size - most.size} more" }
 }
 
-fn Flame.tooltip(self, block: Block) -> Text {
+fn Flame.tooltip(self, block: Block, share: Share?) -> Text {
   detail = if block.is_merged {
     "{wording.count_of(block.count, "thin call")} merged"
   } else {
     "{ms(@frame.calls[block.first].own)} of its own"
   }
 
-  "{@name(block)}: {ms(block.total)} ({detail})"
+  var text = "{@name(block)}: {ms(block.total)} ({detail})"
+  if share is some(part) {
+    text.add("; {@recording.names[part.function]} {ms(part.time)}")
+  }
+
+  text
 }
 
 // Gives the time too, if there's room.
-fn draw_label(edit page: Page, area: Rect, role: Role, name: Str, micros: Int) {
+fn draw_label(edit page: Page, area: Rect, class: Str, name: Str, micros: Int) {
   room = area.width - 6.0
   full = "{name} {ms(micros)}"
   label = if drawing.fit(full, room) == full { full } else { drawing.fit(name, room) }
   if not label.is_empty() {
-    page.add(drawing.text(role.label_class, area.x + 3.0, area.y + 13.0, label))
+    page.add(drawing.text(class, area.x + 3.0, area.y + 13.0, label))
   }
 }
 
 // A block stays under its caller, so that it can't run into one of the next caller's.
-fn Flame.draw_block(self, edit page: Page, block: Block, caller_end: Micros) {
+fn Flame.draw_block(self, edit page: Page, block: Block, caller: Block?) {
+  caller_end = caller?.end else @style.scale.span
   area = @area(block.depth, block.start, block.total, caller_end)
-  role = @role(block)
+  (role, share) = (@role(block, caller), @share(block))
   shade = plain_colors[@frame.calls[block.first].function % plain_colors.size]
   color = if role is :other { shade } else { @style.color }
   kind = if block.is_merged { "merged" } else { "call" }
-  page.add(drawing.rect("{kind} {role.bar_class}", area, color, @tooltip(block)))
+  page.add(drawing.rect("{kind} {role.bar_class}", area, color, @tooltip(block, share)))
+
+  if share is some(part) {
+    width = max(@style.scale.width(part.time), min_block_width)
+    page.add(drawing.rect("share", Rect { ..area, width }, @style.color))
+  }
 
   // The block is as wide as its total, and the line below it shows how far its calls are spread.
   if block.is_merged {
@@ -124,7 +140,9 @@ fn Flame.draw_block(self, edit page: Page, block: Block, caller_end: Micros) {
     page.add(drawing.line("spread", (spread.x, y), (spread.x + spread.width, y)))
   }
 
-  draw_label(edit page, area, role, @name(block), block.total)
+  // A label can lie across both the culprit's color and the block's own.
+  class = if share is none { role.label_class } else { "label outlined" }
+  draw_label(edit page, area, class, @name(block), block.total)
 }
 
 fn Flame.draw_idle(self, edit page: Page, from: Micros, to: Micros) {
@@ -134,7 +152,7 @@ fn Flame.draw_idle(self, edit page: Page, from: Micros, to: Micros) {
   role: Role = if @style.culprit == Cause.idle { :culprit } else { :other }
   color = if role is :culprit { @style.color[..] } else { "#fff" }
   page.add(drawing.rect("idle", area, color, "idle: {ms(to - from)}"))
-  draw_label(edit page, area, role, "idle", to - from)
+  draw_label(edit page, area, role.label_class, "idle", to - from)
 }
 
 pub fn draw(edit page: Page, recording: Recording, frame: Frame, style: Style) {
@@ -152,7 +170,7 @@ pub fn draw(edit page: Page, recording: Recording, frame: Frame, style: Style) {
 
   flame = Flame { recording, frame, style, top: page.y, is_within_culprit }
   var rows = 1, busy_until: Micros = 0
-  var caller_ends = List<Micros>()  // by depth
+  var callers = List<Block>()  // by depth
   var front = Page {}  // A merged block can be widened over the next bar, so it's painted last.
   for block in blocks.lay_out(frame, style.scale.min_width()) {
     if block.depth == 0 {
@@ -160,15 +178,14 @@ pub fn draw(edit page: Page, recording: Recording, frame: Frame, style: Style) {
       busy_until = block.end
     }
 
-    caller_ends.truncate(block.depth)
-    caller_end = caller_ends.last() else style.scale.span
+    callers.truncate(block.depth)
     if block.is_merged {
-      flame.draw_block(edit front, block, caller_end)
+      flame.draw_block(edit front, block, callers.last())
     } else {
-      flame.draw_block(edit page, block, caller_end)
+      flame.draw_block(edit page, block, callers.last())
     }
 
-    caller_ends.push(block.end)
+    callers.push(block)
     rows = max(rows, block.depth + 1)
   }
 

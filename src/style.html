@@ -7,6 +7,7 @@ text { font: 13px Helvetica, Arial, sans-serif; fill: #1d2530; }
 .label { font: 11px Menlo, Consolas, 'DejaVu Sans Mono', monospace; pointer-events: none; }
 .strong { font-weight: bold; fill: #1d2530; }
 .reversed { font-weight: bold; fill: #fff; }
+.outlined { stroke: #fff; stroke-width: 2.5; stroke-linejoin: round; paint-order: stroke; }
 .middle { text-anchor: middle; }
 .end { text-anchor: end; }
 .fast { pointer-events: none; }
@@ -16,6 +17,7 @@ text { font: 13px Helvetica, Arial, sans-serif; fill: #1d2530; }
 .call { stroke: #fff; stroke-width: 0.6; }
 .call:hover, .merged:hover { stroke: #1d2530; }
 .callee { fill-opacity: 0.35; }
+.share { pointer-events: none; }
 .idle { stroke: #b6bfcb; stroke-dasharray: 2 2; }
 .hatching { fill: url(#stripes); pointer-events: none; }
 .spread { stroke: #566170; stroke-width: 1.5; }
