@@ -910,3 +910,29 @@ test "a culprit that's made of thin calls has its color and its time in both fra
     expect upper.contains("fill='#d1432f'") and lower.contains("fill='#d1432f'")
   })
 }
+
+test "a warning shows a name's control characters as the list does" with scenarios {
+  listed = """
+    1 of 2 frames went over the 16.667 ms budget.
+    Usual times are medians over the 1 frame within the budget.
+
+    1. \u{fffd}[8mx: 1 slow frame, 3.333 ms over in all
+      frame 2: 20.000 ms, 3.333 ms over; \u{fffd}[8mx took 20.000 ms, usually 0.000 ms
+        own time: \u{fffd}[8mx +20.000 ms
+
+    """
+  with_tool(() => {
+    expect run_command(
+      "list -",
+      input: "0 frame\n5000 end\n5000 frame\n5000 enter \u{1b}[8mx\n25000 end\n",
+    ) == CommandResult { stdout: listed, stderr: exit_warning("\u{fffd}[8mx") }
+  })
+}
+
+test "so do the warnings for `--skip` and `--library`" with scenarios {
+  name = "a{each("\u{1b}", "\n", "\t", "\r", "\u{7f}", "\u{9b}", "\u{202e}")}[8m"
+  with_tool(() => {
+    expect run_command("list in --skip '{name}' --library '{name}'").stderr
+      == scene_warning("a\u{fffd}[8m") + library_warning("a\u{fffd}[8m")
+  })
+}
