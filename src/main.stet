@@ -9,6 +9,13 @@ import ./listing
 import ./recording { BadLine, Reader, Recording }
 import ./sample
 
+// No warning has a character that a terminal would act on.
+claim before io.print_error(text) {
+  every char in text.chars.remaining() { not char.is_unsafe_to_print() }
+}
+
+claim never uses Stderr except [io.print_error]
+
 // Finds out why a game's frames are slow, from a recording of its calls.
 type Command =
   | chart(file: cli.FileOrDash, Options)  // draw the frames and their stutters as an SVG
