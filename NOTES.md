@@ -27,6 +27,7 @@ None.
 - A skipped frame's lines are still checked, and it keeps its number and its place in the overview. It has no bar, and no effect on the time axis or the note about the longest frame.
 - `--skip` takes a scene's exact name. A name that no complete frame has gets one warning, after the recording's, in the order given. The warnings are printed even if every frame is skipped.
 - `--library` takes a function's exact name, and never means idle time. A name that no complete frame calls, skipped or not, gets one warning, after those for `--skip`, in the order given.
+- The list, the chart and every warning show a control character as U+FFFD. An error escapes it.
 - A frame that takes exactly the budget isn't slow. Frames are numbered from 1.
 - A time has at most 18 digits. A budget needs a unit, and has to be a whole number of microseconds.
 - At most 1,000 calls may be running as a frame starts.

@@ -74,7 +74,7 @@ Each frame's culprit is found as above. If it's a library function, the blame mo
 A caller that's blamed is a culprit like any other, but the `own time` line still shows the library function. A name that no complete frame calls, skipped or not, gets a warning.
 
 ## What's checked
-Apart from the last one below, the proofs start once the recording has been read, and they end before any text or shape is made. They know functions and scenes by number, so showing the right name for each is only tested. They define each time by counting microseconds between the calls' starts and ends. Their rules of blame are in src/blame_rules.stet.
+Apart from the last two below, the proofs start once the recording has been read, and they end before any text or shape is made. They know functions and scenes by number, so showing the right name for each is only tested. They define each time by counting microseconds between the calls' starts and ends. Their rules of blame are in src/blame_rules.stet.
 
 A slow frame's *overrun* is its length less the budget. A *block* is one bar in the picture of a frame.
 
@@ -93,6 +93,7 @@ Proved:
 - The time that's found for a function's calls in a block is exactly the time for which they were running, and one is found whenever the block holds such a call. That the chart asks for the right block and function is only tested.
 - For each group, the drawing code is given the example and then the ordinary frame of the example's scene, and each of their blocks once. Both have the ruler's scale, which is long enough for either. The shapes that it draws are only tested.
 - Once a frame is complete, no later line changes it or moves it to another scene. If any frame is complete, a last line with no line feed never gets the recording refused. A line that makes no sense changes no time, call or name. Splitting the input into lines, and deciding which make sense, are only tested.
+- No warning has a control character, whatever the recording or the command line names. That it's shown as U+FFFD is only tested.
 
 Only tested:
 - Reading and refusing recordings. Generated ones have to give the right call stack in every microsecond and the right scene for every frame, and a bad line after any of them has to be refused with its number, unless it's cut off. They're also cut at every byte, and have to keep just the frames that were complete. Their warnings are checked too, and so is the limit on calls that run across frames.

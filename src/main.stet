@@ -1,6 +1,7 @@
 // The command line, and all of the program's input and output.
 import cli
 import io
+import printf
 import system
 import ./analysis { Analysis }
 import ./chart
@@ -54,6 +55,10 @@ table ExitCode  | number: u8 {
 
 data Failure { code: ExitCode, message: Text }
 
+fn warn(message: Str) {
+  io.print_error(printf.replace_control_chars("slowframes: {message}"))
+}
+
 fn parse(file: cli.FileOrDash) -> Recording {
   var reader = Reader.new()
   for piece in io.reader_or_stdin(file.path()) { reader.read(piece) }
@@ -75,7 +80,7 @@ fn read_recording(file: cli.FileOrDash) -> Recording {
     fail Failure { code: :bad_recording, message: "the recording has no complete frame" }
   }
 
-  for warning in recorded.warnings() { io.print_error("slowframes: {warning}") }
+  for warning in recorded.warnings() { warn(warning) }
   recorded
 }
 
@@ -86,7 +91,7 @@ fn scenes_to_skip(recorded: Recording, names: [Text]) -> Set<SceneId> {
     if scenes.get(name) is some(scene) {
       skipped.add(scene)
     } else {
-      io.print_error("slowframes: no frame is in scene `{name}`")
+      warn("no frame is in scene `{name}`")
     }
   }
 
@@ -102,7 +107,7 @@ fn find_library(recorded: Recording, names: [Text]) -> Library {
     if functions.get(name) is some(function) {
       library.add(function)
     } else {
-      io.print_error("slowframes: no frame calls `{name}`")
+      warn("no frame calls `{name}`")
     }
   }
 
