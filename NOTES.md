@@ -1,7 +1,7 @@
 # Notes
 
 ## Open questions about the spec
-None.
+- Should a new wrapper around the usual work be spared when the functions that it calls also ran more elsewhere? `update[ai[5000] phys[5000]]`, then `update[retry[ai[5000] phys[5000]]] spawn[ai[4000] phys[4000]]`, blames `retry`. It counts as having grown most, so it's always a candidate. No ticket has changed how growth is weighed, so that stays for now.
 
 ## Rules that must always hold
 1. Every microsecond of a frame belongs to exactly one call, or to idle time.
@@ -37,7 +37,7 @@ None.
 - A function may be named `(idle)`. It's kept apart from idle time, though both are shown by that name.
 - A recursive function's time is counted once in its total.
 - A frame in which a function didn't run counts as 0 toward its median, so a job that runs in under half of the ordinary frames counts as growth when it runs. That's so that a collector that always takes 6 ms is blamed. Of two middle values, a median is the higher.
-- A function only answers for growth that's matched by extra own time inside it, so a new caller of the usual work isn't blamed. That's the growth that's compared, both to find what grew most and to choose among the candidates.
+- A function only answers for growth that's matched by extra own time inside it, so a new caller of the usual work isn't blamed unless that work also grew elsewhere. That's the growth that's compared, both to find what grew most and to choose among the candidates.
 - A function's usual time inside another is a median like any other: over the scene's ordinary frames, with 0 where it didn't run there, and recursion counted once.
 - A call's caller is the nearest function above it that isn't a library function. A library function's blame goes to the caller for which its time grew most, and in a tie to the one that the recording names first.
 - A library function's time for a caller includes all that it calls. If it calls back a function that calls it again, each microsecond counts only for the caller of its innermost call, in ordinary frames too.

@@ -54,7 +54,7 @@ A scene that's slow throughout is only compared with itself, so its steady cost 
 ## How blame works
 A function's *total* time includes what it calls, and its *own* time doesn't. Its *usual* time is its median over the scene's *ordinary* frames, counting 0 where it didn't run, so that a collector that always takes 6 ms is blamed. Those are the scene's frames within the budget, or its fastest tenth if that's more. So mark your scenes: if menus make up most of the ordinary frames, all the work of playing looks like growth. In the same way, a steady job that runs in under half of the ordinary frames can take the blame from a smaller stutter on top of it.
 
-In a slow frame, the tool finds the function whose total grew most beyond the usual, over all its callers. Growth only counts as far as it's matched by extra own time in the function or what it calls, so a new caller of the usual work isn't blamed. If something inside it explains more than half of that growth, the blame passes to the innermost such function. So `update` isn't blamed for a garbage collection inside it, but `spawn_wave` is blamed for its many small calls. Idle time can be a culprit too. If nothing grew by a quarter of the overrun, the frame goes under "(no single culprit)".
+In a slow frame, the tool finds the function whose total grew most beyond the usual, over all its callers. Growth only counts as far as it's matched by extra own time in the function or what it calls, so a new caller of the usual work isn't blamed unless that work also grew elsewhere. If something inside it explains more than half of that growth, the blame passes to the innermost such function. So `update` isn't blamed for a garbage collection inside it, but `spawn_wave` is blamed for its many small calls. Idle time can be a culprit too. If nothing grew by a quarter of the overrun, the frame goes under "(no single culprit)".
 
 A helper can run at many depths, so "innermost" goes by time. A *candidate* grew by more than half of that growth, and by a quarter of the overrun too. It also ran longer than it usually does inside the function that grew most, by more than half of that growth, so a helper isn't blamed for what it did elsewhere. The function that grew most is always a candidate. Among the candidates, too, only growth that's matched by extra own time counts.
 - A candidate is passed over if another ran inside its calls, at any depth, for more than half of that growth.
