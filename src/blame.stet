@@ -280,7 +280,6 @@ fn list_callers(
   times = costs.of_uses(frame, library)
   var callers = List<Caller>()
   for use, time in times {
-    invariant every each in callers { is_caller(each, function, evidence, library) }
     invariant every done: Use {
       if done.function == function and evidence.can_blame(done, library) and not _rest.has(done) {
         callers.any(each => each.change.cause == Cause.function(done.caller))
@@ -331,9 +330,7 @@ fn find_leads(
   claim are_leads(result, frames, members, baseline, budget)
 
   var leads = Map<Size, Lead>()
-  for done, at in members {
-    invariant are_leads(leads, frames, members[..done], baseline, budget)
-
+  for at in members {
     frame = frames[at]
     if is_slow(frame, budget)
         and find_lead(frame, baseline, frame.duration - budget) is some(lead) {

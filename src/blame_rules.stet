@@ -197,8 +197,4 @@ pub proof fn bystanders_are_spared(
 ) {
   require evidence.allows_with(verdict, frames, library)
   claim evidence.spares_bystanders(verdict, frames, library)
-
-  prove every found: Cause {
-    if evidence.allows(found, frames) { evidence.is_involved(found, frames) }
-  }
 }

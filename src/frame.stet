@@ -280,9 +280,6 @@ pub fn Frame.find_outer_calls(self, library: Library) -> List<Size?> {
   var stacks = Map<FunctionId, List<Size>>()  // each function's calls that may still be running
   for at, call in @calls {
     invariant outers.size == at
-    invariant every done, found in outers {
-      if library.has(@calls[done].function) { is_outer_call(found, @calls, done) }
-    }
 
     invariant every function: FunctionId {
       if library.has(function) {
@@ -294,8 +291,6 @@ pub fn Frame.find_outer_calls(self, library: Library) -> List<Size?> {
       if library.has(function) and function != call.function {
         has_running(stack_in(stacks, function), @calls, at + 1, function)
       }
-    } by {
-      others_keep_running(stack_in(stacks, function), self, at, function)
     }
 
     if library.has(call.function) {

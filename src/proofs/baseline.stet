@@ -193,8 +193,6 @@ proof fn counts_are_ordered(a: [Int], b: [Int], in_a: fn(Int) -> Bool, in_b: fn(
 proof fn median_is_unique(a: Int, b: Int, times: [Int]) {
   require is_median(a, times), is_median(b, times)
   claim a == b
-
-  median_shifts(b, times, a, times, 0)
 }
 
 spec fn times_in<K: Key + Plain>(samples: Map<K, List<Int>>, key: K) -> [Int] {

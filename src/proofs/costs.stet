@@ -318,6 +318,8 @@ proof fn call_takes_over(frame: Frame, at: Int, use: Use, library: Library) {
 
   call = frame.calls[at]
   outer = innermost_of(frame.calls, at, call.function, call.start)
+
+  // Calls nest, so all of this call's ticks were the same outer call's, and no other tick changes.
   prove every tick in 0..frame.duration {
     if call.function == use.function and covers(call, tick) {
       innermost_of(frame.calls, at + 1, use.function, tick) == at

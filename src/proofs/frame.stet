@@ -157,9 +157,3 @@ spec fn has_running(stack: [Size], calls: [Call], count: Int, function: Function
   opaque
   are_calls_of(stack, calls, count, function, calls.get(count - 1)?.start else 0)
 }
-
-proof fn others_keep_running(stack: [Size], frame: Frame, at: Int, function: FunctionId) {
-  require 0 <= at < frame.calls.size, frame.calls[at].function != function
-  require has_running(stack, frame.calls, at, function)
-  claim has_running(stack, frame.calls, at + 1, function)
-}

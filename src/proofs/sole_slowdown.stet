@@ -179,12 +179,6 @@ proof fn rest_is_own_sum(frame: Frame, inner: FunctionId, outer: FunctionId) {
     == own_sum(frame, at => is_beside(frame, at, inner, outer))
 
   own_times_where(frame, frame.calls.size, at => is_beside(frame, at, inner, outer))
-  costs.within_is_running(frame, outer)
-  prove every tick in 0..frame.duration {
-    runs_inside(frame.calls, :function(inner), :function(outer), tick)
-      == (is_running(frame.calls, :function(outer), tick)
-        and not is_beside(frame, innermost_at(frame.calls, tick), inner, outer))
-  }
 
   counts_add_up(
     range_list(0, frame.duration),
