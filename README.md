@@ -8,12 +8,12 @@ Build it with `stet release -o out/slowframes`, and try it on a made-up game:
     out/slowframes chart game.rec -o game.svg
     out/slowframes list game.rec --budget 20ms
 
-`chart` makes the SVG. Open it in a browser, where hovering over a call or a slow frame's bar gives its exact time. Calls that are too thin to draw are merged into hatched blocks. If a block holds calls of the culprit, their time is in the culprit's color at its left, and hovering gives that time too. `list` gives every slow frame as text, with its culprit and the functions that account for its overrun. Both read standard input if the file is `-`, and print unless you give `-o`. The budget is 16.667ms unless you set it.
+`chart` makes the SVG. Open it in a browser, where hovering over a call or a slow frame's bar gives its exact time. Calls that are too thin to draw are merged into hatched blocks. If a block holds calls of the culprit, their time is in the culprit's color at its left, and hovering gives that time too. `list` gives every slow frame as text, with its culprit and the functions that account for its overrun. Both read standard input if the file is `-`, and print unless you give `-o`. `--out` may not name the recording, even if that's given as `- < FILE`. The budget is 16.667ms unless you set it.
 
 The exit code is 1 for a recording that makes no sense, 2 for a wrong option, a file that can't be read or skipping every frame, and 3 if the output can't be saved.
 
 ## Recording a game
-Have your script write a line for each event, beginning with the time in whole microseconds:
+A recording covers one thread. Have your script write a line for each event, beginning with the time in whole microseconds:
 
     # Comments and blank lines are skipped.
     0 frame
@@ -49,12 +49,10 @@ Nobody minds a slow loading screen, so both commands take `--skip NAME`, any num
 
 A skipped scene's frames are neither slow nor ordinary, and the headline doesn't count them. Their lines are still checked, and every frame keeps its number. In the chart they have no bars, and their stretch of the strip is hatched. A name that no complete frame has gets a warning.
 
-A scene that's slow throughout is only compared with itself, so its steady cost isn't blamed. Its frames go under "(no single culprit)" unless something grew in them.
-
 ## How blame works
-A function's *total* time includes what it calls, and its *own* time doesn't. Its *usual* time is its median over the scene's *ordinary* frames, counting 0 where it didn't run, so that a collector that always takes 6 ms is blamed. Those are the scene's frames within the budget, or its fastest tenth if that's more. So mark your scenes: if menus make up most of the ordinary frames, all the work of playing looks like growth. In the same way, a steady job that runs in under half of the ordinary frames can take the blame from a smaller stutter on top of it.
+A function's *total* time includes what it calls, and its *own* time doesn't. Its *usual* time is its median over the scene's *ordinary* frames, counting 0 where it didn't run, so that a collector that always takes 6 ms is blamed. The ordinary frames are those within the budget. If that's under a tenth of the scene's frames, they're its fastest tenth, and the output says so.
 
-In a slow frame, the tool finds the function whose total grew most beyond the usual, over all its callers. Growth only counts as far as it's matched by extra own time in the function or what it calls, so a new caller of the usual work isn't blamed unless that work also grew elsewhere. If something inside it explains more than half of that growth, the blame passes to the innermost such function. So `update` isn't blamed for a garbage collection inside it, but `spawn_wave` is blamed for its many small calls. Idle time can be a culprit too. If nothing grew by a quarter of the overrun, the frame goes under "(no single culprit)".
+In a slow frame, the tool finds the function whose total grew most beyond the usual, over all its callers, so a garbage collection is one cause wherever it strikes. Growth only counts as far as it's matched by extra own time in the function or what it calls, which spares a function that only took over the usual work. If something inside it explains more than half of that growth, the blame passes to the innermost such function. So `update` isn't blamed for a garbage collection inside it, but `spawn_wave` is blamed for its many small calls. Idle time can be a culprit too. If nothing grew by a quarter of the overrun, the frame goes under "(no single culprit)".
 
 A helper can run at many depths, so "innermost" goes by time. A *candidate* grew by more than half of that growth, and by a quarter of the overrun too. It also ran longer than it usually does inside the function that grew most, by more than half of that growth, so a helper isn't blamed for what it did elsewhere. The function that grew most is always a candidate. Among the candidates, too, only growth that's matched by extra own time counts.
 - A candidate is passed over if another ran inside its calls, at any depth, for more than half of that growth.
@@ -72,6 +70,15 @@ Each frame's culprit is found as above. If it's a library function, the blame mo
 - If there's no caller to blame, the library function stays the culprit.
 
 A caller that's blamed is a culprit like any other, but the `own time` line still shows the library function. A name that no complete frame calls, skipped or not, gets a warning.
+
+## Known limits
+- A new caller of the usual work can be blamed if that work also grew elsewhere. Say that a new `retry` wraps the usual calls of `ai` and `physics`, and `spawn` calls them both again in the same frame. Then `retry` can be the culprit, though the extra time was in `spawn`. That goes for a library function's caller too.
+- If menus make up most of the ordinary frames, all the work of playing looks like growth, so mark your scenes.
+- A steady job that runs in under half of the ordinary frames counts as growth when it runs, and can take the blame from a smaller stutter on top of it.
+- A scene that's slow throughout is only compared with itself, so its steady cost isn't blamed. Its frames go under "(no single culprit)" unless something grew in them.
+- A scene's only frame never has a culprit. If no more than a twentieth of a scene's frames are within the budget, a steady slowdown in the rest has none either.
+- A wait for the display that's recorded as a call within the frame can take the blame for the stutter before it, so write `end` before that wait.
+- `--out` can't tell that a pipe's text came from the file that it would replace. So `cat game.rec | out/slowframes chart - -o game.rec` loses the recording.
 
 ## What's checked
 Apart from the last two below, the proofs start once the recording has been read, and they end before any text or shape is made. They know functions and scenes by number, so showing the right name for each is only tested. They define each time by counting microseconds between the calls' starts and ends. Their rules of blame are in src/blame_rules.stet.
