@@ -32,6 +32,18 @@ fn refusal(exit_code: u8, message: Str) -> CommandResult {
   CommandResult { exit_code, stderr: "slowframes: {message}\n" }
 }
 
+// Expects `list` to print these groups for a sketch of the ordinary frames and then the slow ones.
+fn expect_groups(ordinary: [Str], slow: [Str], groups: Str, options: Str = "", stderr: Str = "") {
+  heading = """
+    {slow.size} of {slow.size + ordinary.size} frames went over the 16.667 ms budget.
+    Usual times are medians over the {ordinary.size.with_noun("frame", "frames")} within the budget.
+    """
+  with_tool(() => {
+    expect run_command("list - {options}", input: sketch_lines(ordinary + slow))
+      == CommandResult { stdout: "{heading}\n\n{groups}\n", stderr }
+  })
+}
+
 test "`list` reads a file or standard input, and prints or saves" with scenarios {
   with_tool(() => {
     expect run_command("list in") == CommandResult { stdout: small_list }
@@ -205,23 +217,11 @@ test "`sample` prints a recording that the tool can read" with scenarios {
   })
 }
 
-// Expects `list` to print this group for a sketch of an ordinary frame and a slow one.
-fn expect_listed(ordinary: Str, slow: Str, group: Str) {
-  heading = """
-    1 of 2 frames went over the 16.667 ms budget.
-    Usual times are medians over the 1 frame within the budget.
-    """
-  with_tool(() => {
-    expect run_command("list -", input: sketch_lines([ordinary, slow]))
-      == CommandResult { stdout: "{heading}\n\n{group}\n" }
-  })
-}
-
 test "a wrapper isn't blamed because it has a long, deep call elsewhere" with scenarios {
   steering = "ai( 100 think( 100 pcall( 10 steer( 6000 ) ) ) )"
-  expect_listed(
-    "update( 100 {steering} {"pcall( 10 find_path( 100 ) ) ".repeat(4)})",
-    "update( 100 {steering} {"pcall( 10 find_path( 4000 ) ) ".repeat(4)})",
+  expect_groups(
+    ["update( 100 {steering} {"pcall( 10 find_path( 100 ) ) ".repeat(4)})"],
+    ["update( 100 {steering} {"pcall( 10 find_path( 4000 ) ) ".repeat(4)})"],
     """
       1. find_path: 1 slow frame, 5.683 ms over in all
         frame 2: 22.350 ms, 5.683 ms over; find_path took 16.000 ms, usually 0.400 ms
@@ -231,9 +231,9 @@ test "a wrapper isn't blamed because it has a long, deep call elsewhere" with sc
 }
 
 test "a helper is blamed for its extra calls, though its longest call is elsewhere" with scenarios {
-  expect_listed(
-    "update( 9000 spawn( 100 ) ) gc( 2500 )",
-    "update( 9000 spawn( 100 {"gc( 2000 ) ".repeat(4)}) ) gc( 2500 )",
+  expect_groups(
+    ["update( 9000 spawn( 100 ) ) gc( 2500 )"],
+    ["update( 9000 spawn( 100 {"gc( 2000 ) ".repeat(4)}) ) gc( 2500 )"],
     """
       1. gc: 1 slow frame, 2.933 ms over in all
         frame 2: 19.600 ms, 2.933 ms over; gc took 10.500 ms, usually 2.500 ms
@@ -243,9 +243,9 @@ test "a helper is blamed for its extra calls, though its longest call is elsewhe
 }
 
 test "of two functions that call each other, the one that slowed down is blamed" with scenarios {
-  expect_listed(
-    "on_hit( 100 emit( 10 sound( 9000 ) ) ) {"emit( 10 on_hit( 100 ) ) ".repeat(3)}",
-    "on_hit( 100 emit( 10 sound( 9000 ) ) ) {"emit( 10 on_hit( 3100 ) ) ".repeat(3)}",
+  expect_groups(
+    ["on_hit( 100 emit( 10 sound( 9000 ) ) ) {"emit( 10 on_hit( 100 ) ) ".repeat(3)}"],
+    ["on_hit( 100 emit( 10 sound( 9000 ) ) ) {"emit( 10 on_hit( 3100 ) ) ".repeat(3)}"],
     """
       1. on_hit: 1 slow frame, 1.773 ms over in all
         frame 2: 18.440 ms, 1.773 ms over; on_hit took 18.410 ms, usually 9.410 ms
@@ -255,9 +255,9 @@ test "of two functions that call each other, the one that slowed down is blamed"
 }
 
 test "a wrapper that runs both around and inside the slow function isn't blamed" with scenarios {
-  expect_listed(
-    "pcall( 10 update( 500 pcall( 10 physics( 9000 ) ) ) )",
-    "pcall( 10 update( 8500 pcall( 10 physics( 9000 ) ) ) )",
+  expect_groups(
+    ["pcall( 10 update( 500 pcall( 10 physics( 9000 ) ) ) )"],
+    ["pcall( 10 update( 8500 pcall( 10 physics( 9000 ) ) ) )"],
     """
       1. update: 1 slow frame, 0.853 ms over in all
         frame 2: 17.520 ms, 0.853 ms over; update took 17.510 ms, usually 9.510 ms
@@ -268,21 +268,17 @@ test "a wrapper that runs both around and inside the slow function isn't blamed"
 
 test "a new job is blamed ahead of the wrapper around it and its parts" with scenarios {
   parts = "pcall( 10 clone( 3000 ) ) pcall( 10 compile( 3000 ) ) pcall( 10 place( 3000 ) )"
-  expect_listed(
-    "render( 9000 )",
-    "render( 9000 ) pcall( 10 spawn_wave( 500 {parts} ) )",
-    """
-      1. spawn_wave: 1 slow frame, 1.873 ms over in all
-        frame 2: 18.540 ms, 1.873 ms over; spawn_wave took 9.530 ms, usually 0.000 ms
-          own time: clone +3.000 ms
-      """,
-  )
+  expect_groups(["render( 9000 )"], ["render( 9000 ) pcall( 10 spawn_wave( 500 {parts} ) )"], """
+    1. spawn_wave: 1 slow frame, 1.873 ms over in all
+      frame 2: 18.540 ms, 1.873 ms over; spawn_wave took 9.530 ms, usually 0.000 ms
+        own time: clone +3.000 ms
+    """)
 }
 
 test "a callee that explains exactly half of the growth doesn't take the blame" with scenarios {
-  expect_listed(
-    "update( 9000 spawn( 100 ) ) gc( 2500 )",
-    "update( 9000 spawn( 3100 log( 1000 ) gc( 2000 ) gc( 2000 ) ) ) gc( 2500 )",
+  expect_groups(
+    ["update( 9000 spawn( 100 ) ) gc( 2500 )"],
+    ["update( 9000 spawn( 3100 log( 1000 ) gc( 2000 ) gc( 2000 ) ) ) gc( 2500 )"],
     """
       1. spawn: 1 slow frame, 2.933 ms over in all
         frame 2: 19.600 ms, 2.933 ms over; spawn took 8.100 ms, usually 0.100 ms
@@ -292,9 +288,9 @@ test "a callee that explains exactly half of the growth doesn't take the blame" 
 }
 
 test "a callee that explains just over half of the growth takes the blame" with scenarios {
-  expect_listed(
-    "update( 9000 spawn( 100 ) ) gc( 2500 )",
-    "update( 9000 spawn( 4099 gc( 2000 ) gc( 2001 ) ) ) gc( 2500 )",
+  expect_groups(
+    ["update( 9000 spawn( 100 ) ) gc( 2500 )"],
+    ["update( 9000 spawn( 4099 gc( 2000 ) gc( 2001 ) ) ) gc( 2500 )"],
     """
       1. gc: 1 slow frame, 2.933 ms over in all
         frame 2: 19.600 ms, 2.933 ms over; gc took 6.501 ms, usually 2.500 ms
@@ -548,22 +544,9 @@ test "a skipped scene's lines are still checked" with scenarios {
 
 const render = "render( 9000 )"
 
-// Expects `list` to print these groups for a sketch of two ordinary frames and then the slow ones.
-fn expect_groups(options: Str, ordinary: Str, slow: [Str], groups: Str, stderr: Str = "") {
-  heading = """
-    {slow.size} of {slow.size + 2} frames went over the 16.667 ms budget.
-    Usual times are medians over the 2 frames within the budget.
-    """
-  with_tool(() => {
-    expect run_command("list - {options}", input: sketch_lines([ordinary, ordinary] + slow))
-      == CommandResult { stdout: "{heading}\n\n{groups}\n", stderr }
-  })
-}
-
 test "a library function's frames join the groups of its callers" with scenarios {
   expect_groups(
-    "--library json_encode",
-    render,
+    [render, render],
     [
       "{render} save( 500 json_encode( 9000 ) )",
       "{render} inventory( 500 json_encode( 11000 ) )",
@@ -585,54 +568,57 @@ test "a library function's frames join the groups of its callers" with scenarios
         frame 6: 17.000 ms, 0.333 ms over; gc took 8.000 ms, usually 0.000 ms
           own time: gc +8.000 ms
       """,
+    options: "--library json_encode",
   )
 }
 
 test "blame moves up through library functions, and only as far as the nearest caller"
     with scenarios {
+  usual = "update( 2000 save( 500 pcall( 100 json_encode( 1000 ) ) ) ) {render}"
   expect_groups(
-    "--library json_encode --library pcall",
-    "update( 2000 save( 500 pcall( 100 json_encode( 1000 ) ) ) ) {render}",
+    [usual, usual],
     ["update( 2000 save( 500 pcall( 100 json_encode( 8000 ) ) ) ) {render}"],
     """
       1. save: 1 slow frame, 2.933 ms over in all
         frame 3: 19.600 ms, 2.933 ms over; save took 8.600 ms, usually 1.600 ms
           own time: json_encode +7.000 ms
       """,
+    options: "--library json_encode --library pcall",
   )
 }
 
 test "the caller for which a library function grew most is blamed, and not its heaviest user"
     with scenarios {
+  usual = "render( 3000 ) hud( 500 json_encode( 8000 ) ) save( 500 json_encode( 1000 ) )"
   expect_groups(
-    "--library json_encode",
-    "render( 3000 ) hud( 500 json_encode( 8000 ) ) save( 500 json_encode( 1000 ) )",
+    [usual, usual],
     ["render( 3000 ) hud( 500 json_encode( 10000 ) ) save( 500 json_encode( 5000 ) )"],
     """
       1. save: 1 slow frame, 2.333 ms over in all
         frame 3: 19.000 ms, 2.333 ms over; save took 5.500 ms, usually 1.500 ms
           own time: json_encode +6.000 ms
       """,
+    options: "--library json_encode",
   )
 }
 
 test "a tie between callers goes to the one that the recording names first" with scenarios {
+  usual = "save( 100 ) {render}"
   expect_groups(
-    "--library json_encode",
-    "save( 100 ) {render}",
+    [usual, usual],
     ["net_sync( 300 json_encode( 4500 ) ) save( 100 json_encode( 4500 ) ) {render}"],
     """
       1. save: 1 slow frame, 1.733 ms over in all
         frame 3: 18.400 ms, 1.733 ms over; save took 4.600 ms, usually 0.100 ms
           own time: json_encode +9.000 ms
       """,
+    options: "--library json_encode",
   )
 }
 
 test "a library function's recursion doesn't count against its caller" with scenarios {
   expect_groups(
-    "--library json_encode",
-    render,
+    [render, render],
     [
       "{render} save( 100 json_encode( 100 json_encode( 100 json_encode( 3800 ) ) ) )"
         + " net_sync( 100 json_encode( 2500 ) json_encode( 2500 ) )",
@@ -642,14 +628,14 @@ test "a library function's recursion doesn't count against its caller" with scen
         frame 3: 18.200 ms, 1.533 ms over; net_sync took 5.100 ms, usually 0.000 ms
           own time: json_encode +9.000 ms
       """,
+    options: "--library json_encode",
   )
 }
 
 test "a library function with no caller keeps the blame, and so does a culprit inside one"
     with scenarios {
   expect_groups(
-    "--library pcall --library json_encode",
-    render,
+    [render, render],
     [
       "{render} pcall( 100 json_encode( 10000 ) )",
       "{render} rank( 100 pcall( 100 score( 9000 ) ) )",
@@ -663,6 +649,7 @@ test "a library function with no caller keeps the blame, and so does a culprit i
         frame 4: 18.200 ms, 1.533 ms over; score took 9.000 ms, usually 0.000 ms
           own time: score +9.000 ms
       """,
+    options: "--library pcall --library json_encode",
   )
 }
 
@@ -707,15 +694,15 @@ fn library_warning(name: Str) -> Text { "slowframes: no frame calls `{name}`\n" 
 
 test "a library name that no frame calls gets a warning, and changes nothing" with scenarios {
   expect_groups(
-    "--library zip",
-    render,
+    [render, render],
     ["{render} save( 500 json_encode( 9000 ) )"],
     """
       1. json_encode: 1 slow frame, 1.833 ms over in all
         frame 3: 18.500 ms, 1.833 ms over; json_encode took 9.000 ms, usually 0.000 ms
           own time: json_encode +9.000 ms
       """,
-    library_warning("zip"),
+    options: "--library zip",
+    stderr: library_warning("zip"),
   )
 }
 
@@ -760,21 +747,8 @@ test "`chart` colors the caller that's blamed" with scenarios {
   })
 }
 
-// Expects `list` to print these groups for a sketch of the ordinary frames and then the slow ones.
-fn expect_blame(options: Str, ordinary: [Str], slow: [Str], groups: Str) {
-  heading = """
-    {slow.size} of {slow.size + ordinary.size} frames went over the 16.667 ms budget.
-    Usual times are medians over the {ordinary.size.with_noun("frame", "frames")} within the budget.
-    """
-  with_tool(() => {
-    expect run_command("list - {options}", input: sketch_lines(ordinary + slow))
-      == CommandResult { stdout: "{heading}\n\n{groups}\n" }
-  })
-}
-
 test "a library function's caller isn't blamed for a microsecond of noise" with scenarios {
-  expect_blame(
-    "--library json",
+  expect_groups(
     ["json( 1000 ) hud( 100 json( 100 ) )"],
     ["json( 21000 ) hud( 101 json( 100 ) )"],
     """
@@ -782,13 +756,13 @@ test "a library function's caller isn't blamed for a microsecond of noise" with 
         frame 2: 21.201 ms, 4.534 ms over; json took 21.100 ms, usually 1.100 ms
           own time: json +20.000 ms
       """,
+    options: "--library json",
   )
 }
 
 test "a caller's total and its library time each have to grow by a quarter of the overrun"
     with scenarios {
-  expect_blame(
-    "--library json",
+  expect_groups(
     ["json( 1000 ) hud( 100 json( 100 ) ) save( 5000 json( 100 ) )"],
     [
       "json( 14367 ) hud( 100 json( 1100 ) ) save( 5000 json( 100 ) )",
@@ -811,12 +785,12 @@ test "a caller's total and its library time each have to grow by a quarter of th
         frame 5: 20.667 ms, 4.000 ms over; save took 6.100 ms, usually 5.100 ms
           own time: json +15.367 ms
       """,
+    options: "--library json",
   )
 }
 
 test "a shared helper isn't blamed for growth outside the function that grew most" with scenarios {
-  expect_blame(
-    "",
+  expect_groups(
     ["update( 1000 pcall( ai( 6000 ) ) ) render( pcall( draw( 3000 ) ) )"],
     ["update( 11000 pcall( ai( 6000 ) ) ) render( pcall( draw( 9000 ) ) )"],
     """
@@ -829,8 +803,7 @@ test "a shared helper isn't blamed for growth outside the function that grew mos
 
 test "a helper has to pass its median inside what grew most, by over half of that growth"
     with scenarios {
-  expect_blame(
-    "",
+  expect_groups(
     [
       "ai( 1000 ray( 1000 ) ) audio( 100 ray( 7000 ) )",
       "ai( 1000 ray( 6000 ) ) audio( 100 ray( 2000 ) )",
@@ -854,8 +827,7 @@ test "a helper has to pass its median inside what grew most, by over half of tha
 
 test "a library function that calls back is blamed on the caller whose call slowed down"
     with scenarios {
-  expect_blame(
-    "--library each",
+  expect_groups(
     ["world( each( 10 enemy( 10 each( 100 ) ) ) )"],
     [
       "world( each( 10 enemy( 10 each( 20000 ) ) ) )",
@@ -870,12 +842,12 @@ test "a library function that calls back is blamed on the caller whose call slow
         frame 3: 20.020 ms, 3.353 ms over; world took 20.020 ms, usually 0.120 ms
           own time: each +19.900 ms
       """,
+    options: "--library each",
   )
 }
 
 test "a library function's time counts for one caller in ordinary frames too" with scenarios {
-  expect_blame(
-    "--library each",
+  expect_groups(
     ["world( each( 10 enemy( 10 each( 9000 ) ) ) )"],
     [
       "world( each( 6010 enemy( 10 each( 14000 ) ) ) )",
@@ -890,6 +862,7 @@ test "a library function's time counts for one caller in ordinary frames too" wi
         frame 3: 20.020 ms, 3.353 ms over; enemy took 15.010 ms, usually 9.010 ms
           own time: each +11.000 ms
       """,
+    options: "--library each",
   )
 }
 
