@@ -909,3 +909,135 @@ test "so do the warnings for `--skip` and `--library`" with scenarios {
       == scene_warning("a\u{fffd}[8m") + library_warning("a\u{fffd}[8m")
   })
 }
+
+test "idle time is blamed for a gap between two calls" with scenarios {
+  expect_groups(
+    ["update( 4000 ) render( 6000 ) 500"],
+    ["update( 4000 ) 9000 render( 6000 ) 500"],
+    """
+      1. (idle): 1 slow frame, 2.833 ms over in all
+        frame 2: 19.500 ms, 2.833 ms over; (idle) took 9.500 ms, usually 0.500 ms
+          own time: (idle) +9.000 ms
+      """,
+  )
+}
+
+test "a recording can have comments, CR LF, spaces in a name and no `end`" with scenarios {
+  recorded = """
+    # 30 frames a second
+
+    0 frame
+    0 enter find path (ai.lua:40)
+    33300 exit find path (ai.lua:40)
+    33300 frame
+    33300 enter find path (ai.lua:40)
+    66601 exit find path (ai.lua:40)
+    66601 frame
+
+    """
+  listed = """
+    1 of 2 frames went over the 33.300 ms budget.
+    Usual times are medians over the 1 frame within the budget.
+
+    1. find path (ai.lua:40): 1 slow frame, 0.001 ms over in all
+      frame 2: 33.301 ms, 0.001 ms over; find path (ai.lua:40) took 33.301 ms, usually 33.300 ms
+        own time: find path (ai.lua:40) +0.001 ms
+
+    """
+  with_tool(() => {
+    expect run_command("list - -b 33.3ms", input: recorded.replace("\n", "\r\n"))
+      == CommandResult { stdout: listed }
+  })
+}
+
+test "a call that crosses frames counts in each, and not in the time between them" with scenarios {
+  recorded = """
+    0 enter main
+    0 frame
+    5000 end
+    16667 frame
+    21667 end
+    33334 frame
+    38334 enter load
+    53334 end
+    66668 frame
+    79668 exit load
+    84668 end
+    84668 exit main
+
+    """
+  listed = """
+    2 of 4 frames went over the 16.667 ms budget.
+    Usual times are medians over the 2 frames within the budget.
+
+    1. load: 2 slow frames, 4.666 ms over in all
+      frame 3: 20.000 ms, 3.333 ms over; load took 15.000 ms, usually 0.000 ms
+        own time: load +15.000 ms
+      frame 4: 18.000 ms, 1.333 ms over; load took 13.000 ms, usually 0.000 ms
+        own time: load +13.000 ms
+
+    """
+  with_tool(() => {
+    expect run_command("list -", input: recorded) == CommandResult { stdout: listed }
+  })
+}
+
+test "if every frame is slow, only what grew beyond the fastest is blamed" with scenarios {
+  recorded = sketch_lines(["render( 20000 )", "render( 20100 )", "render( 20000 ) gc( 6000 )"])
+  listed = """
+    3 of 3 frames went over the 16.667 ms budget.
+    Under a tenth were within it, so usual times are medians over the fastest 1 frame.
+
+    1. gc: 1 slow frame, 9.333 ms over in all
+      frame 3: 26.000 ms, 9.333 ms over; gc took 6.000 ms, usually 0.000 ms
+        own time: gc +6.000 ms
+
+    2. (no single culprit): 2 slow frames, 6.766 ms over in all
+      frame 1: 20.000 ms, 3.333 ms over; nothing grew enough to be blamed
+      frame 2: 20.100 ms, 3.433 ms over; nothing grew enough to be blamed
+        own time: render +0.100 ms
+
+    """
+  with_tool(() => {
+    expect run_command("list -", input: recorded) == CommandResult { stdout: listed }
+  })
+}
+
+test "a recursive culprit's time counts once, and its account can have several parts"
+    with scenarios {
+  expect_groups(
+    ["render( 15000 )"],
+    ["render( 15000 ) spawn( 100 clone( 3000 ) spawn( 100 compile( 2500 ) ) place( 2000 ) )"],
+    """
+      1. spawn: 1 slow frame, 6.033 ms over in all
+        frame 2: 22.700 ms, 6.033 ms over; spawn took 7.700 ms, usually 0.000 ms
+          own time: clone +3.000 ms, compile +2.500 ms, place +2.000 ms
+      """,
+  )
+}
+
+test "a new wrapper isn't blamed for usual work that didn't grow" with scenarios {
+  expect_groups(["ai( 2000 ) render( 12000 )"], ["ai( 6000 ) retry( 10 render( 12000 ) )"], """
+    1. ai: 1 slow frame, 1.343 ms over in all
+      frame 2: 18.010 ms, 1.343 ms over; ai took 6.000 ms, usually 2.000 ms
+        own time: ai +4.000 ms
+    """)
+}
+
+test "`chart` won't save over its recording" with scenarios {
+  recorded = sketch_lines(["a( 5000 )", "a( 20000 )"])
+  with_tool(() => {
+    write_file("game.rec", recorded)
+    expect run_command("chart game.rec -o ./game.rec")
+      == refusal(2, "--out would replace the recording")
+    expect read_file("game.rec") == recorded
+  })
+}
+
+test "a time that goes back gets the recording refused, and nothing is charted" with scenarios {
+  recorded = "0 frame\n9000 end\n16667 frame\n16000 enter update\n20000 exit update\n20000 end\n"
+  with_tool(() => {
+    expect run_command("chart -", input: recorded)
+      == refusal(1, "line 4: the time is before 16667, the time of the last event")
+  })
+}
