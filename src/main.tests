@@ -2,109 +2,6 @@
 import server/scenarios { CommandResult, read_file, run_command, write_file }
 import ./helpers { sketch_lines }
 
-const small_recording = """
-  0 frame
-  0 enter render
-  9000 exit render
-  10000 frame
-  10000 enter render
-  19100 enter gc
-  27100 exit gc
-  27100 exit render
-  28000 end
-  """
-
-const small_list = """
-  1 of 2 frames went over the 16.667 ms budget.
-  Usual times are medians over the 1 frame within the budget.
-
-  1. gc: 1 slow frame, 1.333 ms over in all
-    frame 2: 18.000 ms, 1.333 ms over; gc took 8.000 ms, usually 0.000 ms
-      own time: gc +8.000 ms
-
-  """
-
-fn with_tool(scene: fn()) {
-  scenarios.run(main, autostart: false, files: [("in", small_recording)], scene)
-}
-
-fn refusal(exit_code: u8, message: Str) -> CommandResult {
-  CommandResult { exit_code, stderr: "slowframes: {message}\n" }
-}
-
-// Expects `list` to print these groups for a sketch of the ordinary frames and then the slow ones.
-fn expect_groups(ordinary: [Str], slow: [Str], groups: Str, options: Str = "", stderr: Str = "") {
-  heading = """
-    {slow.size} of {slow.size + ordinary.size} frames went over the 16.667 ms budget.
-    Usual times are medians over the {ordinary.size.with_noun("frame", "frames")} within the budget.
-    """
-  with_tool(() => {
-    expect run_command("list - {options}", input: sketch_lines(ordinary + slow))
-      == CommandResult { stdout: "{heading}\n\n{groups}\n", stderr }
-  })
-}
-
-test "`list` reads a file or standard input, and prints or saves" with scenarios {
-  with_tool(() => {
-    expect run_command("list in") == CommandResult { stdout: small_list }
-    expect run_command("list - -o out", input: small_recording) == CommandResult {}
-    expect read_file("out") == small_list
-  })
-}
-
-test "a frame that exactly meets the budget isn't slow" with scenarios {
-  with_tool(() => {
-    expect run_command("list in --budget 18ms").stdout.starts_with("0 of 2 frames")
-    expect run_command("list in --budget 17.999ms").stdout.starts_with("1 of 2 frames")
-    expect run_command("list in --budget 1ms").stdout.contains("over the fastest 1 frame.")
-    expect run_command("list in --budget 0ms").exit_code == 2
-  })
-}
-
-test "an unfinished last frame is left out with a warning" with scenarios {
-  with_tool(() => {
-    expect run_command("list -", input: "{small_recording}\n28000 frame\n28001 enter a")
-      == CommandResult {
-        stdout: small_list,
-        stderr: "slowframes: left out the unfinished last frame\n",
-      }
-  })
-}
-
-test "a call that never exits gets a warning, since its `exit` may have been skipped"
-    with scenarios {
-  with_tool(() => {
-    listed = run_command("list -", input: "0 frame\n1 enter main\n5 end")
-    expect listed.exit_code == 0
-    expect listed.stderr == "slowframes: `main` never exits, so it's taken to run to the end\n"
-  })
-}
-
-const cut_short_warning = "slowframes: left out the unfinished last frame\n"
-
-fn exit_warning(name: Str) -> Text {
-  "slowframes: `{name}` never exits, so it's taken to run to the end\n"
-}
-
-fn warnings_for(lines: Str) -> Text {
-  run_command("list -", input: lines.replace(";", "\n")).stderr
-}
-
-test "one warning doesn't hide another" with scenarios {
-  with_tool(() => {
-    expect warnings_for("0 frame; 1 enter load; 5 frame; 6 enter a")
-      == cut_short_warning + exit_warning("load")
-    expect warnings_for("0 frame; 1 enter load; 5 end; 6 enter vsync")
-      == exit_warning("load") + exit_warning("vsync")
-  })
-}
-
-test "a last frame is unfinished even if no time has passed in it" with scenarios {
-  with_tool(() => {
-    expect warnings_for("0 frame; 5 frame; 5 enter a") == cut_short_warning
-  })
-}
-
 // These two frames take ten lines, and the last has no line feed.
 const two_frames = """
   0 frame
@@ -129,11 +26,93 @@ const two_frames_list = """
 
   """
 
-const killed_in_exit = "{two_frames}\n40000 frame\n40000 enter update\n49000 exit upd"
+// Starts the machine with `two_frames` in a file named in.
+fn with_tool(scene: fn()) {
+  scenarios.run(main, autostart: false, files: [("in", two_frames)], scene)
+}
+
+fn refusal(exit_code: u8, message: Str) -> CommandResult {
+  CommandResult { exit_code, stderr: "slowframes: {message}\n" }
+}
+
+const unfinished_warning = "slowframes: left out the unfinished last frame\n"
 
 fn cut_off_warning(line_number: Int) -> Text {
   "slowframes: line {line_number} is cut off, so it's left out\n"
 }
+
+fn exit_warning(name: Str) -> Text {
+  "slowframes: `{name}` never exits, so it's taken to run to the end\n"
+}
+
+fn scene_warning(name: Str) -> Text { "slowframes: no frame is in scene `{name}`\n" }
+fn library_warning(name: Str) -> Text { "slowframes: no frame calls `{name}`\n" }
+
+// Expects `list` to print these groups for a sketch of the ordinary frames and then the slow ones.
+fn expect_groups(ordinary: [Str], slow: [Str], groups: Str, options: Str = "", stderr: Str = "") {
+  heading = """
+    {slow.size} of {slow.size + ordinary.size} frames went over the 16.667 ms budget.
+    Usual times are medians over the {ordinary.size.with_noun("frame", "frames")} within the budget.
+    """
+  with_tool(() => {
+    expect run_command("list - {options}", input: sketch_lines(ordinary + slow))
+      == CommandResult { stdout: "{heading}\n\n{groups}\n", stderr }
+  })
+}
+
+test "`list` reads a file or standard input, and prints or saves" with scenarios {
+  with_tool(() => {
+    expect run_command("list in") == CommandResult { stdout: two_frames_list }
+    expect run_command("list - -o out", input: two_frames) == CommandResult {}
+    expect read_file("out") == two_frames_list
+  })
+}
+
+test "a frame that exactly meets the budget isn't slow" with scenarios {
+  with_tool(() => {
+    expect run_command("list in --budget 18ms").stdout.starts_with("0 of 2 frames")
+    expect run_command("list in --budget 17.999ms").stdout.starts_with("1 of 2 frames")
+    expect run_command("list in --budget 1ms").stdout.contains("over the fastest 1 frame.")
+    expect run_command("list in --budget 0ms").exit_code == 2
+  })
+}
+
+test "an unfinished last frame is left out with a warning" with scenarios {
+  with_tool(() => {
+    expect run_command("list -", input: "{two_frames}\n40000 frame\n40001 enter a")
+      == CommandResult { stdout: two_frames_list, stderr: unfinished_warning }
+  })
+}
+
+test "a call that never exits gets a warning, since its `exit` may have been skipped"
+    with scenarios {
+  with_tool(() => {
+    listed = run_command("list -", input: "0 frame\n1 enter main\n5 end")
+    expect listed.exit_code == 0
+    expect listed.stderr == exit_warning("main")
+  })
+}
+
+fn warnings_for(lines: Str) -> Text {
+  run_command("list -", input: lines.replace(";", "\n")).stderr
+}
+
+test "one warning doesn't hide another" with scenarios {
+  with_tool(() => {
+    expect warnings_for("0 frame; 1 enter load; 5 frame; 6 enter a")
+      == unfinished_warning + exit_warning("load")
+    expect warnings_for("0 frame; 1 enter load; 5 end; 6 enter vsync")
+      == exit_warning("load") + exit_warning("vsync")
+  })
+}
+
+test "a last frame is unfinished even if no time has passed in it" with scenarios {
+  with_tool(() => {
+    expect warnings_for("0 frame; 5 frame; 5 enter a") == unfinished_warning
+  })
+}
+
+const killed_in_exit = "{two_frames}\n40000 frame\n40000 enter update\n49000 exit upd"
 
 test "a last line that's cut off is left out, with a warning before the others" with scenarios {
   with_tool(() => {
@@ -142,7 +121,7 @@ test "a last line that's cut off is left out, with a warning before the others" 
 
     write_file("game.rec", killed_in_exit)
     expect run_command("list game.rec")
-      == CommandResult { stdout: two_frames_list, stderr: cut_off_warning(13) + cut_short_warning }
+      == CommandResult { stdout: two_frames_list, stderr: cut_off_warning(13) + unfinished_warning }
 
     expect run_command("chart - -o game.svg", input: "{two_frames}\n40000 frame\n40000 enter ")
       == CommandResult { stderr: cut_off_warning(12) }
@@ -158,7 +137,10 @@ test "a line that's cut off doesn't end its frame" with scenarios {
     """
   with_tool(() => {
     expect run_command("list -", input: two_frames.replace("34667 end", "34667 fra"))
-      == CommandResult { stdout: first_frame_list, stderr: cut_off_warning(10) + cut_short_warning }
+      == CommandResult {
+        stdout: first_frame_list,
+        stderr: cut_off_warning(10) + unfinished_warning,
+      }
   })
 }
 
@@ -199,14 +181,14 @@ test "each failure has its message and exit code, and leaves files alone" with s
     expect run_command("list x") == refusal(2, "\"x\": no such file or folder")
     expect run_command("list in -o ./in") == refusal(2, "--out would replace the recording")
     expect run_command("list in -o x/out") == refusal(3, "\"x/out\": no such file or folder")
-    expect read_file("in") == small_recording
+    expect read_file("in") == two_frames
   })
 }
 
 test "a name can't send control characters to the terminal" with scenarios {
   with_tool(() => {
-    listed = run_command("list -", input: small_recording.replace("gc", "g\u{1b}c")).stdout
-    expect listed == small_list.replace("gc", "g\u{fffd}c")
+    listed = run_command("list -", input: two_frames.replace("gc", "g\u{1b}c")).stdout
+    expect listed == two_frames_list.replace("gc", "g\u{fffd}c")
   })
 }
 
@@ -417,7 +399,7 @@ test "a scene with no complete frame changes no output" with scenarios {
     45000 sce
     """
   with_tool(() => {
-    stderr = cut_off_warning(14) + cut_short_warning
+    stderr = cut_off_warning(14) + unfinished_warning
     expect run_command("list -", input: recorded)
       == CommandResult { stdout: two_frames_list, stderr }
     expect run_command("chart -", input: recorded).stdout
@@ -453,8 +435,6 @@ fn boss_fight() -> Text {
     "{boss} gc( 6000 )",
   ])
 }
-
-fn scene_warning(name: Str) -> Text { "slowframes: no frame is in scene `{name}`\n" }
 
 test "a skipped scene's frames aren't counted, and the others keep their numbers" with scenarios {
   listed = """
@@ -506,7 +486,7 @@ test "a name that no complete frame has gets one warning, after the others" with
     expect run_command("list - --skip late --skip gc --skip late --skip a,b", input: recorded)
       == CommandResult {
         stdout: two_frames_list,
-        stderr: cut_short_warning
+        stderr: unfinished_warning
           + scene_warning("late")
           + scene_warning("gc")
           + scene_warning("a,b"),
@@ -690,8 +670,6 @@ test "each scene has its own usual times for callers, and a call in a skipped fr
   })
 }
 
-fn library_warning(name: Str) -> Text { "slowframes: no frame calls `{name}`\n" }
-
 test "a library name that no frame calls gets a warning, and changes nothing" with scenarios {
   expect_groups(
     [render, render],
@@ -715,7 +693,7 @@ test "a name that no complete frame calls gets one warning, after all the others
     expect run_command("list - {options} --library update --skip x", input: recorded)
       == CommandResult {
         stdout: two_frames_list,
-        stderr: cut_short_warning
+        stderr: unfinished_warning
           + scene_warning("x")
           + ["late", "GC", "vsync", "(idle)", "a,b"].map(name => library_warning(name)).join(""),
       }
@@ -741,9 +719,9 @@ test "`chart` colors the caller that's blamed" with scenarios {
     svg = run_command("chart in --library gc").stdout
     colored = svg.lines().filter(line => line.contains("call culprit"))
     expect colored.map(bar => bar.cut_text("<title>").1?.cut(' ').0 else "")
-      == ["render:", "render:"]
-    expect svg.contains(">1. render<") and svg.contains("render took 17.100 ms, usually 9.000 ms")
-    expect svg.contains("Own time that grew most: gc +8.000 ms.")
+      == ["update:", "update:"]
+    expect svg.contains(">1. update<") and svg.contains("update took 18.000 ms, usually 9.000 ms")
+    expect svg.contains("Own time that grew most: gc +9.000 ms.")
   })
 }
 
@@ -902,7 +880,7 @@ test "a warning shows a name's control characters as the list does" with scenari
   })
 }
 
-test "so do the warnings for `--skip` and `--library`" with scenarios {
+test "the warnings for `--skip` and `--library` show a control character as U+FFFD" with scenarios {
   name = "a{each("\u{1b}", "\n", "\t", "\r", "\u{7f}", "\u{9b}", "\u{202e}")}[8m"
   with_tool(() => {
     expect run_command("list in --skip '{name}' --library '{name}'").stderr
