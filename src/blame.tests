@@ -201,16 +201,25 @@ fn make_up_frames(edit rng: Rng, count: Size) -> List<Text> {
   })
 }
 
+// Shortest first.
+fn lengths_of(frames: [Text]) -> List<Int> {
+  frames.map(frame => length_of(frame.cut(':').1 else frame)).sorted()
+}
+
+// The inputs are compared too, so that a failure shows them.
+fn expect_model_findings(frames: [Text], budget: Micros, library: [Str] = []) {
+  outlines = frames.map(frame => frame[..])
+  expect (outlines, budget, library, findings(outlines, budget, library))
+    == (outlines, budget, library, blame_model.findings(outlines, budget, library))
+}
+
 test "every finding is the plain model's, when the ordinary frames differ" (seed: u64) {
   var rng = random.new(seed)
   frames = make_up_frames(edit rng, rng.between(2, 24))
-  outlines = frames.map(frame => frame[..])
-  lengths = outlines.map(outline => length_of(outline)).sorted()
+  lengths = lengths_of(frames)
 
   // Under the first two budgets, the fastest tenth usually have to stand in for ordinary frames.
-  budget = each(lengths[0] / 2, lengths[0], lengths[rng.below(lengths.size)])
-  expect (outlines, budget, findings(outlines, budget))
-    == (outlines, budget, blame_model.findings(outlines, budget))
+  expect_model_findings(frames, each(lengths[0] / 2, lengths[0], lengths[rng.below(lengths.size)]))
 }
 
 fn make_up_scenes(edit rng: Rng) -> List<Text> {
@@ -226,11 +235,8 @@ fn make_up_scenes(edit rng: Rng) -> List<Text> {
 test "every finding is the plain model's, in a game that moves between scenes" (seed: u64) {
   var rng = random.new(seed)
   frames = make_up_scenes(edit rng)
-  outlines = frames.map(frame => frame[..])
-  lengths = outlines.map(outline => length_of(outline.cut(':').1 else outline)).sorted()
-  budget = each(lengths[0], lengths[rng.below(lengths.size)])
-  expect (outlines, budget, findings(outlines, budget))
-    == (outlines, budget, blame_model.findings(outlines, budget))
+  lengths = lengths_of(frames)
+  expect_model_findings(frames, each(lengths[0], lengths[rng.below(lengths.size)]))
 }
 
 test "a job is growth when it runs, unless half of the ordinary frames run it" {
@@ -247,12 +253,9 @@ test "a steady job that seldom runs takes the blame from a smaller stutter on to
 test "every finding is the plain model's, whichever functions are in the library" (seed: u64) {
   var rng = random.new(seed)
   frames = make_up_scenes(edit rng)
-  outlines = frames.map(frame => frame[..])
-  lengths = outlines.map(outline => length_of(outline.cut(':').1 else outline)).sorted()
-  budget = lengths[rng.below(lengths.size)]
+  budget = lengths_of(frames)[rng.below(frames.size)]
   library = shared_names.map(name => name[..]).filter(_ => rng.chance(0.5))
-  expect (outlines, budget, library, findings(outlines, budget, library))
-    == (outlines, budget, library, blame_model.findings(outlines, budget, library))
+  expect_model_findings(frames, budget, library)
 }
 
 test "the caller that's blamed is the plain model's, when a library calls back" (seed: u64) {
@@ -264,9 +267,7 @@ test "the caller that's blamed is the plain model's, when a library calls back" 
       (dice, time, name) => if name == "a" { time + dice.below(6) } else { time },
     )
 
-    budget = length_of(ordinary)
-    expect (ordinary, slow, findings([ordinary, slow], budget, ["a"]))
-      == (ordinary, slow, blame_model.findings([ordinary, slow], budget, ["a"]))
+    expect_model_findings([ordinary, slow], length_of(ordinary), ["a"])
   }
 }
 
