@@ -3,8 +3,8 @@
 # that has to take about as long as it does without.
 set -eu
 
-python3 - <<'END'
-import os, subprocess
+PYTHONPATH=$(dirname "$0") python3 -B - <<'END'
+from timing import cpu_seconds
 
 with open("game.rec", "w") as out:
     now = 0
@@ -21,11 +21,6 @@ with open("game.rec", "w") as out:
     for at in range(100000):
         record([f"save{at % 3}", "pcall", "json"], 18000 if at % 5 == 0 else 9000)
     record(["deep"] + ["pcall"] * 20000 + ["json"], 30000)
-
-def cpu_seconds(*args):
-    before = sum(os.times()[2:4])
-    subprocess.run([os.environ["PROGRAM"], *args], check=True)
-    return sum(os.times()[2:4]) - before
 
 for command in ["list", "chart"]:
     plain = cpu_seconds(command, "game.rec", "-o", "plain")

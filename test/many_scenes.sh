@@ -2,8 +2,8 @@
 # Lists and charts 100,000 frames in 20,000 scenes, which has to take about as long as one scene does.
 set -eu
 
-python3 - <<'END'
-import os, subprocess
+PYTHONPATH=$(dirname "$0") python3 -B - <<'END'
+from timing import cpu_seconds
 from xml.etree import ElementTree
 
 def record(path, scene_count):
@@ -12,11 +12,6 @@ def record(path, scene_count):
             now, length = at * 20000, 18000 if at >= 80000 else 9000
             print(f"{now} scene s{at % scene_count}\n{now} frame\n{now} enter gc", file=out)
             print(f"{now + length} exit gc\n{now + length} end", file=out)
-
-def cpu_seconds(*args):
-    before = sum(os.times()[2:4])
-    subprocess.run([os.environ["PROGRAM"], *args], check=True)
-    return sum(os.times()[2:4]) - before
 
 record("one.rec", 1)
 record("many.rec", 20000)

@@ -3,8 +3,8 @@
 # usual time inside it, and that has to take about as long as slowing the systems themselves.
 set -eu
 
-python3 - <<'END'
-import os, subprocess
+PYTHONPATH=$(dirname "$0") python3 -B - <<'END'
+from timing import cpu_seconds
 
 def record(path, own_delay, helper_delay):
     with open(path, "w") as out:
@@ -19,11 +19,6 @@ def record(path, own_delay, helper_delay):
                 now += 14 + is_slowed * helper_delay
                 lines += [f"{now} exit ray", f"{now} exit s{system}"]
             print(*lines, f"{now} end", sep="\n", file=out)
-
-def cpu_seconds(*args):
-    before = sum(os.times()[2:4])
-    subprocess.run([os.environ["PROGRAM"], *args], check=True)
-    return sum(os.times()[2:4]) - before
 
 record("own.rec", 9000, 0)
 record("helper.rec", 0, 9000)
