@@ -1,16 +1,14 @@
 // Works out what's ordinary in a scene, so that its slow frames have something to be compared with.
 part proofs/baseline
 
-import ./costs {
-  Cause, Costs, Nesting, Nestings, Use, cost_in, own_time, time_inside, total_time, use_time,
-}
+import ./costs { Cause, Costs, Nesting, Nestings, Use, own_time, time_inside, total_time, use_time }
 import ./frame { Frame, Library, Micros }
-
-pub data Usual { total: Micros = 0, own: Micros = 0 }
+import ./samples { Samples, is_median }
 
 pub data Baseline {
   ordinary: List<Size>,  // positions among the frames, fastest first
-  usual: Map<Cause, Usual>,
+  usual_totals: Map<Cause, Micros>,
+  usual_owns: Map<Cause, Micros>,
   usual_uses: Map<Use, Micros>,
 }
 
@@ -44,11 +42,6 @@ pub spec fn are_ordinary(positions: [Size], frames: [Frame], members: [Size], bu
     }
 }
 
-// Under half of the times are longer, and at least half are as long. Just one time is like that.
-pub spec fn is_median(middle: Int, times: [Int]) -> Bool {
-  times.count(time => time > middle) * 2 < times.size <= times.count(time => time >= middle) * 2
-}
-
 pub spec fn total_times(frames: [Frame], positions: [Size], cause: Cause) -> [Int] {
   positions.map(at => if at < frames.size { total_time(frames[at], cause) } else { 0 })
 }
@@ -60,8 +53,8 @@ pub spec fn own_times(frames: [Frame], positions: [Size], cause: Cause) -> [Int]
 // Every usual time is the median over the ordinary frames, including those that it didn't run in.
 pub spec fn Baseline.has_medians_of(self, frames: [Frame]) -> Bool {
   @ordinary.is_empty() or every cause: Cause {
-    is_median(@usual_for(cause).total, total_times(frames, @ordinary, cause))
-      and is_median(@usual_for(cause).own, own_times(frames, @ordinary, cause))
+    is_median(@usual_total(cause), total_times(frames, @ordinary, cause))
+      and is_median(@usual_own(cause), own_times(frames, @ordinary, cause))
   }
 }
 
@@ -107,104 +100,6 @@ fn ordinary_frames(frames: [Frame], members: [Size], budget: Micros) -> List<Siz
   positions
 }
 
-// Returns the median over `frame_count` frames, where those that `times` leaves out count as 0. Of
-// two middle times it takes the higher.
-fn median(times: [Int], frame_count: Size) -> Int {
-  require times.size <= frame_count
-  claim if frame_count > 0 and times.all(time => time >= 0) {
-    is_padded_median(result, times, frame_count)
-  }
-
-  at = frame_count / 2 - (frame_count - times.size)
-  if times.is_empty() or at < 0 { 0 } else { times.sorted()[at] }
-}
-
-type Samples { totals: List<Int> = [], owns: List<Int> = [] }
-
-fn add_samples(edit samples: Map<Cause, Samples>, spent: Costs) {
-  claim every cause: Cause { is_added(old samples, samples, spent, cause) }
-
-  for cause, cost in spent {
-    edit seen = samples.get_or_insert(cause, Samples {})
-    seen.totals.push(cost.total)
-    seen.owns.push(cost.own)
-  }
-}
-
-fn add_times<K: Key + Plain>(edit samples: Map<K, List<Int>>, times: Map<K, Int>) {
-  claim every key: K { is_time_added(old samples, samples, times, key) }
-
-  for key, time in times { samples.get_or_insert(key, []).push(time) }
-}
-
-fn medians<K: Key + Plain>(samples: Map<K, List<Int>>, frame_count: Size) -> Map<K, Micros> {
-  claim every key: K {
-    is_median_of_samples(result.get(key) else 0, times_in(samples, key), frame_count)
-  }
-
-  var usual = Map<K, Micros>()
-  for key, times in samples {
-    invariant every done: K {
-      if samples.has(done) and not _rest.has(done) {
-        usual.get(done) is some(found)
-          and is_median_of_samples(found, times_in(samples, done), frame_count)
-      } else {
-        not usual.has(done)
-      }
-    }
-
-    usual[key] = median(times, frame_count)
-  }
-
-  usual
-}
-
-// Returns how long each library function usually runs for each of its callers.
-fn find_usual_uses(frames: [Frame], ordinary: [Size], library: Library) -> Map<Use, Micros> {
-  claim ordinary.is_empty() or every use: Use {
-    is_median(result.get(use) else 0, use_times(frames, ordinary, use, library))
-  }
-
-  var samples = Map<Use, List<Int>>()
-  for done, at in ordinary {
-    // As for a function's usual time, the samples leave out only zeros.
-    invariant every use: Use {
-      has_times(samples, use, use_times(frames, ordinary[..done], use, library))
-    }
-
-    spec before = samples
-    times = costs.of_uses(frames[at], library)
-    add_times(edit samples, times)
-    prove every use: Use {
-      has_times(samples, use, use_times(frames, ordinary[..done + 1], use, library))
-    } by {
-      time_is_sampled(
-        before,
-        samples,
-        times,
-        use,
-        use_times(frames, ordinary[..done], use, library),
-        use_times(frames, ordinary[..done + 1], use, library),
-      )
-    }
-  }
-
-  usual = medians(samples, ordinary.size)
-  prove every use: Use {
-    ordinary.is_empty()
-      or is_median(usual.get(use) else 0, use_times(frames, ordinary, use, library))
-  } by {
-    times_give_median(
-      usual.get(use) else 0,
-      samples,
-      use,
-      use_times(frames, ordinary, use, library),
-    )
-  }
-
-  usual
-}
-
 // `members` has the positions of the scene's frames.
 pub fn Baseline.new(
   frames: [Frame],
@@ -218,44 +113,36 @@ pub fn Baseline.new(
   claim result.has_use_medians_of(frames, library)
 
   ordinary = ordinary_frames(frames, members, budget)
-  var samples = Map<Cause, Samples>()
-  for done, at in ordinary {
-    invariant every cause: Cause { has_samples(samples, frames, ordinary[..done], cause) }
-
-    spec before = samples
-    spent = costs.of_frame(frames[at])
-    add_samples(edit samples, spent)
-    prove every cause: Cause { has_samples(samples, frames, ordinary[..done + 1], cause) } by {
-      frame_is_sampled(before, samples, spent, frames, ordinary[..done + 1], cause)
+  spent = Samples.gather(frames, ordinary, costs.of_frame)
+  used = Samples.gather(frames, ordinary, frame => costs.of_uses(frame, library))
+  prove every rank, at in ordinary {
+    every cause: Cause {
+      costs.cost_in(spent.measured[rank], cause).total == total_time(frames[at], cause)
+        and costs.cost_in(spent.measured[rank], cause).own == own_time(frames[at], cause)
     }
   }
 
-  prove every cause: Cause { has_samples(samples, frames, ordinary, cause) }
-  var usual = Map<Cause, Usual>()
-  for cause, seen in samples {
-    invariant every done: Cause {
-      if samples.has(done) and not _rest.has(done) {
-        usual.get(done) is some(found) and is_usual(found, frames, ordinary, done)
-      } else {
-        not usual.has(done)
-      }
+  prove every rank, at in ordinary {
+    every use: Use {
+      (used.measured[rank].get(use) else 0) == use_time(frames[at], use, library)
     }
-
-    usual[cause] = Usual {
-      total: median(seen.totals, ordinary.size),
-      own: median(seen.owns, ordinary.size),
-    }
-
-    proof samples_give_medians(usual[cause], samples, frames, ordinary, cause)
   }
 
   prove every cause: Cause {
-    if not samples.has(cause) { is_usual(Usual {}, frames, ordinary, cause) }
-  } by {
-    samples_give_medians(Usual {}, samples, frames, ordinary, cause)
+    spent.times(cause, cost => cost.total) == total_times(frames, ordinary, cause)
+      and spent.times(cause, cost => cost.own) == own_times(frames, ordinary, cause)
   }
 
-  Baseline { ordinary, usual, usual_uses: find_usual_uses(frames, ordinary, library) }
+  prove every use: Use {
+    used.times(use, time => time) == use_times(frames, ordinary, use, library)
+  }
+
+  Baseline {
+    ordinary,
+    usual_totals: spent.medians(cost => cost.total),
+    usual_owns: spent.medians(cost => cost.own),
+    usual_uses: used.medians(time => time),
+  }
 }
 
 // Returns the usual time of each nesting that's wanted. A deep stack has far too many to keep them
@@ -269,63 +156,40 @@ pub fn Baseline.find_usual_inside(self, frames: [Frame], wanted: Nestings) -> Ma
 
   if wanted.inners.is_empty() { return Map() }  // That saves a pass over every call.
 
-  var samples = Map<Nesting, List<Int>>()
-  for done, at in @ordinary {
-    invariant every each: Nesting {
+  nested = Samples.gather(frames, @ordinary, frame => costs.of_nestings(frame, wanted))
+  prove every rank, at in @ordinary {
+    every each: Nesting {
       if wanted.has(each) {
-        has_times(samples, each, inside_times(frames, @ordinary[..done], each.inner, each.outer))
+        (nested.measured[rank].get(each) else 0) == time_inside(frames[at], each.inner, each.outer)
       }
-    }
-
-    spec before = samples
-    times = costs.of_nestings(frames[at], wanted)
-    add_times(edit samples, times)
-    prove every each: Nesting {
-      if wanted.has(each) {
-        has_times(
-          samples,
-          each,
-          inside_times(frames, @ordinary[..done + 1], each.inner, each.outer),
-        )
-      }
-    } by {
-      time_is_sampled(
-        before,
-        samples,
-        times,
-        each,
-        inside_times(frames, @ordinary[..done], each.inner, each.outer),
-        inside_times(frames, @ordinary[..done + 1], each.inner, each.outer),
-      )
     }
   }
 
-  usual = medians(samples, @ordinary.size)
   prove every each: Nesting {
     if wanted.has(each) {
+      nested.times(each, time => time) == inside_times(frames, @ordinary, each.inner, each.outer)
+    }
+  }
+
+  usual = nested.medians(time => time)
+  prove every each: Nesting {
+    if wanted.has(each) and not @ordinary.is_empty() {
       (usual.get(each) else 0) == @usual_inside(frames, each.inner, each.outer)
     }
   } by {
-    times_give_median(
+    median_is_unique(
       usual.get(each) else 0,
-      samples,
-      each,
+      @usual_inside(frames, each.inner, each.outer),
       inside_times(frames, @ordinary, each.inner, each.outer),
     )
-    if not @ordinary.is_empty() {
-      median_is_unique(
-        usual.get(each) else 0,
-        @usual_inside(frames, each.inner, each.outer),
-        inside_times(frames, @ordinary, each.inner, each.outer),
-      )
-    }
   }
 
   usual
 }
 
 // What never ran in an ordinary frame usually takes no time.
-pub fn Baseline.usual_for(self, cause: Cause) -> Usual { @usual.get(cause) else Usual {} }
+pub fn Baseline.usual_total(self, cause: Cause) -> Micros { @usual_totals.get(cause) else 0 }
+pub fn Baseline.usual_own(self, cause: Cause) -> Micros { @usual_owns.get(cause) else 0 }
 pub fn Baseline.usual_for_use(self, use: Use) -> Micros { @usual_uses.get(use) else 0 }
 
 // Returns the position of the ordinary frame of median length.

@@ -5,10 +5,10 @@ test "what's usual is the median of the frames that are within the budget" {
     sketch(["a( 10 b( 5 ) ) 1", "a( 90 b( 90 ) )", "a( 12 b( 1 ) c( 7 ) )", "a( 2 b( 4 ) ) 3"])
   baseline = baseline_of(recorded.frames, 20)
   expect baseline.ordinary == [3, 0, 2]
-  expect baseline.usual_for(:function(0)) == Usual { total: 15, own: 10 }
-  expect baseline.usual_for(:function(1)) == Usual { total: 4, own: 4 }
-  expect baseline.usual_for(:function(2)) == Usual { total: 0, own: 0 }
-  expect baseline.usual_for(:idle) == Usual { total: 1, own: 1 }
+
+  causes: List<Cause> = [:function(0), :function(1), :function(2), :idle]
+  expect causes.map(cause => Int(baseline.usual_total(cause))) == [15, 4, 0, 1]
+  expect causes.map(cause => Int(baseline.usual_own(cause))) == [10, 4, 0, 1]
 }
 
 test "a library function has a usual time for each caller, counting 0 where it didn't run for it" {
@@ -30,14 +30,7 @@ test "one empty frame doesn't set what's usual for a game that's always slow" {
   recorded = sketch(List.filled_by(21, at => if at == 5 { "1" } else { "render( 30 )"[..] }))
   baseline = baseline_of(recorded.frames, 20)
   expect baseline.ordinary == [5, 0, 1]
-  expect baseline.usual_for(:function(0)).total == 30
-}
-
-test "the median counts a frame without the function as 0" (times: List<u8>, absent: u8) {
-  all_times = times.map(time => Int(time)) + List.filled(absent % 8, 0)
-  if all_times.is_empty() { return }
-
-  expect median(all_times[..times.size], all_times.size) == all_times.sorted()[all_times.size / 2]
+  expect baseline.usual_total(:function(0)) == 30
 }
 
 test "a function has a usual time inside another, counting 0 where it didn't run there" {

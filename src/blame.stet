@@ -37,7 +37,7 @@ fn is_worth_blaming(growth: Int, overrun: Micros) -> Bool {
 // The change has the cause's total and usual times, and it grew.
 pub spec fn is_growth(change: Change, frame: Frame, baseline: Baseline) -> Bool {
   change.time == total_time(frame, change.cause)
-    and change.usual == baseline.usual_for(change.cause).total
+    and change.usual == baseline.usual_total(change.cause)
     and change.time > change.usual
 }
 
@@ -47,7 +47,7 @@ pub spec fn is_fair(change: Change, frame: Frame, baseline: Baseline, overrun: I
 }
 
 fn own_growth(cause: Cause, spent: Costs, baseline: Baseline) -> Int {
-  spent[cause].own - baseline.usual_for(cause).own
+  spent[cause].own - baseline.usual_own(cause)
 }
 
 // Returns how much of `part` can be extra work, given what the whole frame `spent`. A function that
@@ -69,11 +69,11 @@ fn rank_by_total(spent: Costs, baseline: Baseline) -> List<Change> {
   claim every cause, _ in spent { result.any(change => change.cause == cause) }
   claim every change in result {
     change.time == cost_in(spent, change.cause).total
-      and change.usual == baseline.usual_for(change.cause).total
+      and change.usual == baseline.usual_total(change.cause)
   }
 
   changes = spent.map((cause, cost) => {
-    Change { cause, time: cost.total, usual: baseline.usual_for(cause).total }
+    Change { cause, time: cost.total, usual: baseline.usual_total(cause) }
   })
 
   changes.sorted_by(each => -each.growth())
@@ -287,7 +287,7 @@ fn list_callers(
     }
 
     cause = Cause.function(use.caller)
-    change = Change { cause, time: spent[cause].total, usual: baseline.usual_for(cause).total }
+    change = Change { cause, time: spent[cause].total, usual: baseline.usual_total(cause) }
     use_growth = time - baseline.usual_for_use(use)
     if use.function == function and is_worth_blaming(min(change.growth(), use_growth), overrun) {
       callers.push(Caller { change, use_growth })
@@ -387,14 +387,14 @@ pub fn account_for(frame: Frame, baseline: Baseline, overrun: Micros) -> List<Ch
   claim every change in result { change.time > change.usual }
   claim every change in result {
     change.time == own_time(frame, change.cause)
-      and change.usual == baseline.usual_for(change.cause).own
+      and change.usual == baseline.usual_own(change.cause)
   }
 
   // What's left out grew no more than what's listed.
   claim are_ranked(result)
   claim every cause: Cause {
     result.any(change => change.cause == cause) or every change in result {
-      own_time(frame, cause) - baseline.usual_for(cause).own <= change.time - change.usual
+      own_time(frame, cause) - baseline.usual_own(cause) <= change.time - change.usual
     }
   }
 
@@ -402,13 +402,13 @@ pub fn account_for(frame: Frame, baseline: Baseline, overrun: Micros) -> List<Ch
   claim result.is_empty()
     or result[..result.size - 1].sum(change => change.time - change.usual) < overrun
   claim result.sum(change => change.time - change.usual) >= overrun or every cause: Cause {
-    own_time(frame, cause) <= baseline.usual_for(cause).own
+    own_time(frame, cause) <= baseline.usual_own(cause)
       or result.any(change => change.cause == cause)
   }
 
   spent = costs.of_frame(frame)
   changes = spent.map((cause, cost) => {
-    Change { cause, time: cost.own, usual: baseline.usual_for(cause).own }
+    Change { cause, time: cost.own, usual: baseline.usual_own(cause) }
   })
 
   ranked = changes.sorted_by(each => -each.growth())

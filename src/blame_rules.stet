@@ -9,11 +9,11 @@ import ./nesting
 pub spec data Evidence { frame: Frame, baseline: Baseline, overrun: Int }
 
 pub spec fn Evidence.total_growth(self, cause: Cause) -> Int {
-  total_time(@frame, cause) - @baseline.usual_for(cause).total
+  total_time(@frame, cause) - @baseline.usual_total(cause)
 }
 
 pub spec fn Evidence.own_growth(self, cause: Cause) -> Int {
-  own_time(@frame, cause) - @baseline.usual_for(cause).own
+  own_time(@frame, cause) - @baseline.usual_own(cause)
 }
 
 // Idle time and each function that's called, once each.

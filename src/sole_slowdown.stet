@@ -2,7 +2,7 @@
 // still send a programmer to the wrong function, so this says who's guilty without looking at them.
 part proofs/sole_slowdown
 
-import ./baseline { inside_times, is_median, median_shifts, own_times, total_times }
+import ./baseline { inside_times, median_shifts, own_times, total_times }
 import ./blame_rules { Evidence, causes_in }
 import ./costs {
   Cause, Use, has_use, is_running, own_time, own_time_inside, runs_inside, time_inside, total_time,
@@ -11,6 +11,7 @@ import ./frame {
   Frame, FunctionId, Library, counts_add_up, innermost_at, is_inside, is_within, own_times_where,
 }
 import ./nesting
+import ./samples { is_median }
 
 // The two frames make the same calls, and differ only in this function's own time.
 pub spec fn differ_only_in(function: FunctionId, a: Frame, b: Frame) -> Bool {

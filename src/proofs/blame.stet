@@ -4,7 +4,7 @@ part of blame
 spec fn is_weighed(suspect: Suspect, evidence: Evidence) -> Bool {
   cause = suspect.change.cause
   suspect.change.time == total_time(evidence.frame, cause)
-    and suspect.change.usual == evidence.baseline.usual_for(cause).total
+    and suspect.change.usual == evidence.baseline.usual_total(cause)
     and suspect.weight == evidence.weight(cause)
     and suspect.own_growth == evidence.own_growth(cause)
     and evidence.grew_enough(cause)
@@ -18,7 +18,7 @@ spec fn is_considered(cause: Cause, suspects: [Suspect], evidence: Evidence) -> 
 }
 
 spec fn extra_in(part: Costs, spent: Costs, baseline: Baseline, cause: Cause) -> Int {
-  min(cost_in(part, cause).own, max(cost_in(spent, cause).own - baseline.usual_for(cause).own, 0))
+  min(cost_in(part, cause).own, max(cost_in(spent, cause).own - baseline.usual_own(cause), 0))
 }
 
 // Terms that are 0 can be left out of a sum, and the rest put in any order.
@@ -172,7 +172,7 @@ proof fn insiders_give_candidates(
   prove every cause: Cause {
     0
       <= evidence.baseline.usual_inside(frames, cause, leader)
-      <= evidence.baseline.usual_for(cause).total
+      <= evidence.baseline.usual_total(cause)
   } by {
     usual_inside_is_in_total(evidence.baseline, frames, cause, leader)
   }

@@ -42,15 +42,14 @@ proof fn slowdown_is_growth(
   }
 
   prove every other: Cause { other == cause or evidence.own_growth(other) <= 0 } by {
-    median_is_among(evidence.baseline.usual_for(other).own, own_times(frames, ordinary, other))
+    median_is_among(evidence.baseline.usual_own(other), own_times(frames, ordinary, other))
   }
 
-  usual = evidence.baseline.usual_for(cause)
-  median_is_among(usual.own, own_times(frames, ordinary, cause))
+  median_is_among(evidence.baseline.usual_own(cause), own_times(frames, ordinary, cause))
   median_shifts(
-    usual.own,
+    evidence.baseline.usual_own(cause),
     own_times(frames, ordinary, cause),
-    usual.total,
+    evidence.baseline.usual_total(cause),
     total_times(frames, ordinary, cause),
     total_time(slow, cause) - own_time(slow, cause),
   )
@@ -85,7 +84,7 @@ proof fn growth_is_inside(
   median_shifts(
     evidence.baseline.usual_inside(frames, cause, outer),
     inside_times(frames, ordinary, cause, outer),
-    evidence.baseline.usual_for(outer).total,
+    evidence.baseline.usual_total(outer),
     total_times(frames, ordinary, outer),
     rest,
   )
