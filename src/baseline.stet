@@ -1,8 +1,9 @@
 // Works out what's ordinary in a scene, so that its slow frames have something to be compared with.
 part proofs/baseline
 
-import ./costs { Cause, Costs, Nesting, Nestings, Use, own_time, time_inside, total_time, use_time }
+import ./costs { Cause, Costs, Use, own_time, total_time, use_time }
 import ./frame { Frame, Library, Micros }
+import ./nesting { Nesting, Nestings, time_inside }
 import ./samples { Samples, is_median }
 
 pub data Baseline {
@@ -156,7 +157,7 @@ pub fn Baseline.find_usual_inside(self, frames: [Frame], wanted: Nestings) -> Ma
 
   if wanted.inners.is_empty() { return Map() }  // That saves a pass over every call.
 
-  nested = Samples.gather(frames, @ordinary, frame => costs.of_nestings(frame, wanted))
+  nested = Samples.gather(frames, @ordinary, frame => nesting.wanted_times(frame, wanted))
   prove every rank, at in @ordinary {
     every each: Nesting {
       if wanted.has(each) {

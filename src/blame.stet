@@ -4,12 +4,9 @@ part proofs/blame
 import bitset { BitSet }
 import ./baseline { Baseline, is_slow, usual_inside_is_in_total }
 import ./blame_rules { Evidence, causes_in, is_named_before }
-import ./costs {
-  Cause, Costs, Nesting, Nestings, Use, cost_in, has_use, own_time, own_time_inside, time_inside,
-  total_time,
-}
+import ./costs { Cause, Costs, Use, cost_in, has_use, own_time, total_time }
 import ./frame { Frame, FunctionId, Library, Micros }
-import ./nesting { are_distinct }
+import ./nesting { Nesting, Nestings, are_distinct, own_time_inside, time_inside }
 
 // A cause's time in one frame, beside its usual time.
 pub data Change { cause: Cause, time: Micros, usual: Micros }
@@ -102,7 +99,7 @@ fn list_suspects(frame: Frame, baseline: Baseline, overrun: Micros) -> List<Susp
 
     if not is_worth_blaming(change.growth(), overrun) or change.growth() <= heaviest / 2 { break }
 
-    part = costs.within(frame, change.cause)
+    part = nesting.costs_within(frame, change.cause)
     weight = min(change.growth(), extra_work(part, spent, baseline))
     proof extra_is_weighed(evidence, change.cause, part, spent)
     if is_worth_blaming(weight, overrun) {
@@ -133,7 +130,7 @@ fn find_lead(frame: Frame, baseline: Baseline, overrun: Micros) -> Lead? {
 
   suspects = list_suspects(frame, baseline, overrun)
   leader = try suspects.max_by(each => each.weight)
-  within = costs.within(frame, leader.change.cause)
+  within = nesting.costs_within(frame, leader.change.cause)
   insiders = suspects
     .map(suspect => Insider { suspect, time: within.get(suspect.change.cause)?.total else 0 })
     .filter(each => min(each.suspect.weight, each.time) > leader.weight / 2)

@@ -3,7 +3,7 @@ part proofs/costs
 
 import ./frame {
   Call, Frame, FunctionId, Library, Micros, covers, innermost_at, innermost_of, is_called_by,
-  is_within, own_times_where, ticks_between,
+  own_times_where, ticks_between,
 }
 
 // Anything that a frame's time can go to.
@@ -40,28 +40,10 @@ pub spec fn own_time(frame: Frame, cause: Cause) -> Int {
   range_list(0, frame.duration).count(tick => owner_at(frame.calls, tick) == cause)
 }
 
-// A call of `inner` is running, and it's a call of `outer` too, or was made during one.
-pub spec fn runs_inside(calls: [Call], inner: Cause, outer: Cause, tick: Int) -> Bool {
-  if inner is :idle { return outer is :idle and is_running(calls, :idle, tick) }
-  any at, call in calls {
-    Cause.function(call.function) == inner and covers(call, tick) and any earlier in 0..at + 1 {
-      Cause.function(calls[earlier].function) == outer and covers(calls[earlier], tick)
-    }
-  }
-}
+// One function's cost, as its calls are added in the order that they started.
+pub data Tally { cost: Cost = Cost {}, counted_until: Int = 0 }
 
-pub spec fn time_inside(frame: Frame, inner: Cause, outer: Cause) -> Int {
-  range_list(0, frame.duration).count(tick => runs_inside(frame.calls, inner, outer, tick))
-}
-
-pub spec fn own_time_inside(frame: Frame, inner: Cause, outer: Cause) -> Int {
-  range_list(0, frame.duration)
-    .count(tick => owner_at(frame.calls, tick) == inner and is_running(frame.calls, outer, tick))
-}
-
-type Tally { cost: Cost = Cost {}, counted_until: Int = 0 }
-
-fn Tally.add(edit self, call: Call) {
+pub fn Tally.add(edit self, call: Call) {
   @cost.own += call.own
 
   // A recursive call's time is already in the total.
@@ -72,7 +54,7 @@ fn Tally.add(edit self, call: Call) {
 }
 
 // The calls have to be in the order that they started.
-fn of_calls(calls: [Call]) -> Costs {
+pub fn of_calls(calls: [Call]) -> Costs {
   claim not result.has(:idle)
   claim every function: FunctionId {
     result.has(:function(function)) == calls.any(call => call.function == function)
@@ -112,7 +94,7 @@ fn of_calls(calls: [Call]) -> Costs {
 
 fn idle_cost(frame: Frame) -> Cost { Cost { total: frame.idle, own: frame.idle } }
 
-fn of_idle(frame: Frame) -> Costs { Map.of_pairs([(Cause.idle, idle_cost(frame))]) }
+pub fn of_idle(frame: Frame) -> Costs { Map.of_pairs([(Cause.idle, idle_cost(frame))]) }
 
 pub fn of_frame(frame: Frame) -> Costs {
   claim every cause: Cause {
@@ -134,33 +116,6 @@ pub fn of_frame(frame: Frame) -> Costs {
   costs
 }
 
-// Returns what each cause cost while `outer` was running.
-pub fn within(frame: Frame, outer: Cause) -> Costs {
-  claim every cause: Cause {
-    cost_in(result, cause).total == time_inside(frame, cause, outer)
-      and cost_in(result, cause).own == own_time_inside(frame, cause, outer)
-  }
-
-  proof idle_is_apart(frame)
-  :function(function) = outer else return of_idle(frame)
-  marks = frame.mark_within(function)
-  var calls = List<Call>()
-  for at, call in frame.calls {
-    invariant calls == chosen(frame.calls, at, each => is_within(frame.calls, each, function))
-
-    if marks[at] { calls.push(call) }
-  }
-
-  prove every inner: FunctionId {
-    tallied(calls, inner).total == time_inside(frame, :function(inner), outer)
-      and tallied(calls, inner).own == own_time_inside(frame, :function(inner), outer)
-  } by {
-    within_is_tallied(frame, inner, function)
-  }
-
-  of_calls(calls)
-}
-
 // Returns how long the function's calls at `from..to` ran, or none if it has no call there.
 pub fn total_among(frame: Frame, from: Size, to: Size, function: FunctionId) -> Int? {
   require from <= to <= frame.calls.size
@@ -173,72 +128,6 @@ pub fn total_among(frame: Frame, from: Size, to: Size, function: FunctionId) -> 
 
   proof total_is_counted(calls, function, frame.duration)
   of_calls(frame.calls[from..to]).get(:function(function))?.total
-}
-
-// One function, as it runs inside another at any depth.
-pub data Nesting { inner: Cause, outer: Cause }
-
-// Some of the nestings: those of each of `inners` in each of `outers`.
-pub data Nestings { inners: Set<Cause> = Set(), outers: Set<Cause> = Set() }
-
-pub spec fn Nestings.has(self, nesting: Nesting) -> Bool {
-  @inners.has(nesting.inner) and @outers.has(nesting.outer) and nesting.inner != nesting.outer
-}
-
-// Returns the time of each nesting that's wanted. It takes one pass, however many those are.
-pub fn of_nestings(frame: Frame, wanted: Nestings) -> Map<Nesting, Int> {
-  claim every nesting: Nesting {
-    if wanted.has(nesting) {
-      (result.get(nesting) else 0) == time_inside(frame, nesting.inner, nesting.outer)
-    }
-  }
-
-  var tallies = Map<Nesting, Tally>()
-  var running = Map<Cause, Micros>()  // when the outermost call of each of `outers` ends
-  for at, call in frame.calls {
-    invariant every outer: Cause { is_tracked(running, frame.calls, at, outer, wanted) }
-    invariant every nesting: Nesting {
-      if wanted.has(nesting) { is_counted(tallies, frame.calls, at, nesting) }
-    }
-
-    cause = Cause.function(call.function)
-    if not wanted.inners.has(cause) and not wanted.outers.has(cause) { continue }
-
-    running.retain((_, end) => call.start < end)
-    if wanted.inners.has(cause) { add_inside(edit tallies, call, running) }
-    if wanted.outers.has(cause) and not running.has(cause) { running[cause] = call.end }
-  }
-
-  prove every nesting: Nesting {
-    nesting.inner == nesting.outer
-      or tallied_inside(frame.calls, frame.calls.size, nesting).total
-        == time_inside(frame, nesting.inner, nesting.outer)
-  } by {
-    nesting_is_tallied(frame, nesting)
-  }
-
-  var times = Map<Nesting, Int>()
-  for nesting, tally in tallies { times[nesting] = tally.cost.total }
-  times
-}
-
-fn add_inside(edit tallies: Map<Nesting, Tally>, call: Call, running: Map<Cause, Micros>) {
-  claim every nesting: Nesting {
-    is_added_inside(old tallies, tallies, call, running, nesting)
-  }
-
-  inner = Cause.function(call.function)
-  for outer, _ in running {
-    invariant every each: Nesting {
-      if _rest.has(each.outer) {
-        tallies.get(each) == (old tallies).get(each)
-      } else {
-        is_added_inside(old tallies, tallies, call, running, each)
-      }
-    }
-
-    tallies.get_or_insert(Nesting { inner, outer }, Tally {}).add(call)
-  }
 }
 
 // A library function, as one caller uses it.

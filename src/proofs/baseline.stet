@@ -89,7 +89,7 @@ pub proof fn usual_inside_is_in_total(
 
   (usual, total) = (baseline.usual_inside(frames, inner, outer), baseline.usual_total(inner))
   prove every frame in frames { time_inside(frame, inner, outer) <= total_time(frame, inner) } by {
-    costs.inside_is_in_total(frame, inner, outer)
+    nesting.inside_is_in_total(frame, inner, outer)
   }
 
   counts_are_ordered(

@@ -168,7 +168,7 @@ proof fn insiders_give_candidates(
   )
 
   leader = lead.leader.change.cause
-  costs.inside_is_in_total(evidence.frame, leader, leader)
+  nesting.inside_is_in_total(evidence.frame, leader, leader)
   prove every cause: Cause {
     0
       <= evidence.baseline.usual_inside(frames, cause, leader)

@@ -111,7 +111,7 @@ proof fn times_are_own_sums(frame: Frame, function: FunctionId) {
 
   own_times_where(frame, frame.calls.size, at => frame.calls.get(at)?.function == function)
   own_times_where(frame, frame.calls.size, at => is_within(frame.calls, at, function))
-  costs.within_is_running(frame, function)
+  nesting.within_is_running(frame, function)
 }
 
 // If only chosen calls differ, then they make up the whole difference.
