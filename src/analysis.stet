@@ -2,8 +2,9 @@
 import ./baseline { Baseline, are_ordinary, example_is_typical, is_selection, is_slow }
 import ./blame { Change }
 import ./blame_rules { Evidence, bystanders_are_spared }
+import ./callers { Library }
 import ./costs { Cause }
-import ./frame { Frame, Library, Micros, SceneId, no_scene }
+import ./frame { Frame, Micros, SceneId, no_scene }
 import ./sole_slowdown { blames_sole_slowdown, sole_slowdown_is_blamed }
 
 pub data SlowFrame {

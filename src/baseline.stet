@@ -1,8 +1,9 @@
 // Works out what's ordinary in a scene, so that its slow frames have something to be compared with.
 part proofs/baseline
 
-import ./costs { Cause, Costs, Use, own_time, total_time, use_time }
-import ./frame { Frame, Library, Micros }
+import ./callers { Library, Use, use_time }
+import ./costs { Cause, Costs, own_time, total_time }
+import ./frame { Frame, Micros }
 import ./nesting { Nesting, Nestings, time_inside }
 import ./samples { Samples, is_median }
 
@@ -115,7 +116,7 @@ pub fn Baseline.new(
 
   ordinary = ordinary_frames(frames, members, budget)
   spent = Samples.gather(frames, ordinary, costs.of_frame)
-  used = Samples.gather(frames, ordinary, frame => costs.of_uses(frame, library))
+  used = Samples.gather(frames, ordinary, frame => callers.time_uses(frame, library))
   prove every rank, at in ordinary {
     every cause: Cause {
       costs.cost_in(spent.measured[rank], cause).total == total_time(frames[at], cause)

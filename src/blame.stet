@@ -4,8 +4,9 @@ part proofs/blame
 import bitset { BitSet }
 import ./baseline { Baseline, is_slow, usual_inside_is_in_total }
 import ./blame_rules { Evidence, causes_in, is_named_before }
-import ./costs { Cause, Costs, Use, cost_in, has_use, own_time, total_time }
-import ./frame { Frame, FunctionId, Library, Micros }
+import ./callers { Library, Use, has_use }
+import ./costs { Cause, Costs, cost_in, own_time, total_time }
+import ./frame { Frame, FunctionId, Micros }
 import ./nesting { Nesting, Nestings, are_distinct, own_time_inside, time_inside }
 
 // A cause's time in one frame, beside its usual time.
@@ -274,7 +275,7 @@ fn list_callers(
   }
 
   spent = costs.of_frame(frame)
-  times = costs.of_uses(frame, library)
+  times = callers.time_uses(frame, library)
   var callers = List<Caller>()
   for use, time in times {
     invariant every done: Use {

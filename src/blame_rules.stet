@@ -1,8 +1,9 @@
 // README.md's rules of blame, for the claims in blame.stet. None of this runs. It's written in
 // terms of counted microseconds, and shares no code with what it judges.
 import ./baseline { Baseline }
-import ./costs { Cause, Use, has_use, own_time, total_time, use_time }
-import ./frame { Call, Frame, Library }
+import ./callers { Library, Use, has_use, use_time }
+import ./costs { Cause, own_time, total_time }
+import ./frame { Call, Frame }
 import ./nesting { own_time_inside, time_inside }
 
 // What's known about one slow frame.

@@ -1,10 +1,7 @@
 // Adds up what each function cost in one frame.
 part proofs/costs
 
-import ./frame {
-  Call, Frame, FunctionId, Library, Micros, covers, innermost_at, innermost_of, is_called_by,
-  own_times_where, ticks_between,
-}
+import ./frame { Call, Frame, FunctionId, covers, innermost_at, own_times_where, ticks_between }
 
 // Anything that a frame's time can go to.
 pub type Cause = idle | function(FunctionId)
@@ -128,65 +125,4 @@ pub fn total_among(frame: Frame, from: Size, to: Size, function: FunctionId) -> 
 
   proof total_is_counted(calls, function, frame.duration)
   of_calls(frame.calls[from..to]).get(:function(function))?.total
-}
-
-// A library function, as one caller uses it.
-pub data Use { function: FunctionId, caller: FunctionId }
-
-pub spec fn is_use(calls: [Call], at: Int, use: Use, library: Library) -> Bool {
-  0 <= at < calls.size
-    and calls[at].function == use.function
-    and library.has(use.function)
-    and is_called_by(calls, at, use.caller, library)
-}
-
-pub spec fn has_use(frame: Frame, use: Use, library: Library) -> Bool {
-  any at in 0..frame.calls.size { is_use(frame.calls, at, use, library) }
-}
-
-// A tick counts for one caller alone, which is that of the function's innermost call.
-pub spec fn runs_for(calls: [Call], use: Use, library: Library, tick: Int) -> Bool {
-  is_use(calls, innermost_of(calls, calls.size, use.function, tick), use, library)
-}
-
-pub spec fn use_time(frame: Frame, use: Use, library: Library) -> Int {
-  range_list(0, frame.duration).count(tick => runs_for(frame.calls, use, library, tick))
-}
-
-// Returns how long each library function ran for each of its callers, which share that time out.
-pub fn of_uses(frame: Frame, library: Library) -> Map<Use, Int> {
-  claim every use: Use { result.has(use) == has_use(frame, use, library) }
-  claim every use: Use { (result.get(use) else 0) == use_time(frame, use, library) }
-
-  if library.is_empty() { return Map() }
-
-  callers = frame.find_callers(library)
-  outers = frame.find_outer_calls(library)
-  var times = Map<Use, Int>()
-  for at, call in frame.calls {
-    invariant every use: Use {
-      times.has(use) == any done in 0..at { is_use(frame.calls, done, use, library) }
-    }
-
-    invariant every use: Use {
-      (times.get(use) else 0) == use_time_of(frame, at, use, library)
-    }
-
-    prove every use: Use { is_use_step(frame, at, use, library) } by {
-      call_takes_over(frame, at, use, library)
-    }
-
-    if not library.has(call.function) { continue }
-
-    if callers[at] is some(caller) {
-      times.get_or_insert(Use { function: call.function, caller }, 0) += call.duration()
-    }
-
-    // The call takes its time over from the one around it.
-    if outers[at] is some(outer) and callers[outer] is some(caller) {
-      times[Use { function: call.function, caller }] -= call.duration()
-    }
-  }
-
-  times
 }

@@ -9,9 +9,6 @@ pub type Micros = Int where 0 <= it <= max_micros
 // A position in the recording's list of function names.
 pub type FunctionId = Size
 
-// The functions that the programmer can't change.
-pub type Library = Set<FunctionId>
-
 // A position in the recording's list of scene names.
 pub type SceneId = Size
 
@@ -41,24 +38,6 @@ pub spec fn innermost_at(calls: [Call], tick: Int) -> Int {
   claim every later in result + 1..calls.size { not covers(calls[later], tick) }
 
   calls.find_last_where(call => covers(call, tick)) else -1
-}
-
-// The same for one function's calls, among the first `count`. That's -1 if none is running.
-pub spec fn innermost_of(calls: [Call], count: Int, function: FunctionId, tick: Int) -> Int {
-  opaque
-
-  claim result == -1
-    or (0 <= result < min(count, calls.size)
-      and calls[result].function == function
-      and covers(calls[result], tick))
-  claim every later in result + 1..min(count, calls.size) {
-    calls[later].function != function or not covers(calls[later], tick)
-  }
-
-  if not 0 < count { return -1 }
-  calls[..min(count, calls.size)].find_last_where(
-    call => call.function == function and covers(call, tick)
-  ) else -1
 }
 
 pub spec fn time_as_innermost(calls: [Call], duration: Int, at: Int) -> Int {
@@ -210,114 +189,4 @@ pub fn Frame.mark_within(self, function: FunctionId) -> List<Bool> {
   }
 
   marks
-}
-
-// The call at `outer` isn't in the library, and the one at `at` is that call or is inside it.
-spec fn is_own_around(calls: [Call], at: Int, outer: Int, library: Library) -> Bool {
-  is_inside(calls, at, outer) and not library.has(calls[outer].function)
-}
-
-// Of the calls above the one at `at` that aren't in the library, the nearest is `caller`'s.
-pub spec fn is_called_by(calls: [Call], at: Int, caller: FunctionId, library: Library) -> Bool {
-  opaque
-  any outer in 0..at {
-    is_own_around(calls, at, outer, library)
-      and calls[outer].function == caller
-      and every nearer in outer + 1..at { not is_own_around(calls, at, nearer, library) }
-  }
-}
-
-// Returns each call's caller, which is the nearest function above it that isn't in the library.
-pub fn Frame.find_callers(self, library: Library) -> List<FunctionId?> {
-  claim result.size == @calls.size
-  claim every at, found in result {
-    every caller: FunctionId {
-      (found == caller) == is_called_by(@calls, at, caller, library)
-    }
-  }
-
-  var callers = List<FunctionId?>()
-  var above = List<Size>()  // positions of running calls outside the library, the innermost last
-  for at, call in @calls {
-    invariant callers.size == at
-    invariant every done, found in callers {
-      every caller: FunctionId {
-        (found == caller) == is_called_by(@calls, done, caller, library)
-      }
-    }
-
-    invariant are_around(above, @calls, at, library)
-    invariant every outer in 0..at {
-      above.has(outer) or not is_own_around(@calls, at - 1, outer, library)
-    }
-
-    while above.last() is some(outer) and @calls[outer].depth >= call.depth {
-      invariant are_around(above, @calls, at, library)
-      invariant every each in 0..at {
-        above.has(each) or not is_own_around(@calls, at, each, library)
-      }
-
-      _ = above.pop()
-    }
-
-    proof last_is_caller(above, @calls, at, library)
-    callers.push(above.last().map(outer => @calls[outer].function))
-    if not library.has(call.function) { above.push(at) }
-  }
-
-  callers
-}
-
-// Returns, for each library call, the position of the nearest call of the same function that's
-// running as it starts.
-pub fn Frame.find_outer_calls(self, library: Library) -> List<Size?> {
-  claim result.size == @calls.size
-  claim every at, found in result {
-    if library.has(@calls[at].function) { is_outer_call(found, @calls, at) }
-  }
-
-  var outers = List<Size?>()
-  var stacks = Map<FunctionId, List<Size>>()  // each function's calls that may still be running
-  for at, call in @calls {
-    invariant outers.size == at
-
-    invariant every function: FunctionId {
-      if library.has(function) {
-        has_running(stack_in(stacks, function), @calls, at, function)
-      }
-    }
-
-    prove every function: FunctionId {
-      if library.has(function) and function != call.function {
-        has_running(stack_in(stacks, function), @calls, at + 1, function)
-      }
-    }
-
-    if library.has(call.function) {
-      outers.push(@push_call(at, edit stacks.get_or_insert(call.function, [])))
-    } else {
-      outers.push(none)
-    }
-  }
-
-  outers
-}
-
-// Puts the call at `at` on its function's stack, in place of those that have ended. Returns the one
-// below it.
-fn Frame.push_call(self, at: Size, edit stack: List<Size>) -> Size? {
-  proved require at < @calls.size, has_running(stack, @calls, at, @calls[at].function)
-  claim has_running(stack, @calls, at + 1, @calls[at].function)
-  claim is_outer_call(result, @calls, at)
-
-  call = @calls[at]
-  while stack.last() is some(top) and @calls[top].end <= call.start {
-    invariant are_calls_of(stack, @calls, at, call.function, call.start)
-
-    _ = stack.pop()
-  }
-
-  outer = stack.last()
-  stack.push(at)
-  outer
 }

@@ -1,5 +1,6 @@
 import ./baseline { Baseline }
-import ./frame { Frame, Library, Micros, OpenFrame, SceneId, no_scene }
+import ./callers { Library }
+import ./frame { Frame, Micros, OpenFrame, SceneId, no_scene }
 import ./recording { Reader, Recording }
 
 // Reads a recording whose lines are separated by line breaks or semicolons.

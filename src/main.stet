@@ -4,8 +4,9 @@ import io
 import printf
 import system
 import ./analysis { Analysis }
+import ./callers { Library }
 import ./chart
-import ./frame { Library, Micros, SceneId, max_micros }
+import ./frame { Micros, SceneId, max_micros }
 import ./listing
 import ./recording { BadLine, Reader, Recording }
 import ./sample

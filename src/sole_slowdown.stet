@@ -4,9 +4,10 @@ part proofs/sole_slowdown
 
 import ./baseline { inside_times, median_shifts, own_times, total_times }
 import ./blame_rules { Evidence, causes_in }
-import ./costs { Cause, Use, has_use, is_running, own_time, total_time }
+import ./callers { Library, Use, has_use }
+import ./costs { Cause, is_running, own_time, total_time }
 import ./frame {
-  Frame, FunctionId, Library, counts_add_up, innermost_at, is_inside, is_within, own_times_where,
+  Frame, FunctionId, counts_add_up, innermost_at, is_inside, is_within, own_times_where,
 }
 import ./nesting { own_time_inside, runs_inside, time_inside }
 import ./samples { is_median }

@@ -78,82 +78,3 @@ proof fn frame_is_tallied(frame: Frame, function: FunctionId) {
 proof fn idle_is_counted(frame: Frame) {
   claim total_time(frame, :idle) == frame.idle and own_time(frame, :idle) == frame.idle
 }
-
-// The use's time, if the frame had only its first `count` calls.
-spec fn use_time_of(frame: Frame, count: Int, use: Use, library: Library) -> Int {
-  range_list(0, frame.duration).count(
-    tick => is_use(frame.calls, innermost_of(frame.calls, count, use.function, tick), use, library)
-  )
-}
-
-// The call's time goes to its own use, and comes off that of the call around it.
-spec fn is_use_step(frame: Frame, at: Int, use: Use, library: Library) -> Bool {
-  0 <= at < frame.calls.size and {
-    call = frame.calls[at]
-    outer = innermost_of(frame.calls, at, call.function, call.start)
-    use_time_of(frame, at + 1, use, library)
-      == use_time_of(frame, at, use, library)
-        + (if is_use(frame.calls, at, use, library) { call.end - call.start } else { 0 })
-        - (if is_use(frame.calls, outer, use, library) { call.end - call.start } else { 0 })
-  }
-}
-
-proof fn call_takes_over(frame: Frame, at: Int, use: Use, library: Library) {
-  require 0 <= at < frame.calls.size
-  claim is_use_step(frame, at, use, library)
-
-  call = frame.calls[at]
-  outer = innermost_of(frame.calls, at, call.function, call.start)
-
-  // Calls nest, so all of this call's ticks were the same outer call's, and no other tick changes.
-  prove every tick in 0..frame.duration {
-    if call.function == use.function and covers(call, tick) {
-      innermost_of(frame.calls, at + 1, use.function, tick) == at
-        and innermost_of(frame.calls, at, use.function, tick) == outer
-    } else {
-      innermost_of(frame.calls, at + 1, use.function, tick)
-        == innermost_of(frame.calls, at, use.function, tick)
-    }
-  }
-
-  ticks_between(frame.duration, call.start, call.end)
-  counts_differ(
-    range_list(0, frame.duration),
-    tick => is_use(frame.calls, innermost_of(frame.calls, at, use.function, tick), use, library),
-    tick => is_use(
-      frame.calls,
-      innermost_of(frame.calls, at + 1, use.function, tick),
-      use,
-      library,
-    ),
-    tick => call.start <= tick < call.end,
-    is_use(frame.calls, outer, use, library),
-    is_use(frame.calls, at, use, library),
-  )
-}
-
-proof fn counts_differ(
-  ticks: [Int],
-  before: fn(Int) -> Bool,
-  after: fn(Int) -> Bool,
-  is_taken: fn(Int) -> Bool,
-  loses: Bool,
-  gains: Bool,
-) {
-  require every tick in ticks {
-    if is_taken(tick) and loses != gains {
-      before(tick) == loses and after(tick) == gains
-    } else {
-      before(tick) == after(tick)
-    }
-  }
-
-  claim ticks.count(after)
-    == ticks.count(before)
-      + (if gains { ticks.count(is_taken) } else { 0 })
-      - (if loses { ticks.count(is_taken) } else { 0 })
-
-  if ticks.size > 0 {
-    counts_differ(ticks[..ticks.size - 1], before, after, is_taken, loses, gains)
-  }
-}

@@ -100,60 +100,3 @@ pub proof fn own_times_where(frame: Frame, count: Int, is_chosen: fn(Int) -> Boo
     )
   }
 }
-
-// These calls are outside the library and around the last of the first `count`, outermost first.
-spec fn are_around(above: [Size], calls: [Call], count: Int, library: Library) -> Bool {
-  every later, outer in above {
-    is_own_around(calls, count - 1, outer, library)
-      and every earlier in 0..later { above[earlier] < outer }
-  }
-}
-
-proof fn last_is_caller(above: [Size], calls: [Call], at: Int, library: Library) {
-  require 0 <= at < calls.size, are_around(above, calls, at, library)
-  require every outer in 0..at {
-    above.has(outer) or not is_own_around(calls, at, outer, library)
-  }
-
-  require above.is_empty() or calls[above[above.size - 1]].depth < calls[at].depth
-  claim every outer in above { is_own_around(calls, at, outer, library) }
-  claim every caller: FunctionId {
-    is_called_by(calls, at, caller, library)
-      == (above.last() is some(outer) and calls[outer].function == caller)
-  }
-}
-
-pub spec fn is_outer_call(found: Size?, calls: [Call], at: Int) -> Bool {
-  0 <= at < calls.size
-    and innermost_of(calls, at, calls[at].function, calls[at].start)
-      == if found is some(outer) { Int(outer) } else { -1 }
-}
-
-spec fn stack_in(stacks: Map<FunctionId, List<Size>>, function: FunctionId) -> [Size] {
-  if stacks.get(function) is some(stack) { stack } else { [] }
-}
-
-// These are some of the function's calls among the first `count`, in order, and the rest ended by
-// `now`.
-spec fn are_calls_of(
-  stack: [Size],
-  calls: [Call],
-  count: Int,
-  function: FunctionId,
-  now: Int,
-) -> Bool {
-  count <= calls.size
-    and (every later, at in stack {
-      at < count
-        and calls[at].function == function
-        and every earlier in 0..later { stack[earlier] < at }
-    })
-    and every at in 0..count {
-      calls[at].function != function or calls[at].end <= now or stack.has(at)
-    }
-}
-
-spec fn has_running(stack: [Size], calls: [Call], count: Int, function: FunctionId) -> Bool {
-  opaque
-  are_calls_of(stack, calls, count, function, calls.get(count - 1)?.start else 0)
-}
