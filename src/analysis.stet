@@ -1,8 +1,9 @@
 // Compares each slow frame with its own scene, and groups those that share a culprit.
 import ./baseline { Baseline, are_ordinary, example_is_typical, is_selection, is_slow }
-import ./blame { Change }
+import ./blame
 import ./blame_rules { Evidence, bystanders_are_spared }
 import ./callers { Library }
+import ./change { Change, is_growth }
 import ./costs { Cause }
 import ./frame { Frame, Micros, SceneId, no_scene }
 import ./sole_slowdown { blames_sole_slowdown, sole_slowdown_is_blamed }
@@ -239,7 +240,7 @@ pub fn Analysis.new(
   claim every slow in result.slow_frames {
     slow.at < frames.size
       and if slow.culprit is some(culprit) {
-        blame.is_growth(culprit, frames[slow.at], result.baselines[frames[slow.at].scene])
+        is_growth(culprit, frames[slow.at], result.baselines[frames[slow.at].scene])
       }
   }
 

@@ -4,45 +4,15 @@ part proofs/blame
 import bitset { BitSet }
 import ./baseline { Baseline, is_slow, usual_inside_is_in_total }
 import ./blame_rules { Evidence, causes_in, is_named_before }
-import ./callers { Library, Use, has_use }
-import ./costs { Cause, Costs, cost_in, own_time, total_time }
-import ./frame { Frame, FunctionId, Micros }
+import ./callers { Library }
+import ./change { Change, are_ranked, is_fair, is_worth_blaming }
+import ./costs { Cause, Costs, cost_in, naming_order, own_time, total_time }
+import ./frame { Frame, Micros }
+import ./library_blame { move_to_caller }
 import ./nesting { Nesting, Nestings, are_distinct, own_time_inside, time_inside }
-
-// A cause's time in one frame, beside its usual time.
-pub data Change { cause: Cause, time: Micros, usual: Micros }
-
-pub fn Change.growth(self) -> Int { @time - @usual }
-
-// No cause is listed twice, and those that grew most come first.
-spec fn are_ranked(changes: [Change]) -> Bool {
-  every later, change in changes {
-    every earlier in 0..later {
-      changes[earlier].cause != change.cause
-        and changes[earlier].time - changes[earlier].usual >= change.time - change.usual
-    }
-  }
-}
 
 // `weight` is the part of its growth that made the frame longer.
 type Suspect { change: Change, weight: Int, own_growth: Int }
-
-// Anything less could be noise, in a frame that would be slow without it.
-fn is_worth_blaming(growth: Int, overrun: Micros) -> Bool {
-  growth > 0 and growth >= overrun.ceil_div(4)
-}
-
-// The change has the cause's total and usual times, and it grew.
-pub spec fn is_growth(change: Change, frame: Frame, baseline: Baseline) -> Bool {
-  change.time == total_time(frame, change.cause)
-    and change.usual == baseline.usual_total(change.cause)
-    and change.time > change.usual
-}
-
-// It grew by a quarter of the overrun or more.
-pub spec fn is_fair(change: Change, frame: Frame, baseline: Baseline, overrun: Int) -> Bool {
-  is_growth(change, frame, baseline) and (change.time - change.usual) * 4 >= overrun
-}
 
 fn own_growth(cause: Cause, spent: Costs, baseline: Baseline) -> Int {
   spent[cause].own - baseline.usual_own(cause)
@@ -136,6 +106,15 @@ fn find_lead(frame: Frame, baseline: Baseline, overrun: Micros) -> Lead? {
     .map(suspect => Insider { suspect, time: within.get(suspect.change.cause)?.total else 0 })
     .filter(each => min(each.suspect.weight, each.time) > leader.weight / 2)
   prove evidence.is_leader(leader.change.cause)
+
+  // Filtering lists no suspect twice.
+  prove are_distinct(causes_of(suspects))
+  prove every later, each in insiders {
+    every earlier in 0..later {
+      insiders[earlier].suspect.change.cause != each.suspect.change.cause
+    }
+  }
+
   Lead { leader, insiders }
 }
 
@@ -181,14 +160,6 @@ fn is_passed_over(at: Size, candidates: [Suspect], inside: [BitSet]) -> Bool {
   inside[at].list().any(other => {
     not inside[other].has(at) or candidates[at].own_growth < candidates[other].own_growth
   })
-}
-
-// Functions are numbered as the recording first names them. It never names idle time.
-fn naming_order(cause: Cause) -> Int {
-  match cause {
-    :function(id) => id
-    :idle => Int.max_value()
-  }
 }
 
 // The candidate ran inside all the others, and its own time grew more than theirs. That's how a
@@ -254,70 +225,6 @@ fn find_culprit(
   chosen.change
 }
 
-// `use_growth` is how much longer than usual a library function ran for this caller.
-type Caller { change: Change, use_growth: Int }
-
-// Leaves out a caller unless its total and the function's time for it both grew enough to be
-// blamed.
-fn list_callers(
-  function: FunctionId,
-  frame: Frame,
-  baseline: Baseline,
-  overrun: Micros,
-  library: Library,
-) -> List<Caller> {
-  spec evidence = Evidence { frame, baseline, overrun }
-  claim every each in result { is_caller(each, function, evidence, library) }
-  claim every use: Use {
-    if use.function == function and evidence.can_blame(use, library) {
-      result.any(each => each.change.cause == Cause.function(use.caller))
-    }
-  }
-
-  spent = costs.of_frame(frame)
-  times = callers.time_uses(frame, library)
-  var callers = List<Caller>()
-  for use, time in times {
-    invariant every done: Use {
-      if done.function == function and evidence.can_blame(done, library) and not _rest.has(done) {
-        callers.any(each => each.change.cause == Cause.function(done.caller))
-      }
-    }
-
-    cause = Cause.function(use.caller)
-    change = Change { cause, time: spent[cause].total, usual: baseline.usual_total(cause) }
-    use_growth = time - baseline.usual_for_use(use)
-    if use.function == function and is_worth_blaming(min(change.growth(), use_growth), overrun) {
-      callers.push(Caller { change, use_growth })
-    }
-  }
-
-  callers
-}
-
-// Moves the blame from a library function to the caller for which its time grew most. Any other
-// culprit keeps the blame, and so does one that has no caller to blame.
-fn move_to_caller(
-  culprit: Change,
-  frame: Frame,
-  baseline: Baseline,
-  overrun: Micros,
-  library: Library,
-) -> Change {
-  claim Evidence { frame, baseline, overrun }.moves_to(culprit.cause, result.cause, library)
-  claim result == culprit
-    or (is_fair(result, frame, baseline, overrun)
-      and culprit.cause is :function(function)
-      and result.cause is :function(caller)
-      and has_use(frame, Use { function, caller }, library))
-
-  :function(function) = culprit.cause else return culprit
-  if not library.has(function) { return culprit }
-
-  callers = list_callers(function, frame, baseline, overrun, library)
-  callers.min_by(each => (-each.use_growth, naming_order(each.change.cause)))?.change else culprit
-}
-
 // Returns the leads of the slow frames among `members`, by position.
 fn find_leads(
   frames: [Frame],
@@ -377,50 +284,4 @@ pub fn assign(
   }
 
   blamed
-}
-
-// Lists where the extra time went: the causes whose own time grew, most first, until they add up to
-// the overrun. Own times never overlap, so nothing is counted twice.
-pub fn account_for(frame: Frame, baseline: Baseline, overrun: Micros) -> List<Change> {
-  claim every change in result { change.time > change.usual }
-  claim every change in result {
-    change.time == own_time(frame, change.cause)
-      and change.usual == baseline.usual_own(change.cause)
-  }
-
-  // What's left out grew no more than what's listed.
-  claim are_ranked(result)
-  claim every cause: Cause {
-    result.any(change => change.cause == cause) or every change in result {
-      own_time(frame, cause) - baseline.usual_own(cause) <= change.time - change.usual
-    }
-  }
-
-  // It stops when the overrun is covered, and no sooner unless it has everything that grew.
-  claim result.is_empty()
-    or result[..result.size - 1].sum(change => change.time - change.usual) < overrun
-  claim result.sum(change => change.time - change.usual) >= overrun or every cause: Cause {
-    own_time(frame, cause) <= baseline.usual_own(cause)
-      or result.any(change => change.cause == cause)
-  }
-
-  spent = costs.of_frame(frame)
-  changes = spent.map((cause, cost) => {
-    Change { cause, time: cost.own, usual: baseline.usual_own(cause) }
-  })
-
-  ranked = changes.sorted_by(each => -each.growth())
-  prove are_ranked(ranked)
-  prove every cause, _ in spent { ranked.any(change => change.cause == cause) }
-  var account = List<Change>(), unexplained: Int = overrun
-  for at, change in ranked {
-    invariant account == ranked[..at]
-    invariant unexplained == overrun - account.sum(each => each.time - each.usual)
-
-    if unexplained <= 0 or change.growth() <= 0 { break }
-    account.push(change)
-    unexplained -= change.growth()
-  }
-
-  account
 }

@@ -1,4 +1,5 @@
 import random { Rng }
+import ./account { account_for }
 import ./analysis { Analysis }
 import ./blame_model { Finding }
 import ./helpers { baseline_of, library_of, sketch }
@@ -92,13 +93,6 @@ test "nobody is blamed for noise in a game that's always slow" {
 test "blame doesn't pass to a function that grew by under a quarter of the overrun" {
   expect verdict("render( 150 ) job( 10 gc( 20 ) )", "render( 150 )") == "gc +20"
   expect verdict("render( 150 ) job( 11 gc( 19 ) )", "render( 150 )") == "job +30"
-}
-
-test "an account lists the largest growths, until they cover the overrun" {
-  recorded = sketch([usual_frame, "update( 11 ai( 16 ) physics( 20 gc( 9 ) ) ) render( 50 ) 5"])
-  account = account_for(recorded.frames[1], baseline_of(recorded.frames, 100), 11)
-  expect account.map(change => "{recorded.name_of(change.cause)} +{change.growth()}")
-    == ["gc +9", "ai +6"]
 }
 
 test "a delay that's planted in any function is blamed on it" (delay: u16) {

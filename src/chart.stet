@@ -1,6 +1,6 @@
 // Puts the whole SVG together: the overview, and then an example of each group.
+import ./account { account_for }
 import ./analysis { Analysis, Group }
-import ./blame
 import ./drawing { Page, Rect, margin, plot_left, plot_right, plot_width }
 import ./flame { Scale, Style }
 import ./frame { SceneId }
@@ -36,7 +36,7 @@ fn draw_heading(edit page: Page, recording: Recording, analysis: Analysis, group
 
   example = group.example()
   frame = recording.frames[example.at]
-  account = blame.account_for(frame, analysis.baseline_for(frame), example.overrun)
+  account = account_for(frame, analysis.baseline_for(frame), example.overrun)
   verdict = wording.verdict(recording, example.culprit)
   var notes: List<Text> = ["In {wording.frame_name(example.at)}, a typical one, {verdict}."]
   if analysis.has_named_scenes() { notes.push(scene_note(recording, analysis, frame.scene)) }

@@ -6,6 +6,14 @@ import ./frame { Call, Frame, FunctionId, covers, innermost_at, own_times_where,
 // Anything that a frame's time can go to.
 pub type Cause = idle | function(FunctionId)
 
+// Functions are numbered as the recording first names them. It never names idle time.
+pub fn naming_order(cause: Cause) -> Int {
+  match cause {
+    :function(id) => id
+    :idle => Int.max_value()
+  }
+}
+
 pub data Cost {
   total: Int = 0,  // the time for which it was running, including all that it called
   own: Int = 0,    // the same, without what it called

@@ -1,8 +1,8 @@
 // Lists every slow frame as text, under its group.
 import printf
+import ./account { account_for }
 import ./analysis { Analysis, SlowFrame }
 import ./baseline { is_slow }
-import ./blame
 import ./frame { SceneId }
 import ./recording { Recording }
 import ./wording { count_of, ms }
@@ -29,7 +29,7 @@ fn describe(recording: Recording, analysis: Analysis, slow: SlowFrame) -> List<T
   verdict = wording.verdict(recording, slow.culprit)
   var lines: List<Text> = ["  {name}: {ms(frame.duration)}, {ms(slow.overrun)} over; {verdict}"]
 
-  account = blame.account_for(frame, analysis.baseline_for(frame), slow.overrun)
+  account = account_for(frame, analysis.baseline_for(frame), slow.overrun)
   if not account.is_empty() {
     lines.push("    own time: {wording.growths(recording, account)}")
   }

@@ -1,6 +1,6 @@
 // Phrases that the list and the chart share.
 import ./analysis { Analysis, Group }
-import ./blame { Change }
+import ./change { Change }
 import ./frame { no_scene }
 import ./recording { Recording }
 

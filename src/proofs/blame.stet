@@ -273,15 +273,3 @@ proof fn best_is_innermost(
 
   prove evidence.is_innermost(chosen.change.cause, leader, frames)
 }
-
-spec fn is_caller(
-  each: Caller,
-  function: FunctionId,
-  evidence: Evidence,
-  library: Library,
-) -> Bool {
-  each.change.cause is :function(caller)
-    and is_growth(each.change, evidence.frame, evidence.baseline)
-    and evidence.can_blame(Use { function, caller }, library)
-    and each.use_growth == evidence.use_growth(Use { function, caller }, library)
-}
