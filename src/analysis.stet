@@ -3,7 +3,7 @@ import ./baseline { Baseline, are_ordinary, example_is_typical, is_selection, is
 import ./blame
 import ./blame_rules { Evidence, bystanders_are_spared }
 import ./callers { Library }
-import ./change { Change, is_growth }
+import ./change { Change, is_fair }
 import ./costs { Cause }
 import ./frame { Frame, Micros, SceneId, no_scene }
 import ./sole_slowdown { blames_sole_slowdown, sole_slowdown_is_blamed }
@@ -236,19 +236,12 @@ pub fn Analysis.new(
       }
   }
 
-  // Nothing is blamed for a frame unless it grew in that frame.
+  // Nothing is blamed for a frame unless it grew in that frame by a quarter of the overrun, with or
+  // without a library.
   claim every slow in result.slow_frames {
     slow.at < frames.size
       and if slow.culprit is some(culprit) {
-        is_growth(culprit, frames[slow.at], result.baselines[frames[slow.at].scene])
-      }
-  }
-
-  // That's by a quarter of the overrun, with or without a library.
-  claim every slow in result.slow_frames {
-    slow.at < frames.size
-      and if slow.culprit is some(culprit) {
-        (culprit.time - culprit.usual) * 4 >= frames[slow.at].duration - budget
+        is_fair(culprit, frames[slow.at], result.baselines[frames[slow.at].scene], slow.overrun)
       }
   }
 

@@ -162,22 +162,11 @@ fn is_passed_over(at: Size, candidates: [Suspect], inside: [BitSet]) -> Bool {
   })
 }
 
-// The candidate ran inside all the others, and its own time grew more than theirs. That's how a
-// frame looks when just one function has slowed down.
-spec fn is_clear_culprit(at: Int, candidates: [Suspect], inside: [BitSet]) -> Bool {
-  inside.size == candidates.size and not inside[at].has(at) and every other, caller in candidates {
-    other == at or (inside[other].has(at) and caller.own_growth < candidates[at].own_growth)
-  }
-}
-
 // One function can run at many depths, so only the time that it ran inside another says which of
 // the two is the inner one.
 fn innermost(candidates: [Suspect], inside: [BitSet]) -> Suspect {
   claim candidates.has(result)
   claim if inside.size == candidates.size { is_best(result, candidates, inside) }
-  claim every at, candidate in candidates {
-    if is_clear_culprit(at, candidates, inside) { result == candidate }
-  }
 
   var left = List<Suspect>()
   for at, candidate in candidates {

@@ -23,14 +23,10 @@ pub fn is_worth_blaming(growth: Int, overrun: Micros) -> Bool {
   growth > 0 and growth >= overrun.ceil_div(4)
 }
 
-// The change has the cause's total and usual times, and it grew.
-pub spec fn is_growth(change: Change, frame: Frame, baseline: Baseline) -> Bool {
+// The change has the cause's total and usual times, and grew by a quarter of the overrun or more.
+pub spec fn is_fair(change: Change, frame: Frame, baseline: Baseline, overrun: Int) -> Bool {
   change.time == total_time(frame, change.cause)
     and change.usual == baseline.usual_total(change.cause)
     and change.time > change.usual
-}
-
-// It grew by a quarter of the overrun or more.
-pub spec fn is_fair(change: Change, frame: Frame, baseline: Baseline, overrun: Int) -> Bool {
-  is_growth(change, frame, baseline) and (change.time - change.usual) * 4 >= overrun
+    and (change.time - change.usual) * 4 >= overrun
 }

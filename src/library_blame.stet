@@ -2,7 +2,7 @@
 import ./baseline { Baseline }
 import ./blame_rules { Evidence }
 import ./callers { Library, Use, has_use, time_uses }
-import ./change { Change, is_fair, is_growth, is_worth_blaming }
+import ./change { Change, is_fair, is_worth_blaming }
 import ./costs { Cause, naming_order }
 import ./frame { Frame, FunctionId, Micros }
 
@@ -16,7 +16,7 @@ spec fn is_caller(
   library: Library,
 ) -> Bool {
   each.change.cause is :function(caller)
-    and is_growth(each.change, evidence.frame, evidence.baseline)
+    and is_fair(each.change, evidence.frame, evidence.baseline, evidence.overrun)
     and evidence.can_blame(Use { function, caller }, library)
     and each.use_growth == evidence.use_growth(Use { function, caller }, library)
 }
