@@ -1,5 +1,5 @@
-// README.md's rules of blame, for the claims in blame.stet. None of this runs. It's written in
-// terms of counted microseconds, and shares no code with what it judges.
+// README.md's rules of blame, for the claims of blame.stet and its steps. None of this runs. It's
+// written in terms of counted microseconds, and shares no code with what it judges.
 import ./baseline { Baseline }
 import ./callers { Library, Use, has_use, use_time }
 import ./costs { Cause, own_time, total_time }
