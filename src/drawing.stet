@@ -17,6 +17,10 @@ const page_width = plot_right + margin
 const label_char_width = 6.7
 pub const heading_char_width = 9.7
 
+// A bar's label keeps this far from each of its sides, and its baseline is this far below its top.
+const label_inset = 3.0
+pub const label_baseline = 13.0
+
 pub const neutral_color = "#b6bfcb"
 
 const group_colors: List<Text> = [
@@ -85,6 +89,15 @@ pub fn Page.add(edit self, shape: Html) { @shapes.add(shape) }
 pub fn Page.write(edit self, class: Str, height: F64, content: Str) {
   @y += height
   @add(text(class, margin, @y - 5.0, content))
+}
+
+// Labels a bar with `long` if all of that fits, and otherwise with as much of `short` as does.
+pub fn Page.label(edit self, class: Str, bar: Rect, long: Str, short: Str) {
+  room = bar.width - 2.0 * label_inset
+  shown = if fit(long, room) == long { copy long } else { fit(short, room) }
+  if not shown.is_empty() {
+    @add(text(class, bar.x + label_inset, bar.y + label_baseline, shown))
+  }
 }
 
 const style: Html = embed "style.html"

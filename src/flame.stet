@@ -21,6 +21,7 @@ pub data Scale { span: Micros }
 
 pub fn Scale.width(self, micros: Int) -> F64 { plot_width * F64(micros) / F64(@span) }
 pub fn Scale.x(self, micros: Int) -> F64 { plot_left + @width(micros) }
+fn Scale.bar_width(self, micros: Int) -> F64 { max(@width(micros), min_block_width) }
 
 // Returns the shortest time that gets a bar of its own.
 fn Scale.min_width(self) -> Micros {
@@ -32,9 +33,11 @@ fn Scale.min_width(self) -> Micros {
 // What an example and its ordinary frame have in common.
 pub data Style { scale: Scale, culprit: Cause?, color: Text }
 
-// A bar's part in the blame decides how it's painted.
+// A bar's part in the blame decides how it's painted. A `share` is the culprit's part of a merged
+// block. It's painted over that block, whose label can then lie across both colors.
 table Role | bar_class: Str | label_class: Str {
   culprit  | "culprit"      | "label reversed"
+  share    | "share"        | "label outlined"
   callee   | "callee"       | "label"
   other    | "other"        | "label"
 }
@@ -50,13 +53,18 @@ type Flame {
 // An area that has to be widened grows to the right, as far as the time `limit`, and then to the
 // left.
 fn Flame.area(self, depth: Size, start: Int, length: Int, limit: Micros) -> Rect {
-  width = max(@style.scale.width(length), min_block_width)
+  width = @style.scale.bar_width(length)
   Rect {
     x: min(@style.scale.x(start), @style.scale.x(limit) - width),
     y: @top + F64(depth) * row_height,
     width,
     height: bar_height,
   }
+}
+
+// A block stays under its caller, so that it can't run into one of the next caller's.
+fn Flame.block_area(self, block: Block, length: Int, caller: Block?) -> Rect {
+  @area(block.depth, block.start, length, caller?.end else @style.scale.span)
 }
 
 // A merged block is tinted if the culprit called it, and it took any time.
@@ -69,20 +77,22 @@ fn Flame.role(self, block: Block, caller: Block?) -> Role {
   if is_callee and block.total > 0 { :callee } else { :other }
 }
 
+fn Flame.color(self, block: Block, role: Role) -> Str {
+  shade = @frame.calls[block.first].function % plain_colors.size
+  if role is :other { plain_colors[shade] } else { @style.color }
+}
+
 // The part of a merged block for which the culprit's calls in it ran.
 type Share { function: FunctionId, time: Int }
 
 fn Flame.share(self, block: Block) -> Share? {
-  if not block.is_merged { return none }
   some(:function(function)) = @style.culprit else return none
   time = try costs.total_among(@frame, block.first, block.first + block.count, function)
   Share { function, time }
 }
 
 // A merged block is named for the function whose outermost calls take most of its time.
-fn Flame.name(self, block: Block) -> Text {
-  if not block.is_merged { return @recording.names[@frame.calls[block.first].function] }
-
+fn Flame.merged_name(self, block: Block) -> Text {
   members = @frame.calls[block.first..block.first + block.count]
   outermost = members.filter(call => call.depth == block.depth)
   by_function = outermost.group_by(call => call.function).values()
@@ -92,57 +102,54 @@ fn Flame.name(self, block: Block) -> Text {
   if most.size == outermost.size { name } else { "{name} + {outermost.size - most.size} more" }
 }
 
-fn Flame.tooltip(self, block: Block, share: Share?) -> Text {
-  detail = if block.is_merged {
-    "{wording.count_of(block.count, "thin call")} merged"
-  } else {
-    "{ms(@frame.calls[block.first].own)} of its own"
-  }
-
-  var text = "{@name(block)}: {ms(block.total)} ({detail})"
-  if share is some(part) {
-    text.add("; {@recording.names[part.function]} {ms(part.time)}")
-  }
-
-  text
-}
-
 // Gives the time too, if there's room.
-fn draw_label(edit page: Page, area: Rect, class: Str, name: Str, micros: Int) {
-  room = area.width - 6.0
-  full = "{name} {ms(micros)}"
-  label = if drawing.fit(full, room) == full { full } else { drawing.fit(name, room) }
-  if not label.is_empty() {
-    page.add(drawing.text(class, area.x + 3.0, area.y + 13.0, label))
-  }
+fn draw_label(edit page: Page, area: Rect, role: Role, name: Str, micros: Int) {
+  page.label(role.label_class, area, "{name} {ms(micros)}", name)
 }
 
-// A block stays under its caller, so that it can't run into one of the next caller's.
-fn Flame.draw_block(self, edit page: Page, block: Block, caller: Block?) {
-  caller_end = caller?.end else @style.scale.span
-  area = @area(block.depth, block.start, block.total, caller_end)
-  (role, share) = (@role(block, caller), @share(block))
-  shade = plain_colors[@frame.calls[block.first].function % plain_colors.size]
-  color = if role is :other { shade } else { @style.color }
-  kind = if block.is_merged { "merged" } else { "call" }
-  page.add(drawing.rect("{kind} {role.bar_class}", area, color, @tooltip(block, share)))
+fn Flame.draw_call(self, edit page: Page, block: Block, caller: Block?) {
+  call = @frame.calls[block.first]
+  name = @recording.names[call.function]
+  (area, role) = (@block_area(block, block.total, caller), @role(block, caller))
+  tooltip = "{name}: {ms(block.total)} ({ms(call.own)} of its own)"
+  page.add(drawing.rect("call {role.bar_class}", area, @color(block, role), tooltip))
+  draw_label(edit page, area, role, name, block.total)
+}
 
+fn Flame.merged_tooltip(self, block: Block, name: Str, share: Share?) -> Text {
+  whole = "{name}: {ms(block.total)} ({wording.count_of(block.count, "thin call")} merged)"
+  part = share else return whole
+  "{whole}; {@recording.names[part.function]} {ms(part.time)}"
+}
+
+fn Flame.draw_merged(self, edit page: Page, block: Block, caller: Block?) {
+  (name, share) = (@merged_name(block), @share(block))
+  area = @block_area(block, block.total, caller)
+  tooltip = @merged_tooltip(block, name, share)
+  var role = @role(block, caller)  // that of the bar in front, which the label lies on
+  page.add(drawing.rect("merged {role.bar_class}", area, @color(block, role), tooltip))
   if share is some(part) {
-    width = max(@style.scale.width(part.time), min_block_width)
-    page.add(drawing.rect("share", Rect { ..area, width }, @style.color))
+    role = :share
+    width = @style.scale.bar_width(part.time)
+    page.add(drawing.rect(role.bar_class, Rect { ..area, width }, @color(block, role)))
   }
+
+  page.add(drawing.hatching(area))
 
   // The block is as wide as its total, and the line below it shows how far its calls are spread.
-  if block.is_merged {
-    page.add(drawing.hatching(area))
-    y = area.y + area.height + 0.75
-    spread = @area(block.depth, block.start, block.end - block.start, caller_end)
-    page.add(drawing.line("spread", (spread.x, y), (spread.x + spread.width, y)))
-  }
+  y = area.y + area.height + 0.75
+  spread = @block_area(block, block.end - block.start, caller)
+  page.add(drawing.line("spread", (spread.x, y), (spread.x + spread.width, y)))
+  draw_label(edit page, area, role, name, block.total)
+}
 
-  // A label can lie across both the culprit's color and the block's own.
-  class = if share is none { role.label_class } else { "label outlined" }
-  draw_label(edit page, area, class, @name(block), block.total)
+// A merged block can be widened over the next bar, so it goes in `front`, which is painted last.
+fn Flame.draw_block(self, edit page: Page, edit front: Page, block: Block, caller: Block?) {
+  if block.is_merged {
+    @draw_merged(edit front, block, caller)
+  } else {
+    @draw_call(edit page, block, caller)
+  }
 }
 
 fn Flame.draw_idle(self, edit page: Page, from: Micros, to: Micros) {
@@ -152,14 +159,14 @@ fn Flame.draw_idle(self, edit page: Page, from: Micros, to: Micros) {
   role: Role = if @style.culprit == Cause.idle { :culprit } else { :other }
   color = if role is :culprit { @style.color[..] } else { "#fff" }
   page.add(drawing.rect("idle", area, color, "idle: {ms(to - from)}"))
-  draw_label(edit page, area, role.label_class, "idle", to - from)
+  draw_label(edit page, area, role, "idle", to - from)
 }
 
 pub fn draw(edit page: Page, recording: Recording, frame: Frame, style: Style) {
   // Every block is drawn once, at the scale that was asked for.
   spec laid_out = blocks.lay_out(frame, style.scale.min_width())
   claim Flame.draw_block.calls.size == laid_out.size
-  claim before Flame.draw_block(drawn, _, block, _) {
+  claim before Flame.draw_block(drawn, _, _, block, _) {
     laid_out.get(Flame.draw_block.calls.size) == block and drawn.style.scale == style.scale
   }
 
@@ -171,7 +178,7 @@ pub fn draw(edit page: Page, recording: Recording, frame: Frame, style: Style) {
   flame = Flame { recording, frame, style, top: page.y, is_within_culprit }
   var rows = 1, busy_until: Micros = 0
   var callers = List<Block>()  // by depth
-  var front = Page {}  // A merged block can be widened over the next bar, so it's painted last.
+  var front = Page {}
   for block in blocks.lay_out(frame, style.scale.min_width()) {
     if block.depth == 0 {
       flame.draw_idle(edit page, busy_until, block.start)
@@ -179,12 +186,7 @@ pub fn draw(edit page: Page, recording: Recording, frame: Frame, style: Style) {
     }
 
     callers.truncate(block.depth)
-    if block.is_merged {
-      flame.draw_block(edit front, block, callers.last())
-    } else {
-      flame.draw_block(edit page, block, callers.last())
-    }
-
+    flame.draw_block(edit page, edit front, block, callers.last())
     callers.push(block)
     rows = max(rows, block.depth + 1)
   }

@@ -92,7 +92,7 @@ fn draw_slow_bars(edit page: Page, plot: Plot, recording: Recording, analysis: A
 }
 
 fn draw_strip(edit page: Page, plot: Plot, recording: Recording, analysis: Analysis) {
-  page.add(drawing.text("tick end", plot_left - 8.0, page.y + 13.0, "scene"))
+  page.add(drawing.text("tick end", plot_left - 8.0, page.y + drawing.label_baseline, "scene"))
   var first = 0, shade = 0
   for stretch in recording.frames.chunks_by(frame => frame.scene) {
     area = Rect {
@@ -110,16 +110,7 @@ fn draw_strip(edit page: Page, plot: Plot, recording: Recording, analysis: Analy
     if is_skipped { page.add(drawing.hatching(area)) }
 
     // If there's no room for more than the name, the hatching has to say that it's skipped.
-    room = area.width - 6.0
-    label = if drawing.fit(name, room) == name {
-      name
-    } else {
-      drawing.fit(recording.scene_names[scene], room)
-    }
-
-    if not label.is_empty() {
-      page.add(drawing.text("label", area.x + 3.0, area.y + 13.0, label))
-    }
+    page.label("label", area, name, recording.scene_names[scene])
 
     first += stretch.size
     shade = (shade + 1) % strip_colors.size
