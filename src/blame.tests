@@ -287,3 +287,26 @@ test "a caller isn't preferred for its other work, even in the library" {
   slow = "hud( 20 pcall( 20 ) json( 40 ) ) save( json( 50 ) )"
   expect library_verdict(slow, "1") == "save +50"
 }
+
+test "a new caller of the usual work can be blamed, if that work also grew elsewhere" {
+  slow = "update( retry( ai( 50 ) physics( 50 ) ) ) spawn( ai( 40 ) physics( 40 ) )"
+  expect verdict(slow, "update( ai( 50 ) physics( 50 ) )") == "retry +100"
+  expect library_verdict(
+    "run( json( 80 ) ) save( json( 70 ) )",
+    "walk( json( 80 ) ) save( json( 10 ) )",
+  ) == "run +80"
+}
+
+test "a scene's only frame has no culprit" {
+  expect findings(["a( 10 )", "loading: a( 10 ) load( 900 )"], 100)[0].verdict == "nobody"
+}
+
+test "a steady slowdown has no culprit unless over a twentieth of the frames are within the budget" {
+  (fast, slow) = ("ai( 10 )"[..], "ai( 200 )"[..])
+  expect findings(List.filled(5, fast) + List.filled(95, slow), 100)[0].verdict == "nobody"
+  expect findings(List.filled(6, fast) + List.filled(94, slow), 100)[0].verdict == "ai +190"
+}
+
+test "a wait for the display that's recorded as a call can take the blame" {
+  expect verdict("update( 70 gc( 35 ) ) vsync( 95 )", "update( 70 ) vsync( 30 )") == "vsync +65"
+}
