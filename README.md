@@ -1,16 +1,46 @@
 # slowframes
 
-Finds out why a game stutters. From a recording of when each function starts and ends, it draws a bar per frame against the time budget, and groups the slow frames that share a culprit. For each group it draws one real frame as nested bars, above an ordinary frame at the same scale.
+slowframes is a command for programmers who want to know why their game stutters. You give it a recording of when each function starts and ends. It finds the frames that went over the time budget, blames each on the function that took longer than usual, and groups the frames that share that *culprit*. You can read the result as a list, or look at it as a chart.
 
-Build it with `stet release -o out/slowframes`, and try it on a made-up game:
+## Trying it
+These commands build the program, record a made-up game, and list that game's slow frames:
 
+    stet release -o out/slowframes
     out/slowframes sample > game.rec
+    out/slowframes list game.rec
+
+The list begins like this, with `…` in place of the lines that are left out here:
+
+    90 of 2,000 frames went over the 16.667 ms budget.
+    Usual times are medians over the 1,910 frames within the budget.
+
+    1. find_path: 51 slow frames, 224.651 ms over in all
+      frame 510: 22.160 ms, 5.493 ms over; find_path took 10.059 ms, usually 0.324 ms
+        own time: find_path +7.198 ms
+      …
+
+    2. collect_garbage: 31 slow frames, 191.403 ms over in all
+      frame 103: 21.336 ms, 4.669 ms over; collect_garbage took 9.898 ms, usually 0.000 ms
+        own time: mark +3.589 ms, sweep +3.444 ms
+      …
+
+Each numbered group is one culprit, and the group that cost the most comes first. So in this game, `find_path` is the first thing to mend.
+
+Each slow frame has a line in its group. Frame 103 took 21.336 ms, and its *overrun*, which is how far it went over the budget, was 4.669 ms. `collect_garbage` ran for 9.898 ms of that frame, counting all that it called, and it usually doesn't run at all.
+
+The `own time` line is the frame's *account* of where the extra time went. It lists the functions whose own time grew, without what they called. The one that grew most comes first, and the line stops once they cover the overrun or none is left. Here the time went to `mark` and `sweep`, which `collect_garbage` calls.
+
+To see the same game as a chart, run this and open game.svg in a browser:
+
     out/slowframes chart game.rec -o game.svg
-    out/slowframes list game.rec --budget 20ms
 
-`chart` makes the SVG. Open it in a browser, where hovering over a call or a slow frame's bar gives its exact time. Calls that are too thin to draw are merged into hatched blocks. If a block holds calls of the culprit, their time is in the culprit's color at its left, and hovering gives that time too. `list` gives every slow frame as text, with its culprit and the functions that account for its overrun. Both read standard input if the file is `-`, and print unless you give `-o`. `--out` may not name the recording, even if that's given as `- < FILE`. The budget is 16.667ms unless you set it.
+The chart begins with a bar for each frame, against the budget. Then it draws a typical frame of each group as nested bars, above an ordinary frame at the same scale. Hovering over a call or a slow frame's bar gives its exact time. Calls that are too thin to draw are merged into hatched blocks. If a block holds calls of the culprit, their time is in the culprit's color at its left, and hovering gives that time too.
 
-The exit code is 1 for a recording that makes no sense, 2 for a wrong option, a file that can't be read or skipping every frame, and 3 if the output can't be saved.
+Both commands read standard input if the file is `-`, and print unless you name a file with `-o` or `--out`. That may not be the recording, even if the recording is given as `- < FILE`. The budget is 16.667 ms unless you set another, as in `--budget 33.3ms`.
+
+The exit code is 1 for a recording that makes no sense, and 3 if the output can't be saved. It's 2 if an option is wrong, a file can't be read or every frame is skipped.
+
+The whole recording is held in memory. One of 100,000 frames and 16 million calls takes 2 to 3 seconds and 1.2 GB.
 
 ## Recording a game
 A recording covers one thread. Have your script write a line for each event, beginning with the time in whole microseconds:
@@ -81,34 +111,36 @@ A caller that's blamed is a culprit like any other, but the `own time` line stil
 - `--out` can't tell that a pipe's text came from the file that it would replace. So `cat game.rec | out/slowframes chart - -o game.rec` loses the recording.
 
 ## What's checked
-Apart from the last two below, the proofs start once the recording has been read, and they end before any text or shape is made. They know functions and scenes by number, so showing the right name for each is only tested. They define each time by counting microseconds between the calls' starts and ends. Their rules of blame are in src/blame_rules.stet.
+`stet prove` proves the promises below for every input, and `stet test --scripts` runs the tests.
 
-A slow frame's *overrun* is its length less the budget. A *block* is one bar in the picture of a frame.
+### What's proved
+These are the main promises:
+- **A frame's time is divided exactly.** Each microsecond goes to the innermost call that covers it, or else to idle time.
+- **Nothing is blamed just for being expensive.** A culprit's total in that frame is above its usual time by at least a quarter of the overrun, with or without `--library`.
+- **The culprit follows the rules** in "How blame works" and then "Library code".
+- **If just one function slowed down, it's blamed.** That's when a scene's ordinary frames are within the budget, and a slow frame makes the same calls as each of them and differs only in that function's own time. A library function's blame may then move to a caller.
+- **No slow frame is lost.** Each frame that's over the budget and isn't skipped is in exactly one group, with all the others that share its culprit, whatever their scenes. No other frame is in a group.
+- **No call is lost when thin ones are merged.** Each call is in exactly one *block*, which is a bar in the picture of a frame. A block's total is exactly the time for which its calls were running.
 
-Proved:
-- Each microsecond of a frame goes to the innermost call that covers it, or else to idle time, so those times add up to exactly its length. Calls lie within their frame, and nest properly.
-- A scene's ordinary frames are those of its own that are within the budget, or its fastest tenth if that's more, and a skipped scene has none. Each usual time for a slow frame is the median over those of its own scene, and the one that's drawn is of median length among them.
-- A culprit's total in that frame is always above its usual time. It's above by at least a quarter of the overrun, with or without `--library`.
-- Blame never passes inward to a function that ran no longer than usual inside the one that grew most. From a library function it may then move up to a caller.
+These finer points are proved too:
+- Calls lie within their frame, and nest properly.
+- A scene's ordinary frames are those of its own that are within the budget, or its fastest tenth if that's more, and a skipped scene has none. Each usual time for a slow frame is the median over those of its own scene.
 - A slow frame always has a culprit if any function's total grew by a quarter of the overrun, with as much extra own time inside it.
-- The culprit is the one that "How blame works" and then "Library code" give. Two things about ties are only tested: which function the recording names first, and where blame starts if two tie for having grown most and their totals grew equally too.
-- If a scene's ordinary frames are within the budget, and a slow frame makes the same calls as each of them and differs only in one function's own time, that function is the culprit, wherever it and its callers run. If it's a library function, the culprit may be one of its callers instead.
-- A frame's *account*, which is its `own time` line, lists the own times that grew most, in order, until they cover the overrun or none is left. That the list and the chart ask for the right frame's account, with its own scene and overrun, is only tested.
-- Each frame that's over the budget and isn't skipped is in exactly one group, with all the others that share its culprit, whatever their scenes. No other frame is in a group, no group is empty, and the groups are in order of total overrun.
-- A group's example is one of its frames, with the median overrun.
-- Each call is in exactly one block. A call under 3 pixels wide is in a merged block, and any other is a block by itself. Each block's total is exactly the time for which its calls were running.
-- The time that's found for a function's calls in a block is exactly the time for which they were running, and one is found whenever the block holds such a call. That the chart asks for the right block and function is only tested.
-- For each group, the drawing code is given the example and then the ordinary frame of the example's scene, and each of their blocks once. Both have the ruler's scale, which is long enough for either. The shapes that it draws are only tested.
-- Once a frame is complete, no later line changes it or moves it to another scene. If any frame is complete, a last line with no line feed never gets the recording refused. A line that makes no sense changes no time, call or name. Splitting the input into lines, and deciding which make sense, are only tested.
-- No warning has a control character, whatever the recording or the command line names. That it's shown as U+FFFD is only tested.
+- Blame never passes inward to a function that ran no longer than usual inside the one that grew most.
+- A frame's account lists the own times that grew most, in order, until they cover the overrun or none is left.
+- No group is empty, and the groups are in order of total overrun. A group's example is one of its frames, with the median overrun.
+- For each group, the drawing code is given the example and then an ordinary frame of median length from the example's scene, and each of their blocks once. Both have the ruler's scale, which is long enough for either.
+- A call under 3 pixels wide is in a merged block, and any other is a block by itself. The time that's found for a function's calls in a block is exactly the time for which they were running, and one is found whenever the block holds such a call.
+- Once a frame is complete, no later line changes it or moves it to another scene. If any frame is complete, a last line with no line feed never gets the recording refused. A line that makes no sense changes no time, call or name.
+- No warning has a control character, whatever the recording or the command line names.
 
-Only tested:
-- Reading and refusing recordings. Generated ones have to give the right call stack in every microsecond and the right scene for every frame, and a bad line after any of them has to be refused with its number, unless it's cut off. They're also cut at every byte, and have to keep just the frames that were complete. Their warnings are checked too, and so is the limit on calls that run across frames.
-- The SVG. For made-up recordings, every bar, merged total, idle gap and ruler mark is read back, and has to match the frame at one scale, and no bar may hide another. A picture that holds a call of its culprit has to show its color, and each merged block the culprit's part. Each bar of the overview has to be above its scene in the strip. The rest of the overview, the colors and the labels are tested mostly on fixed recordings.
-- Which thin calls share a block, the wording and counts of the text, and the command line, which includes finding the scenes that `--skip` names and the functions that `--library` does.
+The proofs define each time by counting microseconds between the calls' starts and ends, and their rules of blame are in src/blame_rules.stet. They cover the runs that finish. Overflow, indexes and lookups are checked as the program runs, and the proofs don't rule out a stop at one of those checks.
 
-Blame is tested as well. One test plants stutters in the sample game, and expects just those to be found. Others make up games with shared helpers, library functions, several scenes and ordinary frames that differ, and compare every culprit and account with a plain model. That a scene's culprits stay exactly the same when the other scenes are removed or skipped is only tested, since the proofs leave some ties open. For the same reason, so is that a culprit outside the library is exactly the same with `--library` as without.
+### What's only tested
+Apart from the last two points above, the proofs start once the recording has been read, and end before any text or shape is made. So these jobs are only tested:
+- **Reading a recording** is tested on generated ones. That covers splitting the input into lines, deciding which make sense, the warnings, and the limit on calls that run across frames. Each recording has to give the right call stack in every microsecond and the right scene for every frame. A bad line after it has to be refused with its number, unless it's cut off. Each is also cut at every byte, and has to keep just the frames that were complete.
+- **Drawing the SVG** is tested by reading it back. For made-up recordings, every bar, merged total, idle gap and ruler mark has to match the frame at one scale, and no bar may hide another. A picture that holds a call of its culprit has to show its color, and each merged block the culprit's part. Each bar of the overview has to be above its scene in the strip. Which thin calls share a block, the rest of the overview, the colors and the labels are tested mostly on fixed recordings.
+- **The text and the command line** are tested by running the program. That covers the wording and the counts, and that each frame gets its own account. The proofs know functions and scenes by number, so it also covers showing their names, with U+FFFD for a control character, and finding those that `--skip` and `--library` name.
+- **Two things about ties** are left to the tests. One is which function the recording names first. The other is where blame starts if two tie for having grown most, and their totals grew equally too. So it's also only tested that a scene's culprits stay exactly the same when the other scenes are removed or skipped, and that a culprit outside the library is exactly the same with `--library` as without.
 
-Checked at run time: overflow, indexes, and that what's looked up is there, such as a candidate to blame. The proofs cover the runs that finish, and don't rule out a stop at one of those checks.
-
-The whole recording is held in memory. One of 100,000 frames and 16 million calls took about 2 seconds and 1.2 GB, whether it had one scene or 5,000.
+Blame is tested as well as proved. One test plants stutters in the sample game, and expects just those to be found. Others make up games with shared helpers, library functions, several scenes and ordinary frames that differ, and compare every culprit and account with a plain model.

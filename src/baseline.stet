@@ -2,7 +2,7 @@
 part proofs/baseline
 
 import ./callers { Library, Use, use_time }
-import ./costs { Cause, Costs, own_time, total_time }
+import ./costs { Cause, own_time, total_time }
 import ./frame { Frame, Micros }
 import ./nesting { Nesting, Nestings, time_inside }
 import ./samples { Samples, is_median }
