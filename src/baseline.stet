@@ -117,6 +117,8 @@ pub fn Baseline.new(
   ordinary = ordinary_frames(frames, members, budget)
   spent = Samples.gather(frames, ordinary, costs.of_frame)
   used = Samples.gather(frames, ordinary, frame => callers.time_uses(frame, library))
+
+  // Each frame gave its true times, so the samples' medians are the usual times.
   prove every rank, at in ordinary {
     every cause: Cause {
       costs.cost_in(spent.measured[rank], cause).total == total_time(frames[at], cause)
@@ -159,6 +161,8 @@ pub fn Baseline.find_usual_inside(self, frames: [Frame], wanted: Nestings) -> Ma
   if wanted.inners.is_empty() { return Map() }  // That saves a pass over every call.
 
   nested = Samples.gather(frames, @ordinary, frame => nesting.wanted_times(frame, wanted))
+
+  // Each frame gave its true times, so the samples' medians are the usual times.
   prove every rank, at in @ordinary {
     every each: Nesting {
       if wanted.has(each) {
