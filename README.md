@@ -40,7 +40,7 @@ Both commands read standard input if the file is `-`, and print unless you name 
 
 The exit code is 1 for a recording that makes no sense, and 3 if the output can't be saved. It's 2 if an option is wrong, a file can't be read or every frame is skipped.
 
-The whole recording is held in memory. One of 100,000 frames and 16 million calls takes 2 to 3 seconds and 1.2 GB.
+The whole recording is held in memory. One of 100,000 frames and 16 million calls takes about 3 seconds and 1.2 GB.
 
 ## Recording a game
 A recording covers one thread. Have your script write a line for each event, beginning with the time in whole microseconds:
